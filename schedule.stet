@@ -1,0 +1,88 @@
+// Says which partition owns each tick. Nothing here depends on what a partition does.
+
+import cost
+import ./units { Span, Tick, last_tick }
+
+// A window covers the ticks of each frame from `start` up to, but not including, `end`.
+pub data Window { partition: Size, start: Size, end: Size } where start < end
+
+// The windows of one frame, in order and without overlaps. Ticks between them belong to nobody.
+pub type Timetable { pub readonly frame: Span, pub readonly windows: List<Window> }
+  claim every window in @windows { window.end <= @frame }
+  claim every j in 0..@windows.size {
+    every i in 0..j { @windows[i].end <= @windows[j].start }
+  }
+
+pub fn Timetable.new(frame: Span) -> Timetable { Timetable { frame, windows: [] } }
+
+// Returns false, and changes nothing, if the window shares a tick with another.
+pub fn Timetable.add(edit self, window: Window) -> Bool {
+  require window.end <= @frame
+
+  claim result
+    == every other in old @windows { other.end <= window.start or window.end <= other.start }
+  claim if result {
+    is_permutation(@windows, old @windows + [window])
+  } else {
+    @windows == old @windows
+  }
+
+  claim @frame == old @frame
+
+  at = @windows.partition_point(other => other.end <= window.start)
+  if at < @windows.size and @windows[at].start < window.end { return false }
+  @windows.insert(at, window)
+  true
+}
+
+// Whether the timetable gives this tick to this partition.
+pub spec fn Timetable.gives(self, tick: Int, partition: Int) -> Bool {
+  any window in @windows {
+    window.partition == partition and window.start <= tick % @frame < window.end
+  }
+}
+
+// A clock that keeps its place in the timetable, so that it never has to search.
+pub type Schedule {
+  pub readonly timetable: Timetable,
+  pub readonly now: Tick,
+  offset: Size,  // The position of `now` in its frame.
+  next: Size,    // The first window that hasn't ended in this frame.
+}
+  claim @offset == @now % @timetable.frame
+  claim @next <= @timetable.windows.size
+  claim every i, window in @timetable.windows { (i < @next) == (window.end <= @offset) }
+
+pub fn Schedule.new(take timetable: Timetable) -> Schedule {
+  Schedule { timetable, now: 0, offset: 0, next: 0 }
+}
+
+// Returns the partition that owns the present tick.
+pub fn Schedule.owner(self) -> Size? {
+  claim every partition: Size {
+    (result == some(partition)) == @timetable.gives(@now, partition)
+  }
+
+  claim cost.steps() <= 1
+
+  window = try @timetable.windows.get(@next)
+  if window.start <= @offset { window.partition } else { none }
+}
+
+// Moves to the next tick. Together with `owner`, this is all that a window switch does.
+pub fn Schedule.advance(edit self) {
+  claim @now == old @now + 1 and identical(@timetable, old @timetable)
+  claim cost.steps() <= 1
+
+  if @now == last_tick { clock_ran_out() }
+  @now += 1
+  @offset += 1
+  if @offset == @timetable.frame {
+    @offset = 0
+    @next = 0
+  } else if @next < @timetable.windows.size and @timetable.windows[@next].end == @offset {
+    @next += 1
+  }
+}
+
+pub fn clock_ran_out() -> never { panic("the clock has run for 2^62 ticks") }

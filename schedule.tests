@@ -1,0 +1,41 @@
+// Draws the owner of each tick as a digit, or as a dot if there's none.
+fn chart(timetable: Timetable, ticks: Int) -> Text {
+  var schedule = Schedule.new(timetable), out = ""
+  for _ in 0..ticks {
+    out.add(if schedule.owner() is some(partition) { "{partition}" } else { "." })
+    schedule.advance()
+  }
+
+  out
+}
+
+test "windows repeat in every frame, in whatever order they were added" {
+  var timetable = Timetable.new(8)
+  expect timetable.add(Window { partition: 0, start: 7, end: 8 })
+  expect timetable.add(Window { partition: 0, start: 1, end: 3 })
+  expect timetable.add(Window { partition: 1, start: 3, end: 5 })
+  expect chart(timetable, 18) == ".0011..0.0011..0.0"
+}
+
+test "a frame can be empty, or one tick long" {
+  var timetable = Timetable.new(1)
+  expect chart(timetable, 3) == "..."
+  expect timetable.add(Window { partition: 4, start: 0, end: 1 })
+  expect chart(timetable, 3) == "444"
+}
+
+type Offset = Int where 0 <= it < 12
+
+test "it agrees with an owner written down for each tick" (wanted: List<(Offset, Offset)>) {
+  var timetable = Timetable.new(12), owners = List<Text>.filled(12, ".")
+  for i, (a, b) in wanted {
+    window = Window { partition: i % 10, start: min(a, b), end: max(a, b) + 1 }
+    is_free = owners[window.start..window.end].all(owner => owner == ".")
+    expect timetable.add(window) == is_free
+    if is_free {
+      for tick in window.start..window.end { owners[tick] = "{i % 10}" }
+    }
+  }
+
+  expect chart(timetable, 36) == owners.join("").repeat(3)
+}
