@@ -1,0 +1,90 @@
+// The storage of a queuing port: a ring of slots, each large enough for the longest message.
+
+pub type Queue {
+  pub readonly max_size: Size,
+  bytes: List<u8>,
+  sizes: List<Size>,  // The size of the message in each slot.
+  first: Size,        // The slot of the oldest message.
+  pub readonly count: Size,
+}
+  claim @first < @sizes.size and @count <= @sizes.size
+  claim @bytes.size == @sizes.size * @max_size
+  claim every size in @sizes { size <= @max_size }
+
+pub fn Queue.new(capacity: Size, max_size: Size) -> Queue {
+  require capacity > 0
+
+  claim result.count == 0 and result.capacity() == capacity and result.max_size == max_size
+
+  Queue {
+    max_size,
+    bytes: List.filled(capacity * max_size, u8(0)),
+    sizes: List.filled(capacity, Size(0)),
+    first: 0,
+    count: 0,
+  }
+}
+
+pub fn Queue.capacity(self) -> Size { @sizes.size }
+
+// Adds a message at the back. Returns false if the queue is full.
+pub fn Queue.push(edit self, message: [u8]) -> Bool {
+  require message.size <= @max_size
+
+  claim result == (old @count < @capacity())
+  claim if result { @count == old @count + 1 and @message(old @count) == message }
+  claim if not result { identical(self, old self) }
+  claim every i in 0..old @count { @message(i) == (old self).message(i) }
+  claim @max_size == old @max_size and @capacity() == (old self).capacity()
+  claim never panics
+
+  if @count == @sizes.size { return false }
+  slot = @slot(@count)
+  start = slot * @max_size
+  @bytes[start..start + message.size].copy_from(message)
+  @sizes[slot] = message.size
+  @count += 1
+  true
+}
+
+// Moves the oldest message to the start of `buffer`, and returns its size.
+pub fn Queue.pop(edit self, edit buffer: [u8]) -> Size? {
+  require buffer.size >= @max_size
+
+  claim (result is none) == (old @count == 0)
+  claim if result is some(size) {
+    size <= buffer.size and buffer[..size] == (old self).message(0) and @count == old @count - 1
+  } else {
+    identical(self, old self)
+  }
+
+  claim every i in 0..@count { @message(i) == (old self).message(i + 1) }
+  claim @max_size == old @max_size and @capacity() == (old self).capacity()
+  claim never panics
+
+  if @count == 0 { return none }
+  size = @sizes[@first]
+  start = @first * @max_size
+  buffer[..size].copy_from(@bytes[start..start + size])
+  @first = @slot(1)
+  @count -= 1
+  size
+}
+
+// Returns the slot that's this many places behind the oldest message.
+fn Queue.slot(self, position: Int) -> Int {
+  slot = @first + position
+  if slot < @sizes.size { slot } else { slot - @sizes.size }
+}
+
+// The message that has `position` older ones in front of it.
+pub spec fn Queue.message(self, position: Int) -> [u8] {
+  if not 0 <= position < @count { return [] }
+  slot = if @first + position < @sizes.size {
+    @first + position
+  } else {
+    @first + position - @sizes.size
+  }
+
+  @bytes[slot * @max_size..slot * @max_size + @sizes[slot]]
+}
