@@ -1,0 +1,27 @@
+const three_strikes: List<Action> = [:restart_task, :restart_partition, :stop_partition]
+
+fn actions(recovery: Recovery, times: [Tick]) -> List<Action> {
+  health = HealthTable.new(recovery)
+  var history = History {}
+  times.map(now => history.escalate(health, :task_failed, now))
+}
+
+test "repeated faults climb the ladder, and stay on its last rung" {
+  expect actions(Recovery { ladder: three_strikes }, [0, 0, 1_000_000, 1_000_001])
+    == three_strikes + [:stop_partition]
+}
+
+test "only a full quiet spell is forgiven" {
+  recovery = Recovery { ladder: three_strikes, forget_after: 10 }
+  expect actions(recovery, [0, 9, 18]) == three_strikes
+  expect actions(recovery, [0, 9, 19]) == [:restart_task, :restart_partition, :restart_task]
+}
+
+test "each kind of fault has its own row and its own count" {
+  var health = HealthTable.new(Recovery { ladder: three_strikes }), history = History {}
+  health.set(:bad_address, Recovery { ladder: [:stop_partition] })
+  expect history.escalate(health, :task_failed, 0) == :restart_task
+  expect history.escalate(health, :deadline_missed, 1) == :restart_task
+  expect history.escalate(health, :bad_address, 2) == :stop_partition
+  expect history.escalate(health, :task_failed, 3) == :restart_partition
+}
