@@ -2,10 +2,25 @@
 // fails with a fault and changes nothing.
 
 import ./health { Fault }
+import ./latest { Latest, Reading }
+import ./queue { Queue }
 import ./units { Tick }
 
 // A task has memory of its own, and memory that it shares with the rest of its partition.
 pub type Area = task | partition
+
+// These name ports. Knowing one gives a task no right to it.
+pub type SamplingPort { internal index: Size }
+pub type QueuingPort { internal index: Size }
+
+// What `send` did. A full queue isn't a fault, or a dead receiver could get its sender restarted.
+pub type Delivery = sent | full
+
+internal data SamplingChannel { writer: Size, readers: List<Size>, latest: Latest }
+internal data QueuingChannel { sender: Size, receiver: Size, queue: Queue }
+
+// Messages are kept here and not in a partition, which puts them out of a restart's reach.
+internal data Channels { sampling: List<SamplingChannel> = [], queuing: List<QueuingChannel> = [] }
 
 // It's unique so that a task can't keep a copy, and later act as another partition or undo a send.
 pub unique type Machine {
@@ -13,12 +28,13 @@ pub unique type Machine {
   // The steps that this job took before the present one.
   pub readonly steps_taken: Tick = 0,
   partition: Size = 0,
+  channels: Channels,
   // These are lent for one step, so no other task's memory is ever in the machine.
   task_memory: List<u8> = [],
   partition_memory: List<u8> = [],
 }
 
-internal fn Machine.new() -> Machine { Machine {} }
+internal fn Machine.new(take channels: Channels) -> Machine { Machine { channels } }
 
 // Says whose step comes next.
 internal fn Machine.enter(edit self, partition: Size, now: Tick, steps_taken: Tick) {
@@ -31,6 +47,48 @@ internal fn Machine.enter(edit self, partition: Size, now: Tick, steps_taken: Ti
 internal fn Machine.swap_memory(edit self, edit task: List<u8>, edit partition: List<u8>) {
   swap(edit @task_memory, edit task)
   swap(edit @partition_memory, edit partition)
+}
+
+// Replaces a sampling port's value, and stamps it with the present tick.
+pub fn Machine.write(edit self, port: SamplingPort, value: [u8]) fails Fault {
+  claim never panics
+
+  edit channel = @channels.sampling.get(port.index) else fail :bad_port
+  if channel.writer != @partition { fail :bad_port }
+  if value.size > channel.latest.max_size() { fail :bad_size }
+  channel.latest.write(value, @now)
+}
+
+// Copies a sampling port's value to the start of `buffer`. The buffer has to fit the port's longest
+// value, so that a writer can't cause a fault in a reader by what it writes.
+pub fn Machine.read(self, port: SamplingPort, edit buffer: [u8]) -> Reading fails Fault {
+  claim never panics
+
+  channel = @channels.sampling.get(port.index) else fail :bad_port
+  if not channel.readers.has(@partition) { fail :bad_port }
+  if buffer.size < channel.latest.max_size() { fail :bad_size }
+  channel.latest.read(edit buffer, @now)
+}
+
+// Adds a message to a queuing port. Once it's `:sent`, only the receiver can remove it.
+pub fn Machine.send(edit self, port: QueuingPort, message: [u8]) -> Delivery fails Fault {
+  claim never panics
+
+  edit channel = @channels.queuing.get(port.index) else fail :bad_port
+  if channel.sender != @partition { fail :bad_port }
+  if message.size > channel.queue.max_size { fail :bad_size }
+  if channel.queue.push(message) { :sent } else { :full }
+}
+
+// Moves a queuing port's oldest message to the start of `buffer`, and returns its size, or none if
+// the queue is empty. As with `read`, the buffer has to fit the port's longest message.
+pub fn Machine.receive(edit self, port: QueuingPort, edit buffer: [u8]) -> Size? fails Fault {
+  claim never panics
+
+  edit channel = @channels.queuing.get(port.index) else fail :bad_port
+  if channel.receiver != @partition { fail :bad_port }
+  if buffer.size < channel.queue.max_size { fail :bad_size }
+  channel.queue.pop(edit buffer)
 }
 
 // Fills `buffer` with the bytes that start at `address`.

@@ -1,5 +1,9 @@
 fn machine_with_memory(task: Size, partition: Size) -> Machine {
-  Machine { task_memory: List.filled(task, u8(0)), partition_memory: List.filled(partition, u8(0)) }
+  Machine {
+    channels: Channels {},
+    task_memory: List.filled(task, u8(0)),
+    partition_memory: List.filled(partition, u8(0)),
+  }
 }
 
 test "the two areas hold separate bytes" (value: Int) {
@@ -17,4 +21,54 @@ test "an access that leaves its area is a fault, and changes nothing" {
   expect machine.load_int(:task, address) fails :bad_address
   expect machine.load(:task, address, edit buffer) fails :bad_address
   expect machine.task_memory.all(byte => byte == 0)
+}
+
+const level = SamplingPort { index: 0 }
+const cues = QueuingPort { index: 0 }
+
+// Partition 0 writes to both ports, 1 reads both, and 2 may only read the level.
+fn machine_with_ports() -> Machine {
+  Machine.new(Channels {
+    sampling: [SamplingChannel { writer: 0, readers: [1, 2], latest: Latest.new(4, max_age: 3) }],
+    queuing: [QueuingChannel { sender: 0, receiver: 1, queue: Queue.new(1, max_size: 4) }],
+  })
+}
+
+test "values and messages cross from one partition to another" {
+  var machine = machine_with_ports(), buffer = [u8(0); 4]
+  machine.enter(0, now: 5, steps_taken: 0)
+  machine.write(level, "-23")
+  expect machine.send(cues, "Moi") == :sent and machine.send(cues, "Hei") == :full
+
+  machine.enter(1, now: 8, steps_taken: 0)
+  expect machine.read(level, edit buffer) == :fresh(3) and buffer[..3] == "-23".bytes
+  expect machine.receive(cues, edit buffer) == 3 and buffer[..3] == "Moi".bytes
+  expect machine.receive(cues, edit buffer) is none
+
+  machine.enter(2, now: 9, steps_taken: 0)
+  expect machine.read(level, edit buffer) == :stale(3)
+}
+
+test "a partition can use only its own end of a port" {
+  var machine = machine_with_ports(), buffer = [u8(0); 4]
+  expect machine.read(level, edit buffer) fails :bad_port
+  expect machine.receive(cues, edit buffer) fails :bad_port
+  expect machine.write(SamplingPort { index: 1 }, "") fails :bad_port
+
+  machine.enter(2, now: 0, steps_taken: 0)
+  expect machine.write(level, "") fails :bad_port
+  expect machine.send(cues, "") fails :bad_port
+  expect machine.receive(cues, edit buffer) fails :bad_port
+}
+
+test "a short buffer is a fault even if the message would fit, and doesn't cost the message" {
+  var machine = machine_with_ports(), buffer = [u8(0); 4]
+  expect machine.write(level, "12345") fails :bad_size
+  expect machine.send(cues, "12345") fails :bad_size
+  expect machine.send(cues, "1") == :sent
+
+  machine.enter(1, now: 0, steps_taken: 0)
+  expect machine.read(level, edit buffer[..3]) fails :bad_size
+  expect machine.receive(cues, edit buffer[..3]) fails :bad_size
+  expect machine.receive(cues, edit buffer) == 1
 }
