@@ -70,9 +70,16 @@ pub fn Dispatcher.count_step(edit self, task: Size) {
   job.steps_taken += 1
 }
 
-// Ends a task's job, finished or not, and waits for its first release at or after `resume_at`. The
-// releases stay on the task's own beat.
-pub fn Dispatcher.end_job(edit self, task: Size, resume_at: Tick) {
+// Ends a job that's done. The next is released one period after this one was.
+pub fn Dispatcher.finish_job(edit self, task: Size) {
+  edit job = @jobs[task]
+  job.steps_taken = 0
+  job.release += job.period
+}
+
+// Abandons a task's job, and waits for its first release at or after `resume_at`. The releases stay
+// on the task's own beat.
+pub fn Dispatcher.drop_job(edit self, task: Size, resume_at: Tick) {
   require task < @jobs.size
 
   spec before = old @jobs[task]
@@ -89,10 +96,7 @@ pub fn Dispatcher.end_job(edit self, task: Size, resume_at: Tick) {
 
   edit job = @jobs[task]
   job.steps_taken = 0
-  behind = resume_at - job.release
-  if behind > job.period {
-    job.release += behind.round_up(job.period)
-  } else if behind > 0 {
-    job.release += job.period  // The usual case needs no division.
+  if job.release < resume_at {
+    job.release += (resume_at - job.release).round_up(job.period)
   }
 }

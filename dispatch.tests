@@ -5,9 +5,9 @@ test "a job of higher priority cuts in as soon as it's released" {
   ])
 
   expect dispatcher.pick(0) is none and dispatcher.pick(1) == 1 and dispatcher.pick(2) == 0
-  dispatcher.end_job(0, resume_at: 3)
+  dispatcher.finish_job(0)
   expect dispatcher.pick(3) == 1
-  dispatcher.end_job(1, resume_at: 4)
+  dispatcher.finish_job(1)
   expect dispatcher.pick(10) is none and dispatcher.pick(11) == 1
 }
 
@@ -21,13 +21,13 @@ test "a task resumes on its own beat, however long it was away" {
   (resume_at, release) = each((0, 2), (2, 2), (3, 12), (12, 12), (13, 22), (1_002, 1_002))
   var dispatcher = Dispatcher.new([Job { period: 10, deadline: 10, release: 2 }])
   dispatcher.count_step(0)
-  dispatcher.end_job(0, resume_at)
+  dispatcher.drop_job(0, resume_at)
   expect dispatcher.jobs == [Job { period: 10, deadline: 10, release, steps_taken: 0 }]
 }
 
 test "the longest period still fits at the end of time" {
   var dispatcher =
     Dispatcher.new([Job { period: longest_span, deadline: longest_span, release: 1 }])
-  dispatcher.end_job(0, resume_at: last_tick)
+  dispatcher.drop_job(0, resume_at: last_tick)
   expect dispatcher.jobs[0].release == last_tick + 1 and not dispatcher.has_late_job(last_tick)
 }
