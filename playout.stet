@@ -1,3 +1,93 @@
 // A time-partitioning kernel for a simulated computer.
+//
+// Describe the partitions, windows, tasks and ports in a `Plan`, make a `Kernel` from it, and call
+// `tick` once for each tick of simulated time. README.md has a short example.
 
 pub module
+
+import ./health
+import ./latest
+import ./machine
+import ./partition { Partition }
+import ./plan
+import ./schedule { Schedule }
+import ./units
+
+pub type Tick = units.Tick
+pub type Span = units.Span
+
+// For planning.
+pub type Plan<Task: Plain> = plan.Plan<Task>
+pub type PlanError = plan.PlanError
+pub type Capacity = plan.Capacity
+pub type PartitionId = partition.PartitionId
+pub type SamplingPort = machine.SamplingPort
+pub type QueuingPort = machine.QueuingPort
+pub type Recovery = health.Recovery
+pub type Action = health.Action
+
+// For a task's code.
+pub type Machine = machine.Machine
+pub type Area = machine.Area
+pub type Delivery = machine.Delivery
+pub type Reading = latest.Reading
+pub type Progress = partition.Progress
+pub type Fault = health.Fault
+
+// For the host, which is the program that calls `tick`.
+pub type Incident<Task: Plain> = partition.Incident<Task>
+
+// Whose window a tick was in, if anyone's, and which task took a step, if any did.
+pub data Turn<Task: Plain> { at: Tick, partition: PartitionId?, task: Task? }
+
+pub type Kernel<Task: Plain> {
+  schedule: Schedule,
+  partitions: List<Partition<Task>>,
+  machine: Machine,
+}
+
+// Allocates all the memory that the kernel will ever use.
+pub fn Kernel.new(take plan: Plan<Task>) -> Kernel<Task> fails PlanError {
+  plan.check_windows()
+  partitions =
+    List.filled_by(plan.partitions.size, i => Partition.new(PartitionId.new(i), plan.partitions[i]))
+  Kernel {
+    schedule: Schedule.new(take plan.timetable),
+    partitions,
+    machine: Machine.new(take plan.channels),
+  }
+}
+
+// The tick that the next call of `tick` will run.
+pub fn Kernel.now(self) -> Tick { @schedule.now }
+
+// Runs one tick. If a partition owns it and has a job to do, `step` is called once, to do a tick's
+// worth of that task's work. A step that fails is a fault. `report` is told of each fault, after
+// the kernel has dealt with it.
+pub fn Kernel.tick(
+  edit self,
+  step: fn(Task, edit Machine) -> Progress fails Fault,
+  report: fn(Incident<Task>),
+) -> ignorable Turn<Task> {
+  now = @schedule.now
+  owner = @schedule.owner()
+  @schedule.advance()
+
+  index = owner else return Turn { at: now, partition: none, task: none }
+  task = @partitions[index].run(edit @machine, now, step, report)
+  Turn { at: now, partition: PartitionId.new(index), task }
+}
+
+pub fn Kernel.is_stopped(self, partition: PartitionId) -> Bool {
+  require partition.index < @partitions.size
+
+  @partitions[partition.index].is_stopped
+}
+
+// Restarts a partition, even a stopped one, and forgets its faults. This is for an operator who has
+// mended what was wrong.
+pub fn Kernel.restart(edit self, partition: PartitionId) {
+  require partition.index < @partitions.size
+
+  @partitions[partition.index].start_afresh(@schedule.now)
+}

@@ -1,0 +1,121 @@
+// These use the package as another program would.
+
+import playout {
+  Action, Fault, Incident, Kernel, Machine, PartitionId, Plan, Progress, QueuingPort, Reading,
+  Recovery, SamplingPort,
+}
+import sim
+import tasks
+
+type Role = producer | consumer
+
+// In each frame of six ticks, the producer has ticks 0 and 1, and the consumer has tick 3.
+type Studio {
+  kernel: Kernel<Role>,
+  source: PartitionId,
+  level: SamplingPort,
+  cues: QueuingPort,
+  incidents: List<Incident<Role>> = [],
+}
+
+fn Studio.new(ladder: [Action]) -> Studio {
+  var plan = Plan<Role>.new(frame: 6)
+  source = plan.add_partition(Recovery { ladder: copy ladder })
+  sink = plan.add_partition(Recovery { ladder: copy ladder })
+  plan.add_window(source, start: 0, length: 2)
+  plan.add_window(sink, start: 3, length: 1)
+  plan.add_task(source, :producer, period: 6)
+  plan.add_task(sink, :consumer, period: 6, offset: 3)
+  level = plan.add_sampling_port(source, [sink], max_size: 1, max_age: 9)
+  cues = plan.add_queuing_port(source, sink, max_size: 1, capacity: 3)
+  Studio { kernel: Kernel.new(plan), source, level, cues }
+}
+
+// Returns a digit for each tick in which a partition's task ran, '-' if it was idle, or else a dot.
+fn Studio.run(
+  edit self,
+  frames: Int,
+  step: fn(Role, edit Machine) -> Progress fails Fault,
+) -> Text {
+  var chart = ""
+  for _ in 0..6 * frames {
+    turn = @kernel.tick(step, incident => @incidents.push(incident))
+    chart.add(match turn.partition {
+      none => "."
+      some(partition) => if turn.task is none { "-" } else { "{partition.index}" }
+    })
+  }
+
+  chart
+}
+
+test "a task that never finishes is stopped, and nobody gains or loses a tick" {
+  var studio = Studio.new([:restart_task, :restart_partition, :stop_partition])
+  chart = studio.run(5, (role, edit _) => if role == :producer { :busy } else { :done })
+  expect chart == "00.1..00.1..00.1..--.1..--.1.."
+  expect studio.incidents.map(incident => (incident.at, incident.action))
+    == [(6, :restart_task), (12, :restart_partition), (18, :stop_partition)]
+  expect studio.kernel.is_stopped(studio.source)
+}
+
+test "a partition that the host restarts isn't blamed for the jobs that it missed" {
+  var studio = Studio.new([:stop_partition])
+  _ = studio.run(9, (role, edit _) => if role == :producer { fail :task_failed } else { :done })
+  studio.kernel.restart(studio.source)
+  expect studio.run(2, (_, edit _) => :done) == "0-.1..0-.1.."
+  expect studio.incidents.size == 1 and studio.kernel.now() == 66
+}
+
+test "messages outlive restarts at both ends, even one sent by the step that failed" {
+  action = each(Action.restart_task, Action.restart_partition)
+  var studio = Studio.new([action]), received = List<u8>()
+  cues = studio.cues
+  _ = studio.run(4, (role, edit machine) => {
+    if role == :producer {
+      expect (machine.send(cues, [u8(machine.now)]) == :sent) == (machine.now < 18)
+    }
+
+    fail :task_failed
+  })
+
+  studio.kernel.restart(studio.source)
+  _ = studio.run(1, (role, edit machine) => {
+    var buffer = [u8(0)]
+    while role == :consumer and machine.receive(cues, edit buffer) is not none {
+      received.push(buffer[0])
+    }
+
+    :done
+  })
+
+  expect received == [0, 6, 12]
+}
+
+test "a stopped writer's last value goes stale" {
+  var studio = Studio.new([:stop_partition]), readings = List<Reading>()
+  level = studio.level
+  _ = studio.run(3, (role, edit machine) => {
+    var buffer = [u8(0)]
+    if role == :producer {
+      machine.write(level, [7])
+      fail :task_failed
+    }
+
+    readings.push(machine.read(level, edit buffer))
+    :done
+  })
+
+  expect readings == [:fresh(1), :fresh(1), :stale(1)]
+}
+
+test "a panic inside tasks.isolated is one task's fault" {
+  sim.allow_panics(1)
+  var studio = Studio.new([:stop_partition])
+  chart = studio.run(2, (role, edit machine) => {
+    divisor = if role == :producer { 0 } else { machine.now }
+    _ = tasks.isolated(() => 100 / divisor) catch _ { fail Fault.task_failed }
+    :done
+  })
+
+  expect chart == "0-.1..--.1.."
+}
