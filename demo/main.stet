@@ -1,0 +1,148 @@
+// An evening's playout, in which the subtitles keep going wrong and the sound never notices.
+
+import playout {
+  Fault, Kernel, Machine, PartitionId, Plan, Progress, QueuingPort, Recovery, SamplingPort,
+}
+
+const frame = 20
+const line_size = 40
+
+table Role | letter: Char {
+  mixer    | 'S'
+  decoder  | 'T'
+  display  | 'M'
+}
+
+data Wiring { loudness: SamplingPort, heartbeat: SamplingPort, lines: QueuingPort }
+data Station { kernel: Kernel<Role>, wiring: Wiring, subtitles: PartitionId }
+
+fn Station.new() -> Station {
+  var plan = Plan<Role>.new(frame)
+
+  // Sound is never given up on. The others get three chances in any run of bad frames.
+  keep_trying = Recovery { ladder: [:restart_task, :restart_partition], forget_after: 50 * frame }
+  three_strikes = Recovery {
+    ..keep_trying,
+    ladder: [:restart_task, :restart_partition, :stop_partition],
+  }
+
+  sound = plan.add_partition(keep_trying)
+  subtitles = plan.add_partition(three_strikes)
+  monitoring = plan.add_partition(three_strikes)
+
+  plan.add_window(sound, start: 0, length: 4)
+  plan.add_window(subtitles, start: 4, length: 6)
+  plan.add_window(sound, start: 10, length: 4)
+  plan.add_window(monitoring, start: 14, length: 4)
+
+  plan.add_task(sound, :mixer, period: 10, deadline: 4, memory: 8)
+  plan.add_task(subtitles, :decoder, period: frame, offset: 4)
+  plan.add_task(monitoring, :display, period: frame, offset: 14)
+
+  wiring = Wiring {
+    loudness: plan.add_sampling_port(sound, [monitoring], max_size: 1, max_age: 10),
+    heartbeat: plan.add_sampling_port(subtitles, [monitoring], max_size: 0, max_age: 2 * frame),
+    lines: plan.add_queuing_port(subtitles, monitoring, max_size: line_size, capacity: 4),
+  }
+
+  Station { kernel: Kernel.new(plan), wiring, subtitles }
+}
+
+// A block of sound takes three ticks to mix. The count of blocks lives in the task's memory.
+fn mix(edit machine: Machine, wiring: Wiring) -> Progress {
+  if machine.steps_taken < 2 { return :busy }
+  blocks = machine.load_int(:task, 0) + 1
+  machine.store_int(:task, 0, blocks)
+  machine.write(wiring.loudness, [u8(22 + blocks % 3)])
+  :done
+}
+
+// What the subtitle feed brings in each frame.
+type Packet = lines(List<Text>) | corrupt_after(List<Text>) | endless
+
+const feed: List<Packet> = [
+  :lines(["Hyvää iltaa."]),
+  :corrupt_after(["Tässä ovat uutiset."]),
+  :endless,
+  :corrupt_after([]),
+  :corrupt_after(["Sää kylmenee.", "Lapissa sataa lunta."]),
+  :lines([]),
+  :lines([]),
+  :lines(["Pahoittelemme häiriötä."]),
+  :lines(["Hyvää yötä."]),
+]
+
+fn decode(edit machine: Machine, wiring: Wiring) -> Progress {
+  if machine.steps_taken < 1 { return :busy }
+  match feed[machine.now / frame] {
+    :endless => return :busy
+    :lines(lines) => send_lines(edit machine, wiring, lines)
+    :corrupt_after(lines) => {
+      send_lines(edit machine, wiring, lines)
+      fail Fault.task_failed
+    }
+  }
+
+  machine.write(wiring.heartbeat, "")
+  :done
+}
+
+fn send_lines(edit machine: Machine, wiring: Wiring, lines: [Text]) {
+  for line in lines {
+    if machine.send(wiring.lines, line) == :full { Log.line("the monitor missed a line") }
+  }
+}
+
+// Shows the state of the other two, and one line of subtitles.
+fn display(edit machine: Machine, wiring: Wiring, edit screen: Text) -> Progress {
+  var buffer = [u8(0); line_size]
+  screen.add(match machine.read(wiring.loudness, edit buffer) {
+    :fresh(_) => "-{buffer[0]} LUFS"
+    :stale(_) | :empty => "NO SOUND"
+  })
+
+  screen.add(match machine.read(wiring.heartbeat, edit buffer) {
+    :fresh(_) => "  text ok"
+    :stale(_) | :empty => "  NO TEXT"
+  })
+
+  if machine.receive(wiring.lines, edit buffer) is some(size) {
+    screen.add("  {buffer[..size].utf8_lossy()}")
+  }
+
+  :done
+}
+
+fn Station.play_frame(edit self) {
+  var chart = "", screen = "", incidents = List<Text>()
+  for _ in 0..frame {
+    turn = @kernel.tick(
+      (role, edit machine) => match role {
+        :mixer => mix(edit machine, @wiring)
+        :decoder => decode(edit machine, @wiring)
+        :display => display(edit machine, @wiring, edit screen)
+      },
+      it => incidents.push("tick {it.at}: {it.task.name} {it.fault.name}, so {it.action.name}"),
+    )
+
+    chart.push_char(turn.task?.letter else if turn.partition is none { ' ' } else { '.' })
+  }
+
+  Console.print("|{chart}|  {screen}")
+  for incident in incidents { Console.print("  ! {incident}") }
+}
+
+fn main() {
+  var station = Station.new()
+  Console.print(
+    "Each row is a frame. S is sound, T subtitles, M monitoring, and a dot an unused tick."
+  )
+  for number in 0..feed.size {
+    if number == 7 {
+      Console.print("  > the operator restarts the subtitles")
+      station.kernel.restart(station.subtitles)
+    }
+
+    station.play_frame()
+  }
+}
