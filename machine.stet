@@ -27,12 +27,18 @@ pub unique type Machine {
   pub readonly now: Tick = 0,
   // The steps that this job took before the present one.
   pub readonly steps_taken: Tick = 0,
-  partition: Size = 0,
-  channels: Channels,
+  internal readonly partition: Size = 0,
+  internal readonly channels: Channels,
   // These are lent for one step, so no other task's memory is ever in the machine.
   task_memory: List<u8> = [],
   partition_memory: List<u8> = [],
 }
+  // No call lets a task change the time or who it is, or disturb another partition's data.
+  claim every pub method except [enter] {
+    @now == old @now
+      and @partition == old @partition
+      and @channels.respect_others(old @channels, @partition)
+  }
 
 internal fn Machine.new(take channels: Channels) -> Machine { Machine { channels } }
 
@@ -51,6 +57,24 @@ internal fn Machine.swap_memory(edit self, edit task: List<u8>, edit partition: 
 
 // Replaces a sampling port's value, and stamps it with the present tick.
 pub fn Machine.write(edit self, port: SamplingPort, value: [u8]) fails Fault {
+  spec before = old @channels.sampling
+
+  claim succeeds
+    == (port.index < before.size
+      and before[port.index].writer == @partition
+      and value.size <= before[port.index].latest.max_size())
+  claim if succeeds {
+    latest = @channels.sampling[port.index].latest
+    latest.value() == value and latest.written_at == some(@now)
+  } else {
+    identical(@channels, old @channels)
+  }
+
+  claim every i in 0..before.size {
+    i == port.index or identical(@channels.sampling[i], before[i])
+  }
+
+  claim identical(@channels.queuing, old @channels.queuing)
   claim never panics
 
   edit channel = @channels.sampling.get(port.index) else fail :bad_port
@@ -62,6 +86,16 @@ pub fn Machine.write(edit self, port: SamplingPort, value: [u8]) fails Fault {
 // Copies a sampling port's value to the start of `buffer`. The buffer has to fit the port's longest
 // value, so that a writer can't cause a fault in a reader by what it writes.
 pub fn Machine.read(self, port: SamplingPort, edit buffer: [u8]) -> Reading fails Fault {
+  spec ports = @channels.sampling
+
+  claim succeeds
+    == (port.index < ports.size
+      and ports[port.index].readers.has(@partition)
+      and buffer.size >= ports[port.index].latest.max_size())
+  claim if succeeds {
+    ports[port.index].latest.is_reported_by(result, buffer, @now)
+  }
+
   claim never panics
 
   channel = @channels.sampling.get(port.index) else fail :bad_port
@@ -72,6 +106,28 @@ pub fn Machine.read(self, port: SamplingPort, edit buffer: [u8]) -> Reading fail
 
 // Adds a message to a queuing port. Once it's `:sent`, only the receiver can remove it.
 pub fn Machine.send(edit self, port: QueuingPort, message: [u8]) -> Delivery fails Fault {
+  spec before = old @channels.queuing
+
+  claim succeeds
+    == (port.index < before.size
+      and before[port.index].sender == @partition
+      and message.size <= before[port.index].queue.max_size)
+  claim if succeeds {
+    (result == :sent) == (before[port.index].queue.count < before[port.index].queue.capacity())
+  }
+
+  claim if succeeds and result == :sent {
+    queue = @channels.queuing[port.index].queue
+    queue.count == before[port.index].queue.count + 1 and queue.message(queue.count - 1) == message
+  } else {
+    identical(@channels, old @channels)
+  }
+
+  claim every i in 0..before.size { @channels.queuing[i].queue.extends(before[i].queue) }
+  claim every i in 0..before.size {
+    i == port.index or identical(@channels.queuing[i], before[i])
+  }
+
   claim never panics
 
   edit channel = @channels.queuing.get(port.index) else fail :bad_port
@@ -83,6 +139,28 @@ pub fn Machine.send(edit self, port: QueuingPort, message: [u8]) -> Delivery fai
 // Moves a queuing port's oldest message to the start of `buffer`, and returns its size, or none if
 // the queue is empty. As with `read`, the buffer has to fit the port's longest message.
 pub fn Machine.receive(edit self, port: QueuingPort, edit buffer: [u8]) -> Size? fails Fault {
+  spec before = old @channels.queuing
+
+  claim succeeds
+    == (port.index < before.size
+      and before[port.index].receiver == @partition
+      and buffer.size >= before[port.index].queue.max_size)
+  claim if succeeds { (result is none) == (before[port.index].queue.count == 0) }
+  claim if succeeds and result is some(size) {
+    was = before[port.index].queue
+    queue = @channels.queuing[port.index].queue
+    size <= buffer.size
+      and buffer[..size] == was.message(0)
+      and queue.count == was.count - 1
+      and every i in 0..queue.count { queue.message(i) == was.message(i + 1) }
+  } else {
+    identical(@channels, old @channels)
+  }
+
+  claim every i in 0..before.size {
+    i == port.index or identical(@channels.queuing[i], before[i])
+  }
+
   claim never panics
 
   edit channel = @channels.queuing.get(port.index) else fail :bad_port
@@ -130,4 +208,29 @@ fn Machine.memory(self, area: Area) -> edit List<u8> {
 
 fn check_range(memory: [u8], address: Int, size: Size) fails Fault {
   if not 0 <= address <= memory.size - size { fail :bad_address }
+}
+
+// Whether the ports could have come from `before` by the work of this partition alone. It can't
+// rewire a port, write in another's name, or remove or alter a message that waits for another.
+internal spec fn Channels.respect_others(self, before: Channels, partition: Int) -> Bool {
+  @sampling.size == before.sampling.size
+    and @queuing.size == before.queuing.size
+    and (every i in 0..@sampling.size {
+      @sampling[i].respects_others(before.sampling[i], partition)
+    })
+    and every i in 0..@queuing.size { @queuing[i].respects_others(before.queuing[i], partition) }
+}
+
+spec fn SamplingChannel.respects_others(self, before: SamplingChannel, partition: Int) -> Bool {
+  @writer == before.writer
+    and @readers == before.readers
+    and @latest.max_age == before.latest.max_age
+    and (@writer == partition or identical(@latest, before.latest))
+}
+
+spec fn QueuingChannel.respects_others(self, before: QueuingChannel, partition: Int) -> Bool {
+  @sender == before.sender
+    and @receiver == before.receiver
+    and (@receiver == partition or @queue.extends(before.queue))
+    and (@receiver == partition or @sender == partition or identical(@queue, before.queue))
 }

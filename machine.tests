@@ -53,7 +53,6 @@ test "a partition can use only its own end of a port" {
   var machine = machine_with_ports(), buffer = [u8(0); 4]
   expect machine.read(level, edit buffer) fails :bad_port
   expect machine.receive(cues, edit buffer) fails :bad_port
-  expect machine.write(SamplingPort { index: 1 }, "") fails :bad_port
 
   machine.enter(2, now: 0, steps_taken: 0)
   expect machine.write(level, "") fails :bad_port
@@ -71,4 +70,12 @@ test "a short buffer is a fault even if the message would fit, and doesn't cost 
   expect machine.read(level, edit buffer[..3]) fails :bad_size
   expect machine.receive(cues, edit buffer[..3]) fails :bad_size
   expect machine.receive(cues, edit buffer) == 1
+}
+
+test "a port that doesn't exist is a fault" {
+  var machine = machine_with_ports(), buffer = [u8(0); 4]
+  expect machine.write(SamplingPort { index: 1 }, "") fails :bad_port
+  expect machine.read(SamplingPort { index: 1 }, edit buffer) fails :bad_port
+  expect machine.send(QueuingPort { index: 1 }, "") fails :bad_port
+  expect machine.receive(QueuingPort { index: 1 }, edit buffer) fails :bad_port
 }

@@ -88,3 +88,8 @@ pub spec fn Queue.message(self, position: Int) -> [u8] {
 
   @bytes[slot * @max_size..slot * @max_size + @sizes[slot]]
 }
+
+// Whether every message of `before` is still here, unchanged and in the same place in line.
+pub spec fn Queue.extends(self, before: Queue) -> Bool {
+  @count >= before.count and every i in 0..before.count { @message(i) == before.message(i) }
+}
