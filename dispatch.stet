@@ -65,6 +65,8 @@ pub fn Dispatcher.is_late(self, task: Size, now: Tick) -> Bool {
 
 // Counts a step that left its job unfinished.
 pub fn Dispatcher.count_step(edit self, task: Size) {
+  require task < @jobs.size
+
   edit job = @jobs[task]
   if job.steps_taken == last_tick { clock_ran_out() }
   job.steps_taken += 1
@@ -72,6 +74,8 @@ pub fn Dispatcher.count_step(edit self, task: Size) {
 
 // Ends a job that's done. The next is released one period after this one was.
 pub fn Dispatcher.finish_job(edit self, task: Size) {
+  require task < @jobs.size and @jobs[task].release <= last_tick
+
   edit job = @jobs[task]
   job.steps_taken = 0
   job.release += job.period

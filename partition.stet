@@ -36,7 +36,7 @@ internal data PartitionPlan<Task: Plain> {
 type Member<Task: Plain> { task: Task, memory: List<u8>, history: History = History {} }
 
 internal type Partition<Task: Plain> {
-  id: PartitionId,
+  pub readonly id: PartitionId,
   health: HealthTable,
   memory: List<u8>,
   members: List<Member<Task>>,  // These are in the same order as the dispatcher's jobs.
@@ -46,6 +46,8 @@ internal type Partition<Task: Plain> {
   claim @members.size == @dispatcher.jobs.size
 
 internal fn Partition.new(id: PartitionId, plan: PartitionPlan<Task>) -> Partition<Task> {
+  claim result.id == id and not result.is_stopped
+
   var tasks = copy plan.tasks
   tasks.sort_with((a, b) => a.priority > b.priority)
   Partition {
@@ -67,9 +69,20 @@ internal fn Partition.run(
 ) -> Task? {
   require now < last_tick
 
+  claim @id == old @id
+  claim if old @is_stopped {
+    result is none and identical(self, old self) and identical(machine, old machine)
+  }
+
+  claim if result is some(task) {
+    any member in old @members { identical(member.task, task) }
+  }
+
   if @is_stopped { return none }
   if @dispatcher.has_late_job(now) {
     for i in 0..@members.size {
+      invariant @members.size == old @members.size
+
       if not @dispatcher.is_late(i, now) { continue }
       report(@recover(i, :deadline_missed, now, resume_at: now))
       if @is_stopped { return none }
@@ -102,6 +115,24 @@ fn Partition.recover(
   now: Tick,
   resume_at: Tick,
 ) -> Incident<Task> {
+  require i < @members.size
+
+  spec row = old @health.row(fault)
+  spec earlier = old @members[i].history.remembered(row, fault, now)
+
+  claim @members.size == old @members.size
+  claim result.action == row.ladder[min(earlier, row.ladder.size - 1)]
+  claim @is_stopped == (old @is_stopped or result.action == :stop_partition)
+  claim if result.action == :restart_task {
+    @is_task_reset(i, resume_at) and @memory == old @memory and every j in 0..@members.size {
+      j == i
+        or (identical(@members[j], old @members[j])
+          and @dispatcher.jobs[j] == old @dispatcher.jobs[j])
+    }
+  }
+
+  claim if result.action == :restart_partition { @is_reset(resume_at) }
+
   action = @members[i].history.escalate(@health, fault, now)
   match action {
     :restart_task => @restart_task(i, resume_at)
@@ -118,13 +149,30 @@ fn Partition.restart_task(edit self, i: Size, resume_at: Tick) {
 }
 
 fn Partition.restart(edit self, resume_at: Tick) {
+  claim @is_reset(resume_at) and @members.size == old @members.size
+
   @memory.fill(0)
   for i in 0..@members.size { @restart_task(i, resume_at) }
 }
 
 // Restarts the partition at the host's request, even if it's stopped, and forgets its faults.
 internal fn Partition.start_afresh(edit self, now: Tick) {
+  claim @is_reset(now) and not @is_stopped and @id == old @id
+
   @restart(resume_at: now)
   for edit member in @members { member.history = History {} }
   @is_stopped = false
+}
+
+// Whether all the partition's memory is zero, and every task is waiting for a whole new job.
+internal spec fn Partition.is_reset(self, resume_at: Int) -> Bool {
+  (every byte in @memory { byte == 0 })
+    and every i in 0..@members.size { @is_task_reset(i, resume_at) }
+}
+
+spec fn Partition.is_task_reset(self, i: Int, resume_at: Int) -> Bool {
+  job = @dispatcher.jobs[i]
+  job.steps_taken == 0
+    and job.release >= resume_at
+    and every byte in @members[i].memory { byte == 0 }
 }

@@ -34,10 +34,11 @@ pub type Capacity = Size where it >= 1
 // `Task` is your own name for a task, usually a variant. The kernel hands it back to say whose step
 // it is.
 pub type Plan<Task: Plain> {
-  internal timetable: Timetable,
-  internal partitions: List<PartitionPlan<Task>> = [],
-  internal channels: Channels = Channels {},
+  internal readonly timetable: Timetable,
+  internal readonly partitions: List<PartitionPlan<Task>> = [],
+  internal readonly channels: Channels = Channels {},
 }
+  claim every window in @timetable.windows { window.partition < @partitions.size }
 
 // Starts a plan whose windows repeat every `frame` ticks.
 pub fn Plan.new(frame: Span) -> Plan<Task> { Plan { timetable: Timetable.new(frame) } }
@@ -58,6 +59,15 @@ pub fn Plan.set_recovery(edit self, partition: PartitionId, fault: Fault, recove
 // Gives a partition `length` ticks of every frame, beginning `start` ticks into it.
 pub fn Plan.add_window(edit self, partition: PartitionId, start: Size, length: Span)
     fails PlanError {
+  claim if succeeds {
+    is_permutation(
+      @timetable.windows,
+      old @timetable.windows + [Window { partition: partition.index, start, end: start + length }],
+    )
+  } else {
+    @timetable.windows == old @timetable.windows
+  }
+
   index = @index_of(partition)
   if start + length > @timetable.frame { fail :window_outside_frame }
   window = Window { partition: index, start, end: start + length }

@@ -41,21 +41,23 @@ pub type Incident<Task: Plain> = partition.Incident<Task>
 pub data Turn<Task: Plain> { at: Tick, partition: PartitionId?, task: Task? }
 
 pub type Kernel<Task: Plain> {
-  schedule: Schedule,
-  partitions: List<Partition<Task>>,
-  machine: Machine,
+  internal readonly schedule: Schedule,
+  internal readonly partitions: List<Partition<Task>>,
+  internal readonly machine: Machine,
 }
+  claim every window in @schedule.timetable.windows { window.partition < @partitions.size }
+  claim every i, each in @partitions { each.id.index == i }
 
 // Allocates all the memory that the kernel will ever use.
 pub fn Kernel.new(take plan: Plan<Task>) -> Kernel<Task> fails PlanError {
+  claim if succeeds {
+    result.now() == 0 and identical(result.schedule.timetable, old plan.timetable)
+  }
+
   plan.check_windows()
   partitions =
     List.filled_by(plan.partitions.size, i => Partition.new(PartitionId.new(i), plan.partitions[i]))
-  Kernel {
-    schedule: Schedule.new(take plan.timetable),
-    partitions,
-    machine: Machine.new(take plan.channels),
-  }
+  Kernel { schedule: Schedule.new(plan.timetable), partitions, machine: Machine.new(plan.channels) }
 }
 
 // The tick that the next call of `tick` will run.
@@ -69,6 +71,23 @@ pub fn Kernel.tick(
   step: fn(Task, edit Machine) -> Progress fails Fault,
   report: fn(Incident<Task>),
 ) -> ignorable Turn<Task> {
+  spec timetable = old @schedule.timetable
+
+  // Whose tick this is depends on the clock and the timetable alone, and no task can change those.
+  claim every index: Size {
+    (result.partition?.index == some(index)) == timetable.gives(old @now(), index)
+  }
+
+  claim result.at == old @now()
+    and @now() == old @now() + 1
+    and identical(@schedule.timetable, timetable)
+
+  // Nothing happens to a partition outside its windows, or once it's stopped.
+  claim @partitions.size == old @partitions.size
+  claim every i, before in old @partitions {
+    if before.is_stopped or not timetable.gives(old @now(), i) { identical(@partitions[i], before) }
+  }
+
   now = @schedule.now
   owner = @schedule.owner()
   @schedule.advance()
@@ -88,6 +107,13 @@ pub fn Kernel.is_stopped(self, partition: PartitionId) -> Bool {
 // mended what was wrong.
 pub fn Kernel.restart(edit self, partition: PartitionId) {
   require partition.index < @partitions.size
+
+  claim identical(@schedule, old @schedule) and identical(@machine, old @machine)
+  claim every i, before in old @partitions {
+    i == partition.index or identical(@partitions[i], before)
+  }
+
+  claim @partitions[partition.index].is_reset(@now()) and not @is_stopped(partition)
 
   @partitions[partition.index].start_afresh(@schedule.now)
 }

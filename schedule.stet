@@ -54,6 +54,8 @@ pub type Schedule {
   claim every i, window in @timetable.windows { (i < @next) == (window.end <= @offset) }
 
 pub fn Schedule.new(take timetable: Timetable) -> Schedule {
+  claim result.now == 0 and identical(result.timetable, old timetable)
+
   Schedule { timetable, now: 0, offset: 0, next: 0 }
 }
 

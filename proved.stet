@@ -1,0 +1,93 @@
+// Laws about whole ticks. This file is only here for its proofs, and the package's users can't
+// import it.
+
+import ./machine { Area, Machine, QueuingPort, SamplingPort }
+import ./playout { Fault, Kernel, PartitionId, Progress }
+import ./schedule { clock_ran_out }
+
+// Everything that a task can ask of the machine, with any arguments. `read`, `load` and `load_int`
+// can't edit it.
+pub type Call =
+  | write(SamplingPort, List<u8>)
+  | read(SamplingPort)
+  | send(QueuingPort, List<u8>)
+  | receive(QueuingPort)
+  | store(Area, Int, List<u8>)
+  | load(Area, Int)
+  | store_int(Area, Int, Int)
+  | load_int(Area, Int)
+
+pub type Ending = returns(Progress) | gives_up(Fault)
+
+// A tick in which the task makes any calls at all, and then ends in any way. Each fault may restart
+// or stop its partition, as any health table says.
+pub fn any_tick(edit kernel: Kernel<Int>, calls: [Call], edit buffer: [u8], ending: Ending) {
+  spec before = old kernel.machine.channels
+  spec timetable = old kernel.schedule.timetable
+
+  // A message that has been delivered stays, unless this is the receiver's own tick.
+  claim every i, channel in before.queuing {
+    timetable.gives(old kernel.now(), channel.receiver)
+      or kernel.machine.channels.queuing[i].queue.extends(channel.queue)
+  }
+
+  // A value and its time stamp stay, unless this is the writer's own tick.
+  claim every i, channel in before.sampling {
+    timetable.gives(old kernel.now(), channel.writer)
+      or identical(kernel.machine.channels.sampling[i].latest, channel.latest)
+  }
+
+  // The kernel itself never touches a port, whatever it restarts.
+  claim if calls.is_empty() { identical(kernel.machine.channels, before) }
+
+  // Tasks stamp and age values by the kernel's own clock, and act as the owner of the tick.
+  claim before make_call(machine, _, _) {
+    machine.now == old kernel.now() and timetable.gives(machine.now, machine.partition)
+  }
+
+  claim never allocates
+  claim never frees
+  claim never panics except [clock_ran_out]
+  claim terminates
+
+  kernel.tick(
+    (_, edit machine) => {
+      spec entered = machine
+      for call in calls {
+        invariant machine.now == entered.now and machine.partition == entered.partition
+        invariant machine.channels.respect_others(entered.channels, entered.partition)
+
+        make_call(edit machine, call, edit buffer)
+      }
+
+      match ending {
+        :returns(progress) => progress
+        :gives_up(fault) => fail fault
+      }
+    },
+    _ => {},
+  )
+}
+
+fn make_call(edit machine: Machine, call: Call, edit buffer: [u8]) fails Fault {
+  match call {
+    :write(port, value) => machine.write(port, value)
+    :read(port) => _ = machine.read(port, edit buffer)
+    :send(port, message) => _ = machine.send(port, message)
+    :receive(port) => _ = machine.receive(port, edit buffer)
+    :store(area, address, bytes) => machine.store(area, address, bytes)
+    :load(area, address) => machine.load(area, address, edit buffer)
+    :store_int(area, address, value) => machine.store_int(area, address, value)
+    :load_int(area, address) => _ = machine.load_int(area, address)
+  }
+}
+
+pub fn any_restart(edit kernel: Kernel<Int>, partition: PartitionId) {
+  require partition.index < kernel.partitions.size
+
+  claim never allocates
+  claim never frees
+  claim never panics
+
+  kernel.restart(partition)
+}
