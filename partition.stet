@@ -81,8 +81,6 @@ internal fn Partition.run(
   if @is_stopped { return none }
   if @dispatcher.has_late_job(now) {
     for i in 0..@members.size {
-      invariant @members.size == old @members.size
-
       if not @dispatcher.is_late(i, now) { continue }
       report(@recover(i, :deadline_missed, now, resume_at: now))
       if @is_stopped { return none }

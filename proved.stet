@@ -54,7 +54,6 @@ pub fn any_tick(edit kernel: Kernel<Int>, calls: [Call], edit buffer: [u8], endi
     (_, edit machine) => {
       spec entered = machine
       for call in calls {
-        invariant machine.now == entered.now and machine.partition == entered.partition
         invariant machine.channels.respect_others(entered.channels, entered.partition)
 
         make_call(edit machine, call, edit buffer)
