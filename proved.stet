@@ -24,10 +24,11 @@ pub type Ending = returns(Progress) | gives_up(Fault)
 pub fn any_tick(edit kernel: Kernel<Int>, calls: [Call], edit buffer: [u8], ending: Ending) {
   spec before = old kernel.machine.channels
   spec timetable = old kernel.schedule.timetable
+  spec receives = calls.any(call => call is :receive(_))
 
-  // A message that has been delivered stays, unless this is the receiver's own tick.
+  // A message that has been delivered stays, unless the receiver asks for it in its own tick.
   claim every i, channel in before.queuing {
-    timetable.gives(old kernel.now(), channel.receiver)
+    (receives and timetable.gives(old kernel.now(), channel.receiver))
       or kernel.machine.channels.queuing[i].queue.extends(channel.queue)
   }
 
@@ -55,6 +56,9 @@ pub fn any_tick(edit kernel: Kernel<Int>, calls: [Call], edit buffer: [u8], endi
       spec entered = machine
       for call in calls {
         invariant machine.channels.respect_others(entered.channels, entered.partition)
+        invariant receives or every i, channel in entered.channels.queuing {
+          machine.channels.queuing[i].queue.extends(channel.queue)
+        }
 
         make_call(edit machine, call, edit buffer)
       }
