@@ -91,10 +91,11 @@ These hold for any timetable, any health table, and steps that make any calls of
 - A port call is refused exactly when the partition lacks that end of the port, or a size is wrong. A full queue isn't a fault for the sender.
 - Recovering from a fault takes the ladder's action for the task's count of such faults, and a restart leaves zeroed memory.
 - In a tick or a restart, the kernel allocates nothing, frees nothing and doesn't panic, short of 2^62 ticks.
-- A window switch, which is moving the clock on and finding the tick's owner, does a fixed amount of work. Finding late jobs and zeroing memory take longer in a larger partition, and are done in that partition's own ticks.
 
 ## What's only tested
 Random systems with random faults are compared with a plain model (tests/model.tests). That's what checks that ports, tasks and ladders are built as the plan describes, that a step runs the right task and sees the right memory, that loads and stores give the right bytes, and that every fault is noticed and reported.
+
+A window switch takes constant time: moving the clock on and finding the tick's owner have no loop. That's tested and timed on very large timetables. Finding late jobs and zeroing memory take longer in a larger partition, and are done in that partition's own ticks.
 
 Numbers outside their types' ranges, such as a period of 0, and an empty ladder are the caller's mistakes, and panic at run time while the plan is being built. So does asking a kernel about a partition number that it doesn't have. A plan that needs more memory than there is ends the program at startup.
 

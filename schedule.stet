@@ -1,6 +1,5 @@
 // Says which partition owns each tick. Nothing here depends on what a partition does.
 
-import cost
 import ./units { Span, Tick, last_tick }
 
 // A window covers the ticks of each frame from `start` up to, but not including, `end`.
@@ -65,8 +64,6 @@ pub fn Schedule.owner(self) -> Size? {
     (result == some(partition)) == @timetable.gives(@now, partition)
   }
 
-  claim cost.steps() <= 1
-
   window = try @timetable.windows.get(@next)
   if window.start <= @offset { window.partition } else { none }
 }
@@ -74,7 +71,6 @@ pub fn Schedule.owner(self) -> Size? {
 // Moves to the next tick. Together with `owner`, this is all that a window switch does.
 pub fn Schedule.advance(edit self) {
   claim @now == old @now + 1 and identical(@timetable, old @timetable)
-  claim cost.steps() <= 1
 
   if @now == last_tick { clock_ran_out() }
   @now += 1

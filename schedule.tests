@@ -39,3 +39,14 @@ test "it agrees with an owner written down for each tick" (wanted: List<(Offset,
 
   expect chart(timetable, 36) == owners.join("").repeat(3)
 }
+
+// A switch that scanned the timetable would take billions of steps here, and run out of time.
+test "switching stays quick among very many windows" {
+  count = 200_000
+  windows = List.filled_by(count, i => Window { partition: i, start: i, end: i + 1 })
+  var schedule = Schedule.new(Timetable { frame: count, windows })
+  for tick in 0..2 * count {
+    expect schedule.owner() == tick % count
+    schedule.advance()
+  }
+}
