@@ -18,6 +18,7 @@
 - Only a quiet spell or the host's `restart` clears a task's count of faults. A restart by the health table doesn't.
 - What a step wrote or sent before its fault stays done.
 - A task may catch a refused call and carry on. The call changed nothing, and there's no fault.
+- A step can run a kernel of its own, but that kernel's steps can't edit the outer machine. The compiler refuses it.
 - A stopped partition's queues fill up, and then their senders get `:full`. Nothing is dropped.
 - A plan is refused if a window overlaps another or crosses the end of the frame, if a deadline is longer than its period, or if a partition has tasks but no window. Whether the jobs fit in their windows isn't checked beforehand.
 - Partitions and ports are known by number, so one from another plan is only refused if this plan has none with that number.

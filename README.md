@@ -90,7 +90,7 @@ These hold for any timetable, any health table, and steps that make any calls of
 - Messages come out whole, once and in order. Only the receiver's own calls remove one, and no restart or stop changes any port.
 - A port call is refused exactly when the partition lacks that end of the port, or a size is wrong. A full queue isn't a fault for the sender.
 - Recovering from a fault takes the ladder's action for the task's count of such faults, and a restart leaves zeroed memory.
-- In a tick or a restart, the kernel allocates nothing, frees nothing and doesn't panic, short of 2^62 ticks.
+- In a tick or a restart, the kernel allocates nothing and doesn't panic, short of 2^62 ticks. No call of the machine, recovery or restart frees anything.
 
 ## What's only tested
 Random systems with random faults are compared with a plain model (tests/model.tests). That's what checks that ports, tasks and ladders are built as the plan describes, that a step runs the right task and sees the right memory, that loads and stores give the right bytes, and that every fault is noticed and reported.

@@ -22,37 +22,65 @@ internal data QueuingChannel { sender: Size, receiver: Size, queue: Queue }
 // Messages are kept here and not in a partition, which puts them out of a restart's reach.
 internal data Channels { sampling: List<SamplingChannel> = [], queuing: List<QueuingChannel> = [] }
 
+// A machine is only the kernel's loan to one step. A closure that's given a `check` can't edit
+// another that it has captured, so a step can't trade its machine for a second kernel's.
+check Loan {}
+
 // It's unique so that a task can't keep a copy, and later act as another partition or undo a send.
+// That and the loan leave a step with nothing but the methods (test/misuse.sh).
 pub unique type Machine {
-  pub readonly now: Tick = 0,
+  pub readonly now: Tick,
   // The steps that this job took before the present one.
-  pub readonly steps_taken: Tick = 0,
-  internal readonly partition: Size = 0,
-  internal readonly channels: Channels,
+  pub readonly steps_taken: Tick,
+  internal readonly partition: Size,
   // These are lent for one step, so no other task's memory is ever in the machine.
-  task_memory: List<u8> = [],
-  partition_memory: List<u8> = [],
+  internal readonly channels: Channels,
+  task_memory: List<u8>,
+  partition_memory: List<u8>,
+  _loan: Loan,
 }
   // No call lets a task change the time or who it is, or disturb another partition's data.
-  claim every pub method except [enter] {
+  claim every pub method {
     @now == old @now
       and @partition == old @partition
       and @channels.respect_others(old @channels, @partition)
   }
 
-internal fn Machine.new(take channels: Channels) -> Machine { Machine { channels } }
-
-// Says whose step comes next.
-internal fn Machine.enter(edit self, partition: Size, now: Tick, steps_taken: Tick) {
-  @partition = partition
-  @now = now
-  @steps_taken = steps_taken
+// Moves the ports and a task's memory into a machine for one step, without copying them. The kernel
+// doesn't keep a machine between steps, or it would hold a `check` too, and its host couldn't store
+// it.
+internal fn Machine.lend(
+  partition: Size,
+  now: Tick,
+  steps_taken: Tick,
+  edit channels: Channels,
+  edit task_memory: List<u8>,
+  edit partition_memory: List<u8>,
+) -> Machine {
+  Machine {
+    now,
+    steps_taken,
+    partition,
+    channels: replace(edit channels, Channels {}),
+    task_memory: replace(edit task_memory, []),
+    partition_memory: replace(edit partition_memory, []),
+    _loan: Loan {},
+  }
 }
 
-// Lends a task's memory to the machine, without copying it. A second call takes it back.
-internal fn Machine.swap_memory(edit self, edit task: List<u8>, edit partition: List<u8>) {
-  swap(edit @task_memory, edit task)
-  swap(edit @partition_memory, edit partition)
+// Ends the step. All that this drops is the empty lists that `lend` left behind.
+internal fn Machine.give_back(
+  take self,
+  edit channels: Channels,
+  edit task_memory: List<u8>,
+  edit partition_memory: List<u8>,
+) {
+  proved require channels.sampling.is_empty() and channels.queuing.is_empty()
+  proved require task_memory.is_empty() and partition_memory.is_empty()
+
+  channels = take @channels
+  task_memory = take @task_memory
+  partition_memory = take @partition_memory
 }
 
 // Replaces a sampling port's value, and stamps it with the present tick.

@@ -1,9 +1,10 @@
+fn new_machine(take channels: Channels, task: Size, partition: Size) -> Machine {
+  var task_memory = List.filled(task, u8(0)), partition_memory = List.filled(partition, u8(0))
+  Machine.lend(0, 0, 0, edit channels, edit task_memory, edit partition_memory)
+}
+
 fn machine_with_memory(task: Size, partition: Size) -> Machine {
-  Machine {
-    channels: Channels {},
-    task_memory: List.filled(task, u8(0)),
-    partition_memory: List.filled(partition, u8(0)),
-  }
+  new_machine(Channels {}, task, partition)
 }
 
 test "the two areas hold separate bytes" (value: Int) {
@@ -28,24 +29,32 @@ const cues = QueuingPort { index: 0 }
 
 // Partition 0 writes to both ports, 1 reads both, and 2 may only read the level.
 fn machine_with_ports() -> Machine {
-  Machine.new(Channels {
+  channels = Channels {
     sampling: [SamplingChannel { writer: 0, readers: [1, 2], latest: Latest.new(4, max_age: 3) }],
     queuing: [QueuingChannel { sender: 0, receiver: 1, queue: Queue.new(1, max_size: 4) }],
-  })
+  }
+
+  new_machine(channels, task: 0, partition: 0)
+}
+
+// Goes on to another partition's step.
+fn Machine.enter(edit self, partition: Size, now: Tick) {
+  @partition = partition
+  @now = now
 }
 
 test "values and messages cross from one partition to another" {
   var machine = machine_with_ports(), buffer = [u8(0); 4]
-  machine.enter(0, now: 5, steps_taken: 0)
+  machine.enter(0, now: 5)
   machine.write(level, "-23")
   expect machine.send(cues, "Moi") == :sent and machine.send(cues, "Hei") == :full
 
-  machine.enter(1, now: 8, steps_taken: 0)
+  machine.enter(1, now: 8)
   expect machine.read(level, edit buffer) == :fresh(3) and buffer[..3] == "-23".bytes
   expect machine.receive(cues, edit buffer) == 3 and buffer[..3] == "Moi".bytes
   expect machine.receive(cues, edit buffer) is none
 
-  machine.enter(2, now: 9, steps_taken: 0)
+  machine.enter(2, now: 9)
   expect machine.read(level, edit buffer) == :stale(3)
 }
 
@@ -54,7 +63,7 @@ test "a partition can use only its own end of a port" {
   expect machine.read(level, edit buffer) fails :bad_port
   expect machine.receive(cues, edit buffer) fails :bad_port
 
-  machine.enter(2, now: 0, steps_taken: 0)
+  machine.enter(2, now: 0)
   expect machine.write(level, "") fails :bad_port
   expect machine.send(cues, "") fails :bad_port
   expect machine.receive(cues, edit buffer) fails :bad_port
@@ -66,7 +75,7 @@ test "a short buffer is a fault even if the message would fit, and doesn't cost 
   expect machine.send(cues, "12345") fails :bad_size
   expect machine.send(cues, "1") == :sent
 
-  machine.enter(1, now: 0, steps_taken: 0)
+  machine.enter(1, now: 0)
   expect machine.read(level, edit buffer[..3]) fails :bad_size
   expect machine.receive(cues, edit buffer[..3]) fails :bad_size
   expect machine.receive(cues, edit buffer) == 1

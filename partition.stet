@@ -2,7 +2,7 @@
 
 import ./dispatch { Dispatcher, Job }
 import ./health { Action, Fault, HealthTable, History }
-import ./machine { Machine }
+import ./machine { Channels, Machine }
 import ./units { Tick, last_tick }
 
 // Partitions are numbered from 0, in the order they were added to their plan.
@@ -62,7 +62,7 @@ internal fn Partition.new(id: PartitionId, plan: PartitionPlan<Task>) -> Partiti
 // Spends one of the partition's own ticks, and returns the task that took a step in it.
 internal fn Partition.run(
   edit self,
-  edit machine: Machine,
+  edit channels: Channels,
   now: Tick,
   step: fn(Task, edit Machine) -> Progress fails Fault,
   report: fn(Incident<Task>),
@@ -71,7 +71,7 @@ internal fn Partition.run(
 
   claim @id == old @id
   claim if old @is_stopped {
-    result is none and identical(self, old self) and identical(machine, old machine)
+    result is none and identical(self, old self) and identical(channels, old channels)
   }
 
   claim if result is some(task) {
@@ -88,15 +88,16 @@ internal fn Partition.run(
   }
 
   i = try @dispatcher.pick(now)
-  machine.enter(@id.index, now, @dispatcher.jobs[i].steps_taken)
-  machine.swap_memory(edit @members[i].memory, edit @memory)
+  steps_taken = @dispatcher.jobs[i].steps_taken
+  var machine =
+    Machine.lend(@id.index, now, steps_taken, edit channels, edit @members[i].memory, edit @memory)
   progress = step(@members[i].task, edit machine) catch fault {
-    machine.swap_memory(edit @members[i].memory, edit @memory)
+    machine.give_back(edit channels, edit @members[i].memory, edit @memory)
     report(@recover(i, fault, now, resume_at: now + 1))
     return @members[i].task
   }
 
-  machine.swap_memory(edit @members[i].memory, edit @memory)
+  machine.give_back(edit channels, edit @members[i].memory, edit @memory)
   match progress {
     :busy => @dispatcher.count_step(i)
     :done => @dispatcher.finish_job(i)
@@ -130,6 +131,7 @@ fn Partition.recover(
   }
 
   claim if result.action == :restart_partition { @is_reset(resume_at) }
+  claim never frees
 
   action = @members[i].history.escalate(@health, fault, now)
   match action {

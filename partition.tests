@@ -2,7 +2,7 @@ import ./health { Recovery }
 import ./machine { Area, Channels }
 
 // Two tasks, 'a' and 'b', that are each released every four ticks. 'a' has the higher priority.
-type Rig { partition: Partition<Char>, machine: Machine, now: Tick = 0, log: List<Text> = [] }
+type Rig { partition: Partition<Char>, channels: Channels, now: Tick = 0, log: List<Text> = [] }
 
 fn Rig.new(ladder: [Action]) -> Rig {
   first_job = Job { period: 4, deadline: 4, release: 0 }
@@ -15,7 +15,7 @@ fn Rig.new(ladder: [Action]) -> Rig {
     ],
   }
 
-  Rig { partition: Partition.new(PartitionId.new(0), plan), machine: Machine.new(Channels {}) }
+  Rig { partition: Partition.new(PartitionId.new(0), plan), channels: Channels {} }
 }
 
 // Each step counts itself in both areas, and then does what the script says for its tick: 'x' is a
@@ -24,7 +24,7 @@ fn Rig.play(edit self, script: Str) -> Text {
   var ran = "", log = List<Text>()
   for order in script.chars {
     task = @partition.run(
-      edit @machine,
+      edit @channels,
       @now,
       (_, edit machine) => {
         for area in Area.all { machine.store_int(area, 0, machine.load_int(area, 0) + 1) }

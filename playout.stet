@@ -7,7 +7,7 @@ pub module
 
 import ./health
 import ./latest
-import ./machine
+import ./machine { Channels }
 import ./partition { Partition }
 import ./plan
 import ./schedule { Schedule }
@@ -40,10 +40,10 @@ pub type Incident<Task: Plain> = partition.Incident<Task>
 // Whose window a tick was in, if anyone's, and which task took a step, if any did.
 pub data Turn<Task: Plain> { at: Tick, partition: PartitionId?, task: Task? }
 
-pub type Kernel<Task: Plain> {
+pub unique type Kernel<Task: Plain> {
   internal readonly schedule: Schedule,
   internal readonly partitions: List<Partition<Task>>,
-  internal readonly machine: Machine,
+  internal readonly channels: Channels,
 }
   claim every window in @schedule.timetable.windows { window.partition < @partitions.size }
   claim every i, each in @partitions { each.id.index == i }
@@ -57,7 +57,7 @@ pub fn Kernel.new(take plan: Plan<Task>) -> Kernel<Task> fails PlanError {
   plan.check_windows()
   partitions =
     List.filled_by(plan.partitions.size, i => Partition.new(PartitionId.new(i), plan.partitions[i]))
-  Kernel { schedule: Schedule.new(plan.timetable), partitions, machine: Machine.new(plan.channels) }
+  Kernel { schedule: Schedule.new(plan.timetable), partitions, channels: plan.channels }
 }
 
 // The tick that the next call of `tick` will run.
@@ -93,7 +93,7 @@ pub fn Kernel.tick(
   @schedule.advance()
 
   index = owner else return Turn { at: now, partition: none, task: none }
-  task = @partitions[index].run(edit @machine, now, step, report)
+  task = @partitions[index].run(edit @channels, now, step, report)
   Turn { at: now, partition: PartitionId.new(index), task }
 }
 
@@ -108,7 +108,7 @@ pub fn Kernel.is_stopped(self, partition: PartitionId) -> Bool {
 pub fn Kernel.restart(edit self, partition: PartitionId) {
   require partition.index < @partitions.size
 
-  claim identical(@schedule, old @schedule) and identical(@machine, old @machine)
+  claim identical(@schedule, old @schedule) and identical(@channels, old @channels)
   claim every i, before in old @partitions {
     i == partition.index or identical(@partitions[i], before)
   }

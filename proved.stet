@@ -22,24 +22,24 @@ pub type Ending = returns(Progress) | gives_up(Fault)
 // A tick in which the task makes any calls at all, and then ends in any way. Each fault may restart
 // or stop its partition, as any health table says.
 pub fn any_tick(edit kernel: Kernel<Int>, calls: [Call], edit buffer: [u8], ending: Ending) {
-  spec before = old kernel.machine.channels
+  spec before = old kernel.channels
   spec timetable = old kernel.schedule.timetable
   spec receives = calls.any(call => call is :receive(_))
 
   // A message that has been delivered stays, unless the receiver asks for it in its own tick.
   claim every i, channel in before.queuing {
     (receives and timetable.gives(old kernel.now(), channel.receiver))
-      or kernel.machine.channels.queuing[i].queue.extends(channel.queue)
+      or kernel.channels.queuing[i].queue.extends(channel.queue)
   }
 
   // A value and its time stamp stay, unless this is the writer's own tick.
   claim every i, channel in before.sampling {
     timetable.gives(old kernel.now(), channel.writer)
-      or identical(kernel.machine.channels.sampling[i].latest, channel.latest)
+      or identical(kernel.channels.sampling[i].latest, channel.latest)
   }
 
   // The kernel itself never touches a port, whatever it restarts.
-  claim if calls.is_empty() { identical(kernel.machine.channels, before) }
+  claim if calls.is_empty() { identical(kernel.channels, before) }
 
   // Tasks stamp and age values by the kernel's own clock, and act as the owner of the tick.
   claim before make_call(machine, _, _) {
@@ -47,7 +47,6 @@ pub fn any_tick(edit kernel: Kernel<Int>, calls: [Call], edit buffer: [u8], endi
   }
 
   claim never allocates
-  claim never frees
   claim never panics except [clock_ran_out]
   claim terminates
 
@@ -73,6 +72,8 @@ pub fn any_tick(edit kernel: Kernel<Int>, calls: [Call], edit buffer: [u8], endi
 }
 
 fn make_call(edit machine: Machine, call: Call, edit buffer: [u8]) fails Fault {
+  claim never frees
+
   match call {
     :write(port, value) => machine.write(port, value)
     :read(port) => _ = machine.read(port, edit buffer)
