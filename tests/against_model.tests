@@ -6,9 +6,12 @@ import playout {
   SamplingPort,
 }
 import random { Rng }
-import ./model { Call, Model, PortSpec, RowSpec, Script, System, TaskSpec }
+import ./model {
+  Call, Model, PartitionSpec, QueuingSpec, RowSpec, SamplingSpec, Script, System, TaskSpec,
+}
 
 const partition_count = 3
+const most_memory = 7
 
 fn random_system(edit rng: Rng) -> System {
   var windows = List<(Size?, Size)>()
@@ -22,16 +25,24 @@ fn random_system(edit rng: Rng) -> System {
   frame = windows.sum(((_, length)) => length)
   System {
     windows,
-    health: List.filled_by(partition_count, _ => Fault.all.map(_ => random_row(edit rng))),
+    partitions: List.filled_by(partition_count, _ => PartitionSpec {
+      health: Fault.all.map(_ => random_row(edit rng)),
+      memory: rng.below(most_memory + 1),
+    }),
     tasks: List.filled_by(3 + rng.below(6), _ => random_task(edit rng, frame)),
-    ports: List.filled_by(partition_count, from => PortSpec {
-      from,
-      to: rng.below(partition_count),
+    sampling: List.filled_by(3 + rng.below(4), _ => SamplingSpec {
+      writer: rng.below(partition_count),
+      // There may be no reader or several, in any order, and one may be named twice.
+      readers: List.filled_by(rng.below(5), _ => Size(rng.below(partition_count))),
       max_size: rng.below(4),
       max_age: rng.below(3 * frame),
+    }),
+    queuing: List.filled_by(3 + rng.below(4), _ => QueuingSpec {
+      sender: rng.below(partition_count),
+      receiver: rng.below(partition_count),
+      max_size: rng.below(4),
       capacity: 1 + rng.below(3),
     }),
-    memory: 4,
   }
 }
 
@@ -55,36 +66,45 @@ fn random_task(edit rng: Rng, frame: Int) -> TaskSpec {
   TaskSpec {
     partition: rng.below(partition_count),
     period,
-    deadline: if rng.below(4) == 0 { 1 + rng.below(period) } else { period },
+    deadline: if rng.below(4) == 0 { 1 + rng.below(period) } else { none },
     offset: rng.below(2 * frame),
     priority: rng.below(3) - 1,
+    memory: rng.below(most_memory + 1),
   }
 }
 
 // Most calls are ones that this partition may make, or few steps would get past their first.
 fn random_call(edit rng: Rng, system: System, partition: Size) -> Call {
-  is_wild = rng.below(15) == 0
-  any_port = rng.below(system.ports.size)
-  output = if is_wild { any_port } else { partition }
-  input = if is_wild {
-    any_port
-  } else {
-    system.ports.find_where(port => port.to == partition) else any_port
-  }
-
-  size = rng.below(if is_wild { 5 } else { system.ports[output].max_size + 1 })
-  bytes = List.filled_by(size, _ => u8(1 + rng.below(255)))
-  room = if is_wild { rng.below(4) } else { 3 }
+  any_end = rng.below(20) == 0
+  any_size = rng.below(10) == 0
+  room = if any_size { rng.below(4) } else { 3 }
   area = Area.all[rng.below(2)]
-  address = if is_wild { rng.below(7) - 1 } else { rng.below(2) }
+  address = if any_size { rng.below(most_memory + 3) - 1 } else { rng.below(2) }
+  System { sampling, queuing, .. } = system
   match rng.below(6) {
-    0 => :write(output, bytes)
-    1 => :read(input, room)
-    2 => :send(output, bytes)
-    3 => :receive(input, room)
-    4 => :store(area, address, bytes)
-    else => :load(area, address, room)
+    0 => {
+      port = random_port(edit rng, sampling, it => any_end or it.writer == partition)
+      :write(port, random_bytes(edit rng, if any_size { 4 } else { sampling[port].max_size }))
+    }
+    1 => :read(random_port(edit rng, sampling, it => any_end or it.readers.has(partition)), room)
+    2 => {
+      port = random_port(edit rng, queuing, it => any_end or it.sender == partition)
+      :send(port, random_bytes(edit rng, if any_size { 4 } else { queuing[port].max_size }))
+    }
+    3 => :receive(random_port(edit rng, queuing, it => any_end or it.receiver == partition), room)
+    4 => :store(area, address, random_bytes(edit rng, 3))
+    else => :load(area, address, rng.below(4))
   }
+}
+
+// Picks a port that suits, or any port if none does.
+fn random_port<Port>(edit rng: Rng, ports: [Port], suits: fn(Port) -> Bool) -> Size {
+  suitable = List.filled_by(ports.size, i => Size(i)).filter(i => suits(ports[i]))
+  rng.choice(suitable) else rng.below(ports.size)
+}
+
+fn random_bytes(edit rng: Rng, most: Size) -> List<u8> {
+  List.filled_by(rng.below(most + 1), _ => u8(1 + rng.below(255)))
 }
 
 fn random_script(edit rng: Rng, system: System, now: Int) -> Script {
@@ -92,6 +112,7 @@ fn random_script(edit rng: Rng, system: System, now: Int) -> Script {
   partition = owners[now % owners.size] else 0
   Script {
     calls: List.filled_by(rng.below(5), _ => random_call(edit rng, system, partition)),
+    catches: rng.below(2) == 0,
     ending: match rng.below(12) {
       0 => none
       1..=3 => :busy
@@ -103,31 +124,35 @@ fn random_script(edit rng: Rng, system: System, now: Int) -> Script {
 data Ports { sampling: List<SamplingPort>, queuing: List<QueuingPort> }
 data Real { kernel: Kernel<Size>, partitions: List<PartitionId>, ports: Ports }
 
-fn Real.new(system: System) -> Real {
+fn Real.new(system: System, edit rng: Rng) -> Real {
   var plan = Plan<Size>.new(frame: system.windows.sum(((_, length)) => length))
-  ids = system.health.map(rows => plan.add_partition(recovery_of(rows[0]), system.memory))
-  for i, rows in system.health {
+  ids = system.partitions.map(it => plan.add_partition(recovery_of(it.health[0]), it.memory))
+  for i, partition in system.partitions {
     for fault in Fault.all[1..] {
-      plan.set_recovery(ids[i], fault, recovery_of(rows[Int(fault)]))
+      plan.set_recovery(ids[i], fault, recovery_of(partition.health[Int(fault)]))
     }
   }
 
-  var start = 0
+  // The windows are added in any order.
+  var windows = List<(Size, Size, Size)>(), next = 0
   for (owner, length) in system.windows {
-    if owner is some(i) { plan.add_window(ids[i], start, length) }
-    start += length
+    if owner is some(i) { windows.push((i, next, length)) }
+    next += length
   }
 
-  for i, TaskSpec { partition, period, deadline, offset, priority } in system.tasks {
-    plan.add_task(ids[partition], i, period, offset, deadline, priority, system.memory)
+  rng.shuffle(edit windows)
+  for (i, start, length) in windows { plan.add_window(ids[i], start, length) }
+
+  for i, TaskSpec { partition, period, deadline, offset, priority, memory } in system.tasks {
+    plan.add_task(ids[partition], i, period, offset, deadline, priority, memory)
   }
 
   ports = Ports {
-    sampling: system.ports.map(
-      p => plan.add_sampling_port(ids[p.from], [ids[p.to]], p.max_size, p.max_age)
+    sampling: system.sampling.map(
+      p => plan.add_sampling_port(ids[p.writer], p.readers.map(i => ids[i]), p.max_size, p.max_age)
     ),
-    queuing: system.ports.map(
-      p => plan.add_queuing_port(ids[p.from], ids[p.to], p.max_size, p.capacity)
+    queuing: system.queuing.map(
+      p => plan.add_queuing_port(ids[p.sender], ids[p.receiver], p.max_size, p.capacity)
     ),
   }
 
@@ -144,7 +169,15 @@ fn Real.tick(edit self, script: Script) -> List<Text> {
     (task, edit machine) => {
       stepped = task
       steps.push("task {task} at {machine.now} after {machine.steps_taken} steps")
-      for call in script.calls { steps.push(make_call(edit machine, @ports, call)) }
+      for call in script.calls {
+        answer = make_call(edit machine, @ports, call) catch fault {
+          if not script.catches { fail fault }
+          "caught {fault.name}"
+        }
+
+        steps.push(answer)
+      }
+
       script.ending else fail Fault.task_failed
     },
     incident => incidents.push(incident),
@@ -156,6 +189,10 @@ fn Real.tick(edit self, script: Script) -> List<Text> {
   late = incidents.partition_point(incident => incident.fault == :deadline_missed)
   var log = incidents[..late].map(describe) + steps + incidents[late..].map(describe)
   if turn.partition is some(partition) { log.push("owner {partition.index}") }
+  for id in @partitions {
+    if @kernel.is_stopped(id) { log.push("{id.index} is stopped") }
+  }
+
   log
 }
 
@@ -196,7 +233,7 @@ fn make_call(edit machine: Machine, ports: Ports, call: Call) -> Text fails Faul
 fn compare(seed: u64) -> List<Text> {
   var rng = random.new(seed), log = List<Text>()
   system = random_system(edit rng)
-  var real = Real.new(system), model = Model.new(system)
+  var real = Real.new(system, edit rng), model = Model.new(system)
   for now in 0..300 {
     if rng.below(40) == 0 {
       partition = rng.below(partition_count)
@@ -218,7 +255,9 @@ test "the kernel does just what the model does" (seed: u64) { _ = compare(seed) 
 test "the random systems reach every answer, fault and action" {
   var log = List<Text>()
   for seed in 0..20 { log.append(compare(u64(seed))) }
-  for word in ["empty", "fresh", "stale", "sent", "full", "nothing", "received", "loaded"] {
+  for word in [
+    "empty", "fresh", "stale", "sent", "full", "nothing", "received", "loaded", "caught",
+  ] {
     expect log.any(line => line.starts_with(word))
   }
 

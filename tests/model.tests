@@ -4,18 +4,30 @@
 import codec
 import playout { Action, Area, Fault, Progress }
 
-pub data TaskSpec { partition: Size, period: Int, deadline: Int, offset: Size, priority: Int }
+// A deadline of none is the whole period.
+pub data TaskSpec {
+  partition: Size,
+  period: Int,
+  deadline: Int?,
+  offset: Size,
+  priority: Int,
+  memory: Size,
+}
+
 pub data RowSpec { ladder: List<Action>, forget_after: Int? }
 
-// Each of these is both a sampling port and a queuing port.
-pub data PortSpec { from: Size, to: Size, max_size: Size, max_age: Size, capacity: Size }
+// The health table has a row for each fault.
+pub data PartitionSpec { health: List<RowSpec>, memory: Size }
+
+pub data SamplingSpec { writer: Size, readers: List<Size>, max_size: Size, max_age: Size }
+pub data QueuingSpec { sender: Size, receiver: Size, max_size: Size, capacity: Size }
 
 pub data System {
   windows: List<(Size?, Size)>,  // The owner and the length of each part of the frame.
-  health: List<List<RowSpec>>,   // By partition, and then by fault.
+  partitions: List<PartitionSpec>,
   tasks: List<TaskSpec>,
-  ports: List<PortSpec>,
-  memory: Size,  // The size of every area.
+  sampling: List<SamplingSpec>,
+  queuing: List<QueuingSpec>,
 }
 
 // A call that a task makes. The last Size of a `read`, `receive` or `load` is its buffer's.
@@ -27,8 +39,9 @@ pub type Call =
   | store(Area, Int, List<u8>)
   | load(Area, Int, Size)
 
-// What to do in a tick, whichever task gets it. An ending of none is a fault.
-pub data Script { calls: List<Call>, ending: Progress? }
+// What to do in a tick, whichever task gets it. An ending of none is a fault. So is a refused call,
+// unless the task catches it.
+pub data Script { calls: List<Call>, catches: Bool, ending: Progress? }
 
 data TaskState { release: Int, steps: Int = 0, memory: List<u8>, faults: List<(Fault, Int)> = [] }
 
@@ -44,14 +57,15 @@ pub type Model {
 }
 
 pub fn Model.new(system: System) -> Model {
-  blank = List.filled(system.memory, u8(0))
   Model {
     system,
-    tasks: system.tasks.map(task => TaskState { release: task.offset, memory: blank }),
-    memories: system.health.map(_ => blank),
-    queues: system.ports.map(_ => List<List<u8>>()),
+    tasks: system.tasks.map(task => TaskState { release: task.offset, memory: blank(task.memory) }),
+    memories: system.partitions.map(partition => blank(partition.memory)),
+    queues: system.queuing.map(_ => List<List<u8>>()),
   }
 }
+
+fn blank(size: Size) -> List<u8> { List.filled(size, u8(0)) }
 
 // Returns a line for everything that could be seen to happen.
 pub fn Model.tick(edit self, script: Script) -> List<Text> {
@@ -61,6 +75,7 @@ pub fn Model.tick(edit self, script: Script) -> List<Text> {
     @log.push("owner {partition}")
   }
 
+  for partition in @stopped.keys().sorted() { @log.push("{partition} is stopped") }
   @now += 1
   replace(edit @log, [])
 }
@@ -81,7 +96,8 @@ fn Model.tasks_of(self, partition: Size) -> List<Size> {
 fn Model.run(edit self, partition: Size, script: Script) {
   members = @tasks_of(partition)
   for task in members {
-    is_late = @now >= @tasks[task].release + @system.tasks[task].deadline
+    deadline = @system.tasks[task].deadline else @system.tasks[task].period
+    is_late = @now >= @tasks[task].release + deadline
     if is_late and not @stopped.has(partition) { @recover(task, :deadline_missed, @now) }
   }
 
@@ -90,8 +106,12 @@ fn Model.run(edit self, partition: Size, script: Script) {
   @log.push("task {task} at {@now} after {@tasks[task].steps} steps")
   for call in script.calls {
     answer = @call(task, call) catch fault {
-      @recover(task, fault, @now + 1)
-      return
+      if not script.catches {
+        @recover(task, fault, @now + 1)
+        return
+      }
+
+      "caught {fault.name}"
     }
 
     @log.push(answer)
@@ -107,21 +127,40 @@ fn Model.run(edit self, partition: Size, script: Script) {
   }
 }
 
-fn Model.call(edit self, task: Size, call: Call) -> Text fails Fault {
+fn Model.size_of(self, task: Size, area: Area) -> Size {
+  planned = @system.tasks[task]
+  if area == :task { planned.memory } else { @system.partitions[planned.partition].memory }
+}
+
+fn Model.check_call(self, task: Size, call: Call) fails Fault {
   partition = @system.tasks[task].partition
   match call {
-    :write(port, bytes) | :send(port, bytes) => {
-      if @system.ports[port].from != partition { fail :bad_port }
-      if bytes.size > @system.ports[port].max_size { fail :bad_size }
+    :write(port, bytes) => {
+      if @system.sampling[port].writer != partition { fail :bad_port }
+      if bytes.size > @system.sampling[port].max_size { fail :bad_size }
     }
-    :read(port, room) | :receive(port, room) => {
-      if @system.ports[port].to != partition { fail :bad_port }
-      if room < @system.ports[port].max_size { fail :bad_size }
+    :read(port, room) => {
+      if not @system.sampling[port].readers.has(partition) { fail :bad_port }
+      if room < @system.sampling[port].max_size { fail :bad_size }
     }
-    :store(_, at, bytes) => if at < 0 or at + bytes.size > @system.memory { fail :bad_address }
-    :load(_, at, size) => if at < 0 or at + size > @system.memory { fail :bad_address }
+    :send(port, bytes) => {
+      if @system.queuing[port].sender != partition { fail :bad_port }
+      if bytes.size > @system.queuing[port].max_size { fail :bad_size }
+    }
+    :receive(port, room) => {
+      if @system.queuing[port].receiver != partition { fail :bad_port }
+      if room < @system.queuing[port].max_size { fail :bad_size }
+    }
+    :store(area, at, bytes) => {
+      if at < 0 or at + bytes.size > @size_of(task, area) { fail :bad_address }
+    }
+    :load(area, at, size) => if at < 0 or at + size > @size_of(task, area) { fail :bad_address }
   }
+}
 
+fn Model.call(edit self, task: Size, call: Call) -> Text fails Fault {
+  @check_call(task, call)
+  partition = @system.tasks[task].partition
   match call {
     :write(port, bytes) => {
       @values[port] = (bytes, @now)
@@ -129,14 +168,14 @@ fn Model.call(edit self, task: Size, call: Call) -> Text fails Fault {
     }
     :read(port, _) => {
       (bytes, at) = @values.get(port) else return "empty"
-      if @now - at > @system.ports[port].max_age {
+      if @now - at > @system.sampling[port].max_age {
         "stale {codec.hex(bytes)}"
       } else {
         "fresh {codec.hex(bytes)}"
       }
     }
     :send(port, bytes) => {
-      if @queues[port].size == @system.ports[port].capacity { return "full" }
+      if @queues[port].size == @system.queuing[port].capacity { return "full" }
       @queues[port].push(bytes)
       "sent"
     }
@@ -159,7 +198,7 @@ fn Model.call(edit self, task: Size, call: Call) -> Text fails Fault {
 
 fn Model.recover(edit self, task: Size, fault: Fault, resume_at: Int) {
   partition = @system.tasks[task].partition
-  row = @system.health[partition][Int(fault)]
+  row = @system.partitions[partition].health[Int(fault)]
 
   // Count back through the earlier faults of this kind, as far as the last quiet spell.
   var earlier = 0, later = @now
@@ -182,12 +221,12 @@ fn Model.recover(edit self, task: Size, fault: Fault, resume_at: Int) {
 
 fn Model.restart_task(edit self, task: Size, resume_at: Int) {
   edit state = @tasks[task]
-  state.memory = List.filled(@system.memory, u8(0))
+  state.memory = blank(@system.tasks[task].memory)
   state.steps = 0
   while state.release < resume_at { state.release += @system.tasks[task].period }
 }
 
 fn Model.restart_partition(edit self, partition: Size, resume_at: Int) {
-  @memories[partition] = List.filled(@system.memory, u8(0))
+  @memories[partition] = blank(@system.partitions[partition].memory)
   for task in @tasks_of(partition) { @restart_task(task, resume_at) }
 }
