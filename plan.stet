@@ -41,11 +41,23 @@ pub type Plan<Task: Plain> {
   claim every window in @timetable.windows { window.partition < @partitions.size }
 
 // Starts a plan whose windows repeat every `frame` ticks.
-pub fn Plan.new(frame: Span) -> Plan<Task> { Plan { timetable: Timetable.new(frame) } }
+pub fn Plan.new(frame: Span) -> Plan<Task> {
+  claim result.timetable.frame == frame and result.timetable.windows.is_empty()
+  claim result.partitions.is_empty()
+  claim result.channels.sampling.is_empty() and result.channels.queuing.is_empty()
+
+  Plan { timetable: Timetable.new(frame) }
+}
 
 // Adds a partition whose tasks share `memory` bytes. `recovery` fills every row of its health
 // table.
 pub fn Plan.add_partition(edit self, recovery: Recovery, memory: Size = 0) -> PartitionId {
+  claim result.index == old @partitions.size and @partitions.size == result.index + 1
+  claim identical(@partitions[..result.index], old @partitions[..])
+  claim @partitions[result.index].memory == memory and @partitions[result.index].tasks.is_empty()
+  claim every fault: Fault { @partitions[result.index].health.row(fault) == recovery }
+  claim identical(@timetable, old @timetable) and identical(@channels, old @channels)
+
   @partitions.push(PartitionPlan { health: HealthTable.new(recovery), memory })
   PartitionId.new(@partitions.size - 1)
 }
@@ -53,12 +65,33 @@ pub fn Plan.add_partition(edit self, recovery: Recovery, memory: Size = 0) -> Pa
 // Replaces one row of a partition's health table.
 pub fn Plan.set_recovery(edit self, partition: PartitionId, fault: Fault, recovery: Recovery)
     fails PlanError {
+  claim succeeds == (partition.index < old @partitions.size)
+  claim @differs_only_in(old self, partition)
+  claim if succeeds {
+    was = old @partitions[partition.index]
+    now = @partitions[partition.index]
+    identical(now, PartitionPlan { ..was, health: now.health }) and every kind: Fault {
+      now.health.row(kind) == if kind == fault { recovery } else { was.health.row(kind) }
+    }
+  } else {
+    identical(self, old self)
+  }
+
   @partitions[@index_of(partition)].health.set(fault, recovery)
 }
 
 // Gives a partition `length` ticks of every frame, beginning `start` ticks into it.
 pub fn Plan.add_window(edit self, partition: PartitionId, start: Size, length: Span)
     fails PlanError {
+  claim succeeds
+    == (partition.index < @partitions.size
+      and start + length <= @timetable.frame
+      and every other in old @timetable.windows {
+        other.end <= start or start + length <= other.start
+      })
+
+  claim @timetable.frame == old @timetable.frame
+  claim identical(@partitions, old @partitions) and identical(@channels, old @channels)
   claim if succeeds {
     is_permutation(
       @timetable.windows,
@@ -87,6 +120,18 @@ pub fn Plan.add_task(
   priority: Int = 0,
   memory: Size = 0,
 ) fails PlanError {
+  claim succeeds == (partition.index < old @partitions.size and (deadline else period) <= period)
+  claim @differs_only_in(old self, partition)
+  claim if succeeds {
+    was = old @partitions[partition.index]
+    job = Job { period, deadline: deadline else period, release: offset, steps_taken: 0 }
+    now = @partitions[partition.index]
+    identical(now, PartitionPlan { ..was, tasks: now.tasks })
+      and identical(now.tasks, was.tasks + [TaskPlan { task, priority, first_job: job, memory }])
+  } else {
+    identical(self, old self)
+  }
+
   index = @index_of(partition)
   first_job = Job { period, deadline: deadline else period, release: offset }
 
@@ -104,6 +149,32 @@ pub fn Plan.add_sampling_port(
   max_size: Size,
   max_age: Size,
 ) -> SamplingPort fails PlanError {
+  spec before = old @channels.sampling
+
+  claim succeeds
+    == (writer.index < @partitions.size
+      and every reader in readers { reader.index < @partitions.size })
+  claim if succeeds {
+    result.index == before.size
+      and @channels.sampling.size == before.size + 1
+      and identical(@channels.sampling[..before.size], before[..])
+  } else {
+    identical(self, old self)
+  }
+
+  // The port starts empty, and has just the ends and the limits that were asked for.
+  claim if succeeds {
+    added = @channels.sampling[result.index]
+    added.writer == writer.index
+      and added.readers == readers.map(reader => reader.index)
+      and added.latest.max_size() == max_size
+      and added.latest.max_age == max_age
+      and added.latest.written_at is none
+  }
+
+  claim identical(@channels.queuing, old @channels.queuing)
+  claim identical(@timetable, old @timetable) and identical(@partitions, old @partitions)
+
   @channels.sampling.push(SamplingChannel {
     writer: @index_of(writer),
     readers: readers.map(reader => @index_of(reader)),
@@ -121,6 +192,29 @@ pub fn Plan.add_queuing_port(
   max_size: Size,
   capacity: Capacity,
 ) -> QueuingPort fails PlanError {
+  spec before = old @channels.queuing
+
+  claim succeeds == (sender.index < @partitions.size and receiver.index < @partitions.size)
+  claim if succeeds {
+    result.index == before.size
+      and @channels.queuing.size == before.size + 1
+      and identical(@channels.queuing[..before.size], before[..])
+  } else {
+    identical(self, old self)
+  }
+
+  claim if succeeds {
+    added = @channels.queuing[result.index]
+    added.sender == sender.index
+      and added.receiver == receiver.index
+      and added.queue.max_size == max_size
+      and added.queue.capacity() == capacity
+      and added.queue.count == 0
+  }
+
+  claim identical(@channels.sampling, old @channels.sampling)
+  claim identical(@timetable, old @timetable) and identical(@partitions, old @partitions)
+
   @channels.queuing.push(QueuingChannel {
     sender: @index_of(sender),
     receiver: @index_of(receiver),
@@ -144,4 +238,14 @@ internal fn Plan.check_windows(self) fails PlanError {
 fn Plan.index_of(self, partition: PartitionId) -> Size fails PlanError {
   if partition.index >= @partitions.size { fail :unknown_partition }
   partition.index
+}
+
+// Whether the windows, the ports and every other partition are as they were in `before`.
+spec fn Plan.differs_only_in(self, before: Plan<Task>, partition: PartitionId) -> Bool {
+  identical(@timetable, before.timetable)
+    and identical(@channels, before.channels)
+    and @partitions.size == before.partitions.size
+    and every i in 0..@partitions.size {
+      i == partition.index or identical(@partitions[i], before.partitions[i])
+    }
 }

@@ -39,3 +39,11 @@ test "a partition that isn't in the plan is refused everywhere" {
 
   expect plan.channels.sampling.is_empty() and plan.channels.queuing.is_empty()
 }
+
+test "a task starts at once, at priority 0, and nobody has memory unless the plan gives some" {
+  var plan = Plan<u8>.new(frame: 10)
+  plan.add_task(plan.add_partition(stop_at_once), 7, period: 5)
+  first_job = Job { period: 5, deadline: 5, release: 0 }
+  expect plan.partitions[0].tasks == [TaskPlan<u8> { task: 7, priority: 0, first_job, memory: 0 }]
+  expect plan.partitions[0].memory == 0
+}

@@ -119,3 +119,33 @@ test "a panic inside tasks.isolated is one task's fault" {
 
   expect chart == "0-.1..--.1.."
 }
+
+test "each of a port's readers gets its value, and nobody else does" {
+  var plan = Plan<u8>.new(frame: 4)
+  ids = List.filled_by(4, _ => plan.add_partition(Recovery { ladder: [:stop_partition] }))
+  for i, id in ids {
+    plan.add_window(id, start: i, length: 1)
+    plan.add_task(id, u8(i), period: 4)
+  }
+
+  level = plan.add_sampling_port(ids[0], [ids[3], ids[1]], max_size: 1, max_age: 2)
+  var kernel = Kernel.new(plan), readings = List<(u8, Reading)>(), faults = List<(u8, Fault)>()
+  for _ in ids {
+    kernel.tick(
+      (task, edit machine) => {
+        var buffer = [u8(0)]
+        if task == 0 {
+          machine.write(level, [7])
+        } else {
+          readings.push((task, machine.read(level, edit buffer)))
+          expect buffer == [7]
+        }
+
+        :done
+      },
+      incident => faults.push((incident.task, incident.fault)),
+    )
+  }
+
+  expect readings == [(1, :fresh(1)), (3, :stale(1))] and faults == [(2, :bad_port)]
+}
