@@ -46,10 +46,9 @@ internal type Partition<Task: Plain> {
   claim @members.size == @dispatcher.jobs.size
 
 internal fn Partition.new(id: PartitionId, plan: PartitionPlan<Task>) -> Partition<Task> {
-  claim result.id == id and not result.is_stopped
+  claim result.id == id and result.is_new_from(plan)
 
-  var tasks = copy plan.tasks
-  tasks.sort_with((a, b) => a.priority > b.priority)
+  tasks = by_priority(plan.tasks)
   Partition {
     id,
     health: plan.health,
@@ -57,6 +56,17 @@ internal fn Partition.new(id: PartitionId, plan: PartitionPlan<Task>) -> Partiti
     members: tasks.map(each => Member { task: each.task, memory: List.filled(each.memory, u8(0)) }),
     dispatcher: Dispatcher.new(tasks.map(each => each.first_job)),
   }
+}
+
+fn by_priority<Task: Plain>(tasks: [TaskPlan<Task>]) -> List<TaskPlan<Task>> {
+  claim is_permutation(result, tasks)
+  claim every j in 0..result.size {
+    every i in 0..j { result[i].priority >= result[j].priority }
+  }
+
+  var sorted = copy tasks
+  sorted.sort_with((a, b) => a.priority > b.priority)
+  sorted
 }
 
 // Spends one of the partition's own ticks, and returns the task that took a step in it.
@@ -162,6 +172,22 @@ internal fn Partition.start_afresh(edit self, now: Tick) {
   @restart(resume_at: now)
   for edit member in @members { member.history = History {} }
   @is_stopped = false
+}
+
+// Whether this is the planned partition before its first tick. Each area has just the planned size.
+internal spec fn Partition.is_new_from(self, plan: PartitionPlan<Task>) -> Bool {
+  not @is_stopped
+    and identical(@health, plan.health)
+    and @memory.size == plan.memory
+    and (every byte in @memory { byte == 0 })
+    and @members.size == plan.tasks.size
+    and every i, planned in by_priority(plan.tasks) {
+      identical(@members[i].task, planned.task)
+        and @members[i].memory.size == planned.memory
+        and (every byte in @members[i].memory { byte == 0 })
+        and @members[i].history == History {}
+        and @dispatcher.jobs[i] == planned.first_job
+    }
 }
 
 // Whether all the partition's memory is zero, and every task is waiting for a whole new job.

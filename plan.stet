@@ -227,6 +227,8 @@ pub fn Plan.add_queuing_port(
 // Deadlines are checked in a partition's own windows, so one without any would never run and never
 // report a fault either.
 internal fn Plan.check_windows(self) fails PlanError {
+  claim succeeds == @has_windows_for_tasks()
+
   owners = Set.of(@timetable.windows.map(window => window.partition))
   for index, partition in @partitions {
     if not partition.tasks.is_empty() and not owners.has(index) {
@@ -248,4 +250,11 @@ spec fn Plan.differs_only_in(self, before: Plan<Task>, partition: PartitionId) -
     and every i in 0..@partitions.size {
       i == partition.index or identical(@partitions[i], before.partitions[i])
     }
+}
+
+// Whether every partition that has a task also has a window.
+internal spec fn Plan.has_windows_for_tasks(self) -> Bool {
+  every i, partition in @partitions {
+    partition.tasks.is_empty() or any window in @timetable.windows { window.partition == i }
+  }
 }

@@ -50,8 +50,15 @@ pub unique type Kernel<Task: Plain> {
 
 // Allocates all the memory that the kernel will ever use.
 pub fn Kernel.new(take plan: Plan<Task>) -> Kernel<Task> fails PlanError {
+  claim succeeds == (old plan).has_windows_for_tasks()
   claim if succeeds {
     result.now() == 0 and identical(result.schedule.timetable, old plan.timetable)
+  }
+
+  claim if succeeds {
+    identical(result.channels, old plan.channels)
+      and result.partitions.size == old plan.partitions.size
+      and every i, planned in old plan.partitions { result.partitions[i].is_new_from(planned) }
   }
 
   plan.check_windows()

@@ -1,7 +1,7 @@
 // These use the package as another program would.
 
 import playout {
-  Action, Fault, Incident, Kernel, Machine, PartitionId, Plan, Progress, QueuingPort, Reading,
+  Action, Area, Fault, Incident, Kernel, Machine, PartitionId, Plan, Progress, QueuingPort, Reading,
   Recovery, SamplingPort,
 }
 import sim
@@ -148,4 +148,44 @@ test "each of a port's readers gets its value, and nobody else does" {
   }
 
   expect readings == [(1, :fresh(1)), (3, :stale(1))] and faults == [(2, :bad_port)]
+}
+
+test "a kernel is refused if a partition has tasks but no window" {
+  var plan = Plan<u8>.new(frame: 4)
+  ids = List.filled_by(3, _ => plan.add_partition(Recovery { ladder: [:stop_partition] }))
+  forgotten = ids[each(0..3)]
+  for i, id in ids {
+    if id != forgotten { plan.add_window(id, start: i, length: 1) }
+  }
+
+  // Without tasks it has no need of one.
+  expect Kernel.new(plan) succeeds
+  plan.add_task(forgotten, 0, period: 4)
+  expect Kernel.new(plan) fails :no_window(named) and named == forgotten
+  plan.add_window(forgotten, start: 3, length: 1)
+  expect Kernel.new(plan) succeeds
+}
+
+test "each area ends just where the plan says" {
+  own = each(0, 3, 9)
+  shared = each(0, 3, 9)
+  var plan = Plan<u8>.new(frame: 1)
+  id = plan.add_partition(Recovery { ladder: [:restart_task] }, memory: shared)
+  plan.add_window(id, start: 0, length: 1)
+  plan.add_task(id, 0, period: 1, memory: own)
+  var kernel = Kernel.new(plan), faults = List<Fault>()
+
+  // Each fault restarts the task, which has to leave the sizes alone too.
+  for (area, size) in [(Area.task, own), (Area.partition, shared), (Area.task, own)] {
+    kernel.tick(
+      (_, edit machine) => {
+        expect machine.store(area, 0, List.filled(size, u8(1))) succeeds
+        machine.store(area, size, [1])
+        :done
+      },
+      incident => faults.push(incident.fault),
+    )
+  }
+
+  expect faults == [:bad_address, :bad_address, :bad_address]
 }
