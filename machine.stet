@@ -35,8 +35,8 @@ pub unique type Machine {
   internal readonly partition: Size,
   // These are lent for one step, so no other task's memory is ever in the machine.
   internal readonly channels: Channels,
-  task_memory: List<u8>,
-  partition_memory: List<u8>,
+  internal readonly task_memory: List<u8>,
+  internal readonly partition_memory: List<u8>,
   _loan: Loan,
 }
   // No call lets a task change the time or who it is, or disturb another partition's data.
@@ -44,6 +44,14 @@ pub unique type Machine {
     @now == old @now
       and @partition == old @partition
       and @channels.respect_others(old @channels, @partition)
+  }
+  // No call resizes an area, and only a store changes one.
+  claim every pub method {
+    @task_memory.size == old @task_memory.size
+      and @partition_memory.size == old @partition_memory.size
+  }
+  claim every pub method except [store, store_int] {
+    @task_memory == old @task_memory and @partition_memory == old @partition_memory
   }
 
 // Moves the ports and a task's memory into a machine for one step, without copying them. The kernel
@@ -199,6 +207,13 @@ pub fn Machine.receive(edit self, port: QueuingPort, edit buffer: [u8]) -> Size?
 
 // Fills `buffer` with the bytes that start at `address`.
 pub fn Machine.load(self, area: Area, address: Int, edit buffer: [u8]) fails Fault {
+  claim succeeds == (address >= 0 and address + buffer.size <= @bytes_of(area).size)
+  claim if succeeds {
+    buffer == @bytes_of(area)[address..address + buffer.size]
+  } else {
+    buffer == old buffer
+  }
+
   claim never panics
 
   memory = @memory(area)
@@ -207,6 +222,9 @@ pub fn Machine.load(self, area: Area, address: Int, edit buffer: [u8]) fails Fau
 }
 
 pub fn Machine.store(edit self, area: Area, address: Int, bytes: [u8]) fails Fault {
+  claim succeeds == (address >= 0 and address + bytes.size <= @bytes_of(area).size)
+  claim if succeeds { @bytes_of(area)[address..address + bytes.size] == bytes }
+  claim @differs_only_in(old self, area, address, if succeeds { bytes.size } else { 0 })
   claim never panics
 
   edit memory = @memory(area)
@@ -216,12 +234,16 @@ pub fn Machine.store(edit self, area: Area, address: Int, bytes: [u8]) fails Fau
 
 // An Int takes eight bytes, in little-endian order, and needn't be aligned.
 pub fn Machine.load_int(self, area: Area, address: Int) -> Int fails Fault {
+  claim succeeds == (address >= 0 and address + 8 <= @bytes_of(area).size)
   claim never panics
 
   @memory(area).le_i64(address) else fail :bad_address
 }
 
 pub fn Machine.store_int(edit self, area: Area, address: Int, value: Int) fails Fault {
+  claim succeeds == (address >= 0 and address + 8 <= @bytes_of(area).size)
+  claim if succeeds { @load_int(area, address) == value }
+  claim @differs_only_in(old self, area, address, if succeeds { 8 } else { 0 })
   claim never panics
 
   @store(area, address, u64.wrap(value).le_bytes())
@@ -236,6 +258,25 @@ fn Machine.memory(self, area: Area) -> edit List<u8> {
 
 fn check_range(memory: [u8], address: Int, size: Size) fails Fault {
   if not 0 <= address <= memory.size - size { fail :bad_address }
+}
+
+spec fn Machine.bytes_of(self, area: Area) -> [u8] {
+  if area == :task { @task_memory } else { @partition_memory }
+}
+
+// Whether the ports and both areas are as they were, apart from `size` bytes at `address`.
+spec fn Machine.differs_only_in(
+  self,
+  before: Machine,
+  area: Area,
+  address: Int,
+  size: Int,
+) -> Bool {
+  identical(@channels, before.channels) and every each: Area {
+    @bytes_of(each).size == before.bytes_of(each).size and every i, byte in before.bytes_of(each) {
+      (each == area and address <= i < address + size) or @bytes_of(each)[i] == byte
+    }
+  }
 }
 
 // Whether the ports could have come from `before` by the work of this partition alone. It can't

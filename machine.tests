@@ -88,3 +88,9 @@ test "a port that doesn't exist is a fault" {
   expect machine.send(QueuingPort { index: 1 }, "") fails :bad_port
   expect machine.receive(QueuingPort { index: 1 }, edit buffer) fails :bad_port
 }
+
+test "an Int is stored with its lowest byte first" {
+  var machine = machine_with_memory(task: 8, partition: 0)
+  machine.store_int(:task, 0, -2 - (1 << 8))
+  expect machine.task_memory == [254, 254, 255, 255, 255, 255, 255, 255]
+}

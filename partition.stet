@@ -129,7 +129,7 @@ fn Partition.recover(
   spec row = old @health.row(fault)
   spec earlier = old @members[i].history.remembered(row, fault, now)
 
-  claim @members.size == old @members.size
+  claim @has_layout_of(old self)
   claim result.action == row.ladder[min(earlier, row.ladder.size - 1)]
   claim @is_stopped == (old @is_stopped or result.action == :stop_partition)
   claim if result.action == :restart_task {
@@ -159,7 +159,7 @@ fn Partition.restart_task(edit self, i: Size, resume_at: Tick) {
 }
 
 fn Partition.restart(edit self, resume_at: Tick) {
-  claim @is_reset(resume_at) and @members.size == old @members.size
+  claim @is_reset(resume_at) and @has_layout_of(old self)
 
   @memory.fill(0)
   for i in 0..@members.size { @restart_task(i, resume_at) }
@@ -168,6 +168,7 @@ fn Partition.restart(edit self, resume_at: Tick) {
 // Restarts the partition at the host's request, even if it's stopped, and forgets its faults.
 internal fn Partition.start_afresh(edit self, now: Tick) {
   claim @is_reset(now) and not @is_stopped and @id == old @id
+  claim @has_layout_of(old self)
 
   @restart(resume_at: now)
   for edit member in @members { member.history = History {} }
@@ -188,6 +189,38 @@ internal spec fn Partition.is_new_from(self, plan: PartitionPlan<Task>) -> Bool 
         and @members[i].history == History {}
         and @dispatcher.jobs[i] == planned.first_job
     }
+}
+
+// Whether it has the same tasks, sizes of memory and health table as `before`.
+internal spec fn Partition.has_layout_of(self, before: Partition<Task>) -> Bool {
+  identical(@health, before.health)
+    and @memory.size == before.memory.size
+    and @members.size == before.members.size
+    and every i, was in before.members {
+      identical(@members[i].task, was.task) and @members[i].memory.size == was.memory.size
+    }
+}
+
+// Whether these are the memory of this task and of the partition, or what a restart makes of them.
+internal spec fn Partition.has_memory(self, task: Task, own: [u8], shared: [u8]) -> Bool {
+  is_kept_or_zeroed(shared, @memory) and any member in @members {
+    identical(member.task, task) and is_kept_or_zeroed(own, member.memory)
+  }
+}
+
+spec fn is_kept_or_zeroed(memory: [u8], before: [u8]) -> Bool {
+  memory.size == before.size and (memory == before or every byte in memory { byte == 0 })
+}
+
+// Whether each task's memory is as it was in `before` or has been zeroed, unless it's `stepped`.
+internal spec fn Partition.keeps_tasks_apart(
+  self,
+  before: Partition<Task>,
+  stepped: Task?,
+) -> Bool {
+  @members.size == before.members.size and every i, was in before.members {
+    identical(some(was.task), stepped) or is_kept_or_zeroed(@members[i].memory, was.memory)
+  }
 }
 
 // Whether all the partition's memory is zero, and every task is waiting for a whole new job.

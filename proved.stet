@@ -2,7 +2,7 @@
 // import it.
 
 import ./machine { Area, Machine, QueuingPort, SamplingPort }
-import ./playout { Fault, Kernel, PartitionId, Progress }
+import ./playout { Fault, Kernel, PartitionId, Progress, Turn }
 import ./schedule { clock_ran_out }
 
 // Everything that a task can ask of the machine, with any arguments. `read`, `load` and `load_int`
@@ -21,7 +21,12 @@ pub type Ending = returns(Progress) | gives_up(Fault)
 
 // A tick in which the task makes any calls at all, and then ends in any way. Each fault may restart
 // or stop its partition, as any health table says.
-pub fn any_tick(edit kernel: Kernel<Int>, calls: [Call], edit buffer: [u8], ending: Ending) {
+pub fn any_tick(
+  edit kernel: Kernel<Int>,
+  calls: [Call],
+  edit buffer: [u8],
+  ending: Ending,
+) -> Turn<Int> {
   spec before = old kernel.channels
   spec timetable = old kernel.schedule.timetable
   spec receives = calls.any(call => call is :receive(_))
@@ -46,29 +51,54 @@ pub fn any_tick(edit kernel: Kernel<Int>, calls: [Call], edit buffer: [u8], endi
     machine.now == old kernel.now() and timetable.gives(machine.now, machine.partition)
   }
 
+  // A step is lent its own task's memory and its own partition's, and no other.
+  claim before any_step(task, machine, _, _, _) {
+    machine.partition < old kernel.partitions.size
+      and (old kernel).partitions[machine.partition].has_memory(
+        task, machine.task_memory, machine.partition_memory,
+      )
+  }
+
+  // No area grows or shrinks, and a task can't write to another's, even in its own partition.
+  claim every i, was in old kernel.partitions {
+    kernel.partitions[i].has_layout_of(was)
+      and kernel.partitions[i].keeps_tasks_apart(was, result.task)
+  }
+
   claim never allocates
   claim never panics except [clock_ran_out]
   claim terminates
 
   kernel.tick(
-    (_, edit machine) => {
-      spec entered = machine
-      for call in calls {
-        invariant machine.channels.respect_others(entered.channels, entered.partition)
-        invariant receives or every i, channel in entered.channels.queuing {
-          machine.channels.queuing[i].queue.extends(channel.queue)
-        }
-
-        make_call(edit machine, call, edit buffer)
-      }
-
-      match ending {
-        :returns(progress) => progress
-        :gives_up(fault) => fail fault
-      }
-    },
+    (task, edit machine) => any_step(task, edit machine, calls, edit buffer, ending),
     _ => {},
   )
+}
+
+fn any_step(
+  _task: Int,
+  edit machine: Machine,
+  calls: [Call],
+  edit buffer: [u8],
+  ending: Ending,
+) -> Progress fails Fault {
+  spec entered = machine
+  for call in calls {
+    invariant machine.channels.respect_others(entered.channels, entered.partition)
+    invariant machine.task_memory.size == entered.task_memory.size
+    invariant machine.partition_memory.size == entered.partition_memory.size
+    invariant calls.any(each => each is :receive(_))
+      or every i, channel in entered.channels.queuing {
+        machine.channels.queuing[i].queue.extends(channel.queue)
+      }
+
+    make_call(edit machine, call, edit buffer)
+  }
+
+  match ending {
+    :returns(progress) => progress
+    :gives_up(fault) => fail fault
+  }
 }
 
 fn make_call(edit machine: Machine, call: Call, edit buffer: [u8]) fails Fault {
@@ -89,6 +119,7 @@ fn make_call(edit machine: Machine, call: Call, edit buffer: [u8]) fails Fault {
 pub fn any_restart(edit kernel: Kernel<Int>, partition: PartitionId) {
   require partition.index < kernel.partitions.size
 
+  claim kernel.partitions[partition.index].has_layout_of(old kernel.partitions[partition.index])
   claim never allocates
   claim never frees
   claim never panics

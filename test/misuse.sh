@@ -82,4 +82,4 @@ refuses 'private' '_ = machine.send(QueuingPort { index: 0 }, "b")'
 refuses 'readonly' 'machine.now = 0'
 refuses 'internal' 'machine.partition = 1'
 refuses 'internal' 'machine.channels.queuing.clear()'
-refuses 'private' 'machine.task_memory.push(0)'
+refuses 'internal' 'machine.task_memory.push(0)'
