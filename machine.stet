@@ -43,7 +43,7 @@ pub unique type Machine {
   claim every pub method {
     @now == old @now
       and @partition == old @partition
-      and @channels.respect_others(old @channels, @partition)
+      and @channels.respect_others(old @channels, @partition, @now)
   }
   // No call resizes an area, and only a store changes one.
   claim every pub method {
@@ -279,27 +279,47 @@ spec fn Machine.differs_only_in(
   }
 }
 
-// Whether the ports could have come from `before` by the work of this partition alone. It can't
-// rewire a port, write in another's name, or remove or alter a message that waits for another.
-internal spec fn Channels.respect_others(self, before: Channels, partition: Int) -> Bool {
-  @sampling.size == before.sampling.size
-    and @queuing.size == before.queuing.size
+// Whether the ports could have come from `before` by the work of this partition alone, at the tick
+// `now`. It can't rewire a port or change its limits, write in another's name or at another time,
+// or remove or alter a message that waits for another.
+internal spec fn Channels.respect_others(self, before: Channels, partition: Int, now: Int) -> Bool {
+  @have_layout_of(before)
     and (every i in 0..@sampling.size {
-      @sampling[i].respects_others(before.sampling[i], partition)
+      @sampling[i].respects_others(before.sampling[i], partition, now)
     })
     and every i in 0..@queuing.size { @queuing[i].respects_others(before.queuing[i], partition) }
 }
 
-spec fn SamplingChannel.respects_others(self, before: SamplingChannel, partition: Int) -> Bool {
-  @writer == before.writer
-    and @readers == before.readers
-    and @latest.max_age == before.latest.max_age
-    and (@writer == partition or identical(@latest, before.latest))
+// Whether these are the same ports as in `before`, with the same ends and the same limits.
+internal spec fn Channels.have_layout_of(self, before: Channels) -> Bool {
+  @sampling.size == before.sampling.size
+    and @queuing.size == before.queuing.size
+    and (every i, was in before.sampling {
+      @sampling[i].writer == was.writer
+        and @sampling[i].readers == was.readers
+        and @sampling[i].latest.max_age == was.latest.max_age
+        and @sampling[i].latest.max_size() == was.latest.max_size()
+    })
+    and every i, was in before.queuing {
+      @queuing[i].sender == was.sender
+        and @queuing[i].receiver == was.receiver
+        and @queuing[i].queue.max_size == was.queue.max_size
+        and @queuing[i].queue.capacity() == was.queue.capacity()
+    }
+}
+
+spec fn SamplingChannel.respects_others(
+  self,
+  before: SamplingChannel,
+  partition: Int,
+  now: Int,
+) -> Bool {
+  identical(@latest, before.latest)
+    or (@writer == partition and @latest.written_at is some(at) and at == now)
 }
 
 spec fn QueuingChannel.respects_others(self, before: QueuingChannel, partition: Int) -> Bool {
-  @sender == before.sender
-    and @receiver == before.receiver
-    and (@receiver == partition or @queue.extends(before.queue))
+  (@receiver == partition or @queue.extends(before.queue))
+    and (@sender == partition or @queue.is_rest_of(before.queue))
     and (@receiver == partition or @sender == partition or identical(@queue, before.queue))
 }

@@ -37,11 +37,24 @@ pub fn any_tick(
       or kernel.channels.queuing[i].queue.extends(channel.queue)
   }
 
-  // A value and its time stamp stay, unless this is the writer's own tick.
-  claim every i, channel in before.sampling {
-    timetable.gives(old kernel.now(), channel.writer)
-      or identical(kernel.channels.sampling[i].latest, channel.latest)
+  // Nobody can add a message, or bring one back, outside the sender's own tick.
+  claim every i, channel in before.queuing {
+    timetable.gives(old kernel.now(), channel.sender)
+      or kernel.channels.queuing[i].queue.is_rest_of(channel.queue)
   }
+
+  // A value and its time stamp stay, unless the writer replaces them in its own tick. Even the
+  // writer can't date a value later than that, to keep it fresh.
+  claim every i, channel in before.sampling {
+    latest = kernel.channels.sampling[i].latest
+    identical(latest, channel.latest)
+      or (timetable.gives(old kernel.now(), channel.writer)
+        and latest.written_at == some(old kernel.now()))
+  }
+
+  // Whether a call is refused depends on these alone, so nobody can cause a fault in another's
+  // call.
+  claim kernel.channels.have_layout_of(before)
 
   // The kernel itself never touches a port, whatever it restarts.
   claim if calls.is_empty() { identical(kernel.channels, before) }
@@ -84,7 +97,7 @@ fn any_step(
 ) -> Progress fails Fault {
   spec entered = machine
   for call in calls {
-    invariant machine.channels.respect_others(entered.channels, entered.partition)
+    invariant machine.channels.respect_others(entered.channels, entered.partition, entered.now)
     invariant machine.task_memory.size == entered.task_memory.size
     invariant machine.partition_memory.size == entered.partition_memory.size
     invariant calls.any(each => each is :receive(_))

@@ -93,3 +93,9 @@ pub spec fn Queue.message(self, position: Int) -> [u8] {
 pub spec fn Queue.extends(self, before: Queue) -> Bool {
   @count >= before.count and every i in 0..before.count { @message(i) == before.message(i) }
 }
+
+// Whether this is `before` with some of its oldest messages gone, and none added or changed.
+pub spec fn Queue.is_rest_of(self, before: Queue) -> Bool {
+  gone = before.count - @count
+  gone >= 0 and every i in 0..@count { @message(i) == before.message(gone + i) }
+}
