@@ -67,6 +67,12 @@ pub fn Dispatcher.is_late(self, task: Size, now: Tick) -> Bool {
 pub fn Dispatcher.count_step(edit self, task: Size) {
   require task < @jobs.size
 
+  spec before = old @jobs[task]
+
+  claim @jobs.size == old @jobs.size
+  claim every i in 0..@jobs.size { i == task or @jobs[i] == old @jobs[i] }
+  claim @jobs[task] == Job { ..before, steps_taken: before.steps_taken + 1 }
+
   edit job = @jobs[task]
   if job.steps_taken == last_tick { clock_ran_out() }
   job.steps_taken += 1
@@ -75,6 +81,12 @@ pub fn Dispatcher.count_step(edit self, task: Size) {
 // Ends a job that's done. The next is released one period after this one was.
 pub fn Dispatcher.finish_job(edit self, task: Size) {
   require task < @jobs.size and @jobs[task].release <= last_tick
+
+  spec before = old @jobs[task]
+
+  claim @jobs.size == old @jobs.size
+  claim every i in 0..@jobs.size { i == task or @jobs[i] == old @jobs[i] }
+  claim @jobs[task] == Job { ..before, release: before.release + before.period, steps_taken: 0 }
 
   edit job = @jobs[task]
   job.steps_taken = 0

@@ -88,9 +88,20 @@ internal fn Partition.run(
     any member in old @members { identical(member.task, task) }
   }
 
+  // If no job is late, the most urgent one runs. If any is, that's a fault in this very tick.
+  claim if not old @is_stopped and (old self).is_on_time(now) { (old self).is_next(result, now) }
+  claim old @is_stopped
+    or (old self).is_on_time(now)
+    or Partition<Task>.recover(fault: :deadline_missed) called
+  claim @is_stopped or @is_on_time(now)
+
   if @is_stopped { return none }
   if @dispatcher.has_late_job(now) {
     for i in 0..@members.size {
+      invariant every j in 0..i { not @is_late(j, now) }
+      invariant @dispatcher.jobs == old @dispatcher.jobs
+        or Partition<Task>.recover(fault: :deadline_missed) called
+
       if not @dispatcher.is_late(i, now) { continue }
       report(@recover(i, :deadline_missed, now, resume_at: now))
       if @is_stopped { return none }
@@ -141,6 +152,21 @@ fn Partition.recover(
   }
 
   claim if result.action == :restart_partition { @is_reset(resume_at) }
+  claim result.at == now and result.partition == @id and result.fault == fault
+  claim identical(result.task, @members[i].task)
+
+  // The fault is counted against this task alone, and no restart forgets it or any other.
+  claim every j, was in old @members {
+    every kind: Fault {
+      streak = @members[j].history.streaks[Int(kind)]
+      if j == i and kind == fault {
+        streak.count == min(earlier + 1, row.ladder.size) and streak.latest == now
+      } else {
+        streak == was.history.streaks[Int(kind)]
+      }
+    }
+  }
+
   claim never frees
 
   action = @members[i].history.escalate(@health, fault, now)
@@ -160,6 +186,7 @@ fn Partition.restart_task(edit self, i: Size, resume_at: Tick) {
 
 fn Partition.restart(edit self, resume_at: Tick) {
   claim @is_reset(resume_at) and @has_layout_of(old self)
+  claim every i, was in old @members { @members[i].history == was.history }
 
   @memory.fill(0)
   for i in 0..@members.size { @restart_task(i, resume_at) }
@@ -169,6 +196,7 @@ fn Partition.restart(edit self, resume_at: Tick) {
 internal fn Partition.start_afresh(edit self, now: Tick) {
   claim @is_reset(now) and not @is_stopped and @id == old @id
   claim @has_layout_of(old self)
+  claim every member in @members { member.history == History {} }
 
   @restart(resume_at: now)
   for edit member in @members { member.history = History {} }
@@ -220,6 +248,29 @@ internal spec fn Partition.keeps_tasks_apart(
 ) -> Bool {
   @members.size == before.members.size and every i, was in before.members {
     identical(some(was.task), stepped) or is_kept_or_zeroed(@members[i].memory, was.memory)
+  }
+}
+
+internal spec fn Partition.is_late(self, i: Int, now: Int) -> Bool {
+  0 <= i < @members.size and @dispatcher.jobs[i].release + @dispatcher.jobs[i].deadline <= now
+}
+
+internal spec fn Partition.is_on_time(self, now: Int) -> Bool {
+  every i in 0..@members.size { not @is_late(i, now) }
+}
+
+// Whether this is the task with the highest priority of those that have a job to do, or is none
+// because no task has one.
+internal spec fn Partition.is_next(self, task: Task?, now: Int) -> Bool {
+  jobs = @dispatcher.jobs
+  if task is some(chosen) {
+    any i in 0..jobs.size {
+      identical(@members[i].task, chosen)
+        and jobs[i].release <= now
+        and every j in 0..i { jobs[j].release > now }
+    }
+  } else {
+    every job in jobs { job.release > now }
   }
 }
 

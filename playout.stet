@@ -95,6 +95,13 @@ pub fn Kernel.tick(
     if before.is_stopped or not timetable.gives(old @now(), i) { identical(@partitions[i], before) }
   }
 
+  // In its own windows, a partition that's running is never passed over.
+  claim every i, before in old @partitions {
+    if timetable.gives(old @now(), i) and not before.is_stopped and before.is_on_time(old @now()) {
+      before.is_next(result.task, old @now())
+    }
+  }
+
   now = @schedule.now
   owner = @schedule.owner()
   @schedule.advance()

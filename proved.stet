@@ -2,7 +2,8 @@
 // import it.
 
 import ./machine { Area, Machine, QueuingPort, SamplingPort }
-import ./playout { Fault, Kernel, PartitionId, Progress, Turn }
+import ./partition { Partition }
+import ./playout { Fault, Kernel, Incident, PartitionId, Progress, Turn }
 import ./schedule { clock_ran_out }
 
 // Everything that a task can ask of the machine, with any arguments. `read`, `load` and `load_int`
@@ -29,17 +30,18 @@ pub fn any_tick(
 ) -> Turn<Int> {
   spec before = old kernel.channels
   spec timetable = old kernel.schedule.timetable
+  spec now = old kernel.now()
   spec receives = calls.any(call => call is :receive(_))
 
   // A message that has been delivered stays, unless the receiver asks for it in its own tick.
   claim every i, channel in before.queuing {
-    (receives and timetable.gives(old kernel.now(), channel.receiver))
+    (receives and timetable.gives(now, channel.receiver))
       or kernel.channels.queuing[i].queue.extends(channel.queue)
   }
 
   // Nobody can add a message, or bring one back, outside the sender's own tick.
   claim every i, channel in before.queuing {
-    timetable.gives(old kernel.now(), channel.sender)
+    timetable.gives(now, channel.sender)
       or kernel.channels.queuing[i].queue.is_rest_of(channel.queue)
   }
 
@@ -48,8 +50,7 @@ pub fn any_tick(
   claim every i, channel in before.sampling {
     latest = kernel.channels.sampling[i].latest
     identical(latest, channel.latest)
-      or (timetable.gives(old kernel.now(), channel.writer)
-        and latest.written_at == some(old kernel.now()))
+      or (timetable.gives(now, channel.writer) and latest.written_at == some(now))
   }
 
   // Whether a call is refused depends on these alone, so nobody can cause a fault in another's
@@ -61,7 +62,7 @@ pub fn any_tick(
 
   // Tasks stamp and age values by the kernel's own clock, and act as the owner of the tick.
   claim before make_call(machine, _, _) {
-    machine.now == old kernel.now() and timetable.gives(machine.now, machine.partition)
+    machine.now == now and timetable.gives(machine.now, machine.partition)
   }
 
   // A step is lent its own task's memory and its own partition's, and no other.
@@ -78,13 +79,32 @@ pub fn any_tick(
       and kernel.partitions[i].keeps_tasks_apart(was, result.task)
   }
 
+  // A tick has one step at most, and its turn says whether it had one.
+  claim (result.task is none) == any_step never called
+  claim any_step.calls.size <= 1
+
+  // A step's fault is charged to its own task, and the host is told of every fault.
+  claim after any_step(task, _, _, _, _) failed fault {
+    any Partition<Int>.recover returned incident {
+      incident.task == task and incident.fault == fault
+    }
+  }
+
+  claim after Partition<Int>.recover returned incident { any_report(incident) called }
+
+  // Nothing is restarted or stopped unless its own job was late or its own step failed.
+  claim before Partition<Int>.recover(owner, i, fault, _, _) {
+    timetable.gives(now, owner.id.index)
+      and (any_step failed fault or (fault == :deadline_missed and owner.is_late(i, now)))
+  }
+
   claim never allocates
   claim never panics except [clock_ran_out]
   claim terminates
 
   kernel.tick(
     (task, edit machine) => any_step(task, edit machine, calls, edit buffer, ending),
-    _ => {},
+    any_report,
   )
 }
 
@@ -113,6 +133,8 @@ fn any_step(
     :gives_up(fault) => fail fault
   }
 }
+
+fn any_report(_incident: Incident<Int>) {}
 
 fn make_call(edit machine: Machine, call: Call, edit buffer: [u8]) fails Fault {
   claim never frees
