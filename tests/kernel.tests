@@ -120,6 +120,25 @@ test "a panic inside tasks.isolated is one task's fault" {
   expect chart == "0-.1..--.1.."
 }
 
+test "an endless loop inside tasks.isolated with a CPU limit is one task's fault" {
+  sim.allow_panics(2)
+  var studio = Studio.new([:restart_task, :stop_partition]), reasons = List<tasks.StopReason>()
+  chart = studio.run(3, (role, edit _) => {
+    tasks.isolated(limits: tasks.Limits { cpu: :total(50ms) }, () => {
+      while role == :producer {}
+    }) catch tasks.StopReport(report) {
+      reasons.push(report.reason)
+      fail Fault.task_failed
+    }
+
+    :done
+  })
+
+  expect chart == "0-.1..0-.1..--.1.." and reasons == [:cpu, :cpu]
+  expect studio.incidents.map(incident => (incident.at, incident.fault, incident.action))
+    == [(0, :task_failed, :restart_task), (6, :task_failed, :stop_partition)]
+}
+
 test "each of a port's readers gets its value, and nobody else does" {
   var plan = Plan<u8>.new(frame: 4)
   ids = List.filled_by(4, _ => plan.add_partition(Recovery { ladder: [:stop_partition] }))
