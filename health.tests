@@ -11,6 +11,8 @@ test "repeated faults climb the ladder, and stay on its last rung" {
     == three_strikes + [:stop_partition]
 }
 
+expect Recovery { ladder: three_strikes }.forget_after is none
+
 test "only a full quiet spell is forgiven" {
   recovery = Recovery { ladder: three_strikes, forget_after: 10 }
   expect actions(recovery, [0, 9, 18]) == three_strikes

@@ -42,6 +42,7 @@ pub unique type Machine {
   // No call lets a task change the time or who it is, or disturb another partition's data.
   claim every pub method {
     @now == old @now
+      and @steps_taken == old @steps_taken
       and @partition == old @partition
       and @channels.respect_others(old @channels, @partition, @now)
   }

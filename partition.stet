@@ -97,15 +97,8 @@ internal fn Partition.run(
 
   if @is_stopped { return none }
   if @dispatcher.has_late_job(now) {
-    for i in 0..@members.size {
-      invariant every j in 0..i { not @is_late(j, now) }
-      invariant @dispatcher.jobs == old @dispatcher.jobs
-        or Partition<Task>.recover(fault: :deadline_missed) called
-
-      if not @dispatcher.is_late(i, now) { continue }
-      report(@recover(i, :deadline_missed, now, resume_at: now))
-      if @is_stopped { return none }
-    }
+    @recover_late_jobs(now, report)
+    if @is_stopped { return none }
   }
 
   i = try @dispatcher.pick(now)
@@ -125,6 +118,24 @@ internal fn Partition.run(
   }
 
   @members[i].task
+}
+
+// Treats each late job as a fault, unless an earlier one has restarted or stopped the partition.
+fn Partition.recover_late_jobs(edit self, now: Tick, report: fn(Incident<Task>)) {
+  claim @id == old @id and @has_layout_of(old self) and @has_only_restarted_since(old self)
+  claim @is_stopped or @is_on_time(now)
+  claim (old self).is_on_time(now) or Partition<Task>.recover(fault: :deadline_missed) called
+
+  for i in 0..@members.size {
+    invariant every j in 0..i { not @is_late(j, now) }
+    invariant @has_layout_of(old self) and @has_only_restarted_since(old self)
+    invariant @dispatcher.jobs == old @dispatcher.jobs
+      or Partition<Task>.recover(fault: :deadline_missed) called
+
+    if not @dispatcher.is_late(i, now) { continue }
+    report(@recover(i, :deadline_missed, now, resume_at: now))
+    if @is_stopped { return }
+  }
 }
 
 // Takes the action that the health table gives for this fault.
@@ -229,11 +240,39 @@ internal spec fn Partition.has_layout_of(self, before: Partition<Task>) -> Bool 
     }
 }
 
-// Whether these are the memory of this task and of the partition, or what a restart makes of them.
-internal spec fn Partition.has_memory(self, task: Task, own: [u8], shared: [u8]) -> Bool {
-  is_kept_or_zeroed(shared, @memory) and any member in @members {
-    identical(member.task, task) and is_kept_or_zeroed(own, member.memory)
+// Whether the machine holds what's this task's, or what a restart makes of that.
+internal spec fn Partition.has_lent(self, task: Task, machine: Machine) -> Bool {
+  is_kept_or_zeroed(machine.partition_memory, @memory) and any i, member in @members {
+    identical(member.task, task)
+      and is_kept_or_zeroed(machine.task_memory, member.memory)
+      and (machine.steps_taken == @dispatcher.jobs[i].steps_taken or machine.steps_taken == 0)
   }
+}
+
+// Whether the partition holds what this task's step left in the machine, and has counted the step.
+internal spec fn Partition.has_kept(
+  self,
+  task: Task,
+  machine: Machine,
+  progress: Progress,
+) -> Bool {
+  @memory == machine.partition_memory and any i, member in @members {
+    identical(member.task, task)
+      and member.memory == machine.task_memory
+      and @dispatcher.jobs[i].steps_taken
+        == if progress == :busy { machine.steps_taken + 1 } else { 0 }
+  }
+}
+
+// Whether each area and each job's count of steps is as it was in `before`, or has been zeroed.
+spec fn Partition.has_only_restarted_since(self, before: Partition<Task>) -> Bool {
+  is_kept_or_zeroed(@memory, before.memory)
+    and @members.size == before.members.size
+    and every i, was in before.members {
+      steps_taken = @dispatcher.jobs[i].steps_taken
+      is_kept_or_zeroed(@members[i].memory, was.memory)
+        and (steps_taken == before.dispatcher.jobs[i].steps_taken or steps_taken == 0)
+    }
 }
 
 spec fn is_kept_or_zeroed(memory: [u8], before: [u8]) -> Bool {

@@ -65,18 +65,31 @@ pub fn any_tick(
     machine.now == now and timetable.gives(machine.now, machine.partition)
   }
 
-  // A step is lent its own task's memory and its own partition's, and no other.
+  // A step is lent its own task's memory and its own partition's, and told its own job's count.
   claim before any_step(task, machine, _, _, _) {
     machine.partition < old kernel.partitions.size
-      and (old kernel).partitions[machine.partition].has_memory(
-        task, machine.task_memory, machine.partition_memory,
-      )
+      and (old kernel).partitions[machine.partition].has_lent(task, machine)
   }
 
   // No area grows or shrinks, and a task can't write to another's, even in its own partition.
   claim every i, was in old kernel.partitions {
     kernel.partitions[i].has_layout_of(was)
       and kernel.partitions[i].keeps_tasks_apart(was, result.task)
+  }
+
+  // What a step wrote or sent stays, even if it then fails and its partition is restarted.
+  claim every any_step(_, machine, _, _, _) returned _ {
+    identical(kernel.channels, machine.channels)
+  }
+
+  claim every any_step(_, machine, _, _, _) failed _ {
+    identical(kernel.channels, machine.channels)
+  }
+
+  // A step that doesn't fail keeps what it stored, and its job goes on or ends as it said.
+  claim every any_step(task, machine, _, _, _) returned progress {
+    machine.partition < kernel.partitions.size
+      and kernel.partitions[machine.partition].has_kept(task, machine, progress)
   }
 
   // A tick has one step at most, and its turn says whether it had one.

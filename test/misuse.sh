@@ -83,3 +83,6 @@ refuses 'readonly' 'machine.now = 0'
 refuses 'internal' 'machine.partition = 1'
 refuses 'internal' 'machine.channels.queuing.clear()'
 refuses 'internal' 'machine.task_memory.push(0)'
+
+# A host can't copy a kernel, and so receive its messages twice.
+refuses 'unique' 'second = new_kernel().0 catch _ { return :done }; _ = copy second'
