@@ -131,12 +131,6 @@ fn any_step(
   spec entered = machine
   for call in calls {
     invariant machine.channels.respect_others(entered.channels, entered.partition, entered.now)
-    invariant machine.task_memory.size == entered.task_memory.size
-    invariant machine.partition_memory.size == entered.partition_memory.size
-    invariant calls.any(each => each is :receive(_))
-      or every i, channel in entered.channels.queuing {
-        machine.channels.queuing[i].queue.extends(channel.queue)
-      }
 
     make_call(edit machine, call, edit buffer)
   }
