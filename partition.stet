@@ -240,12 +240,13 @@ internal spec fn Partition.has_layout_of(self, before: Partition<Task>) -> Bool 
     }
 }
 
-// Whether the machine holds what's this task's, or what a restart makes of that.
-internal spec fn Partition.has_lent(self, task: Task, machine: Machine) -> Bool {
-  is_kept_or_zeroed(machine.partition_memory, @memory) and any i, member in @members {
+// Whether the machine holds what's this task's, or after a fault, what a restart makes of that.
+internal spec fn Partition.has_lent(self, task: Task, machine: Machine, had_fault: Bool) -> Bool {
+  is_kept(machine.partition_memory, @memory, or_zeroed: had_fault) and any i, member in @members {
     identical(member.task, task)
-      and is_kept_or_zeroed(machine.task_memory, member.memory)
-      and (machine.steps_taken == @dispatcher.jobs[i].steps_taken or machine.steps_taken == 0)
+      and is_kept(machine.task_memory, member.memory, or_zeroed: had_fault)
+      and (machine.steps_taken == @dispatcher.jobs[i].steps_taken
+        or (had_fault and machine.steps_taken == 0))
   }
 }
 
@@ -266,27 +267,30 @@ internal spec fn Partition.has_kept(
 
 // Whether each area and each job's count of steps is as it was in `before`, or has been zeroed.
 spec fn Partition.has_only_restarted_since(self, before: Partition<Task>) -> Bool {
-  is_kept_or_zeroed(@memory, before.memory)
+  is_kept(@memory, before.memory, or_zeroed: true)
     and @members.size == before.members.size
     and every i, was in before.members {
       steps_taken = @dispatcher.jobs[i].steps_taken
-      is_kept_or_zeroed(@members[i].memory, was.memory)
+      is_kept(@members[i].memory, was.memory, or_zeroed: true)
         and (steps_taken == before.dispatcher.jobs[i].steps_taken or steps_taken == 0)
     }
 }
 
-spec fn is_kept_or_zeroed(memory: [u8], before: [u8]) -> Bool {
-  memory.size == before.size and (memory == before or every byte in memory { byte == 0 })
+spec fn is_kept(memory: [u8], before: [u8], or_zeroed: Bool) -> Bool {
+  memory.size == before.size
+    and (memory == before or (or_zeroed and every byte in memory { byte == 0 }))
 }
 
-// Whether each task's memory is as it was in `before` or has been zeroed, unless it's `stepped`.
+// Whether each task but `stepped` has the memory that it had in `before`, or after a fault, zeros.
 internal spec fn Partition.keeps_tasks_apart(
   self,
   before: Partition<Task>,
   stepped: Task?,
+  had_fault: Bool,
 ) -> Bool {
   @members.size == before.members.size and every i, was in before.members {
-    identical(some(was.task), stepped) or is_kept_or_zeroed(@members[i].memory, was.memory)
+    identical(some(was.task), stepped)
+      or is_kept(@members[i].memory, was.memory, or_zeroed: had_fault)
   }
 }
 

@@ -53,8 +53,7 @@ pub fn any_tick(
       or (timetable.gives(now, channel.writer) and latest.written_at == some(now))
   }
 
-  // Whether a call is refused depends on these alone, so nobody can cause a fault in another's
-  // call.
+  // The ends and the limits decide which port calls are refused, and nobody can change them.
   claim kernel.channels.have_layout_of(before)
 
   // The kernel itself never touches a port, whatever it restarts.
@@ -68,13 +67,13 @@ pub fn any_tick(
   // A step is lent its own task's memory and its own partition's, and told its own job's count.
   claim before any_step(task, machine, _, _, _) {
     machine.partition < old kernel.partitions.size
-      and (old kernel).partitions[machine.partition].has_lent(task, machine)
+      and (old kernel).partitions[machine.partition].has_lent(task, machine, had_fault())
   }
 
   // No area grows or shrinks, and a task can't write to another's, even in its own partition.
   claim every i, was in old kernel.partitions {
     kernel.partitions[i].has_layout_of(was)
-      and kernel.partitions[i].keeps_tasks_apart(was, result.task)
+      and kernel.partitions[i].keeps_tasks_apart(was, result.task, had_fault())
   }
 
   // What a step wrote or sent stays, even if it then fails and its partition is restarted.
@@ -120,6 +119,8 @@ pub fn any_tick(
     any_report,
   )
 }
+
+spec fn had_fault() -> Bool { Partition<Int>.recover called }
 
 fn any_step(
   _task: Int,
