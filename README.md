@@ -81,23 +81,32 @@ None of them touches a port.
 ### What the kernel can't do for you
 A step is ordinary code in your program, and takes one simulated tick however long it really runs.
 - The kernel can't reset or protect a variable that your closure captures, so keep a task's state in its memory.
-- A panic or an endless loop in a step stops your whole program. Put such work, like decoding an outside feed, in `tasks.isolated` with a CPU limit, and turn its failure into `:task_failed`. tests/kernel.tests does that for a panic.
+- A panic or an endless loop in a step stops your whole program. Put such work, like decoding an outside feed, in `tasks.isolated` with a CPU limit, and turn its failure into `:task_failed`, as test/endless_loop.stet does. That call allocates, and the whole kernel waits in real time until it returns or is stopped.
 
 ## What's proved
 These hold for any timetable, any health table, and steps that make any calls of the machine with any arguments (proved.stet). They're checked with `Int` as the type of task names.
+- Each call of a `Plan` adds just what you asked for, and is refused exactly when it names an unknown partition, or its window or deadline doesn't fit. A kernel starts with the plan's windows, ports, health tables, jobs and sizes of memory, and is refused exactly when a partition has tasks but no window.
 - Who owns a tick depends only on the clock and the windows in the plan. A tick changes no other partition's memory, tasks or health, and a stopped partition stays stopped.
-- A read gives the port's last value, and marks it stale exactly when it's older than the port's limit, by the kernel's clock. Only the writer can change the value or its age.
-- Messages come out whole, once and in order. Only the receiver's own calls remove one, and no restart or stop changes any port.
-- A port call is refused exactly when the partition lacks that end of the port, or a size is wrong. A full queue isn't a fault for the sender.
-- Recovering from a fault takes the ladder's action for the task's count of such faults, and a restart leaves zeroed memory.
-- In a tick or a restart, the kernel allocates nothing and doesn't panic, short of 2^62 ticks. No call of the machine, recovery or restart frees anything.
+- If a running partition has no late job, its tick goes to the waiting job with the highest priority.
+- A read gives the port's last value, and marks it stale exactly when it's older than the port's limit, by the kernel's clock. Only the writer can change the value, which is then stamped with that tick.
+- Messages come out whole, once and in order. Only the sender can add one, and only the receiver's own calls remove one. No restart or stop changes any port, even after a step that sent and then failed.
+- A port call is refused exactly when the partition lacks that end of the port, or a size is wrong. A full queue isn't a fault for the sender, and a port's ends and limits never change.
+- A step gets its own task's memory and its partition's, and what it stores is kept unless it fails. It can't write to another task's, and nothing is zeroed in a tick without a fault. A load or a store is refused exactly when it leaves its area, and otherwise touches just those bytes.
+- A failed step is a fault of that task, and a partition with a late job has a fault in its next tick. Nothing else is a fault, and each is reported to the host.
+- Recovering from a fault takes the ladder's action for the task's count of such faults, and a restart leaves zeroed memory. A restart by the health table keeps the counts, and the host's clears them.
+- In a tick or a restart, no area changes size, and the kernel allocates nothing and doesn't panic, short of 2^62 ticks. No call of the machine, recovery or restart frees anything.
+
+### Where the proofs stop
+They only cover a step's calls of the machine. That it can do nothing else with one, such as copy it or swap it for another kernel's, is up to the compiler's rules for `unique` and `check` types. test/misuse.sh tries those tricks, and expects each to be refused.
+
+The rest of a tick has no claim that it frees nothing, because the compiler counts dropping a step's emptied `Machine` as a free. Whatever your own closures allocate, or however long they take, isn't covered either.
 
 ## What's only tested
-Random systems with random faults are compared with a plain model (tests/model.tests). That's what checks that ports, tasks and ladders are built as the plan describes, that a step runs the right task and sees the right memory, that loads and stores give the right bytes, and that every fault is noticed and reported.
+Random systems with random faults are compared with a plain model (tests/model.tests). That's what checks which task wins a tie of priorities, which job runs in a tick that began with a late one, that every one of several late jobs is reported, and the tick at which a restarted task resumes. A plain test checks an Int's byte order, and others that `tasks.isolated` contains a panic or an endless loop.
 
-A window switch takes constant time: moving the clock on and finding the tick's owner have no loop. That's tested and timed on very large timetables. Finding late jobs and zeroing memory take longer in a larger partition, and are done in that partition's own ticks.
+A window switch takes constant time: moving the clock on and finding the tick's owner have no loop. tests/large.tests counts the work of whole ticks among thousands of partitions, windows and ports, and test/slowest_tick.stet times each tick of a far larger system. Finding the next job or a late one, and zeroing memory, take longer in a larger partition, and are done in that partition's own ticks.
 
 Numbers outside their types' ranges, such as a period of 0, and an empty ladder are the caller's mistakes, and panic at run time while the plan is being built. So does asking a kernel about a partition number that it doesn't have. A plan that needs more memory than there is ends the program at startup.
 
 ## Speed
-bench/main.stet measured about 15 ns for a tick that switches windows and runs a job, with 3 windows or 3 million, and 23 ns if it also moves a 64-byte message. With 100,000 partitions, which no longer fit in the cache, it was 70 ns.
+bench/main.stet measured about 14 ns for a tick that switches windows and runs a job, with 3 windows or 3 million, and 25 ns if it also moves a 64-byte message. With 100,000 partitions, which no longer fit in the cache, it was 27 ns, though an earlier run took 70 ns.
