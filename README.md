@@ -102,7 +102,7 @@ They only cover a step's calls of the machine. That it can do nothing else with 
 The rest of a tick has no claim that it frees nothing, because the compiler counts dropping a step's emptied `Machine` as a free. Whatever your own closures allocate, or however long they take, isn't covered either.
 
 ## What's only tested
-Random systems with random faults are compared with a plain model (tests/model.tests). That's what checks which task wins a tie of priorities, which job runs in a tick that began with a late one, that every one of several late jobs is reported, and the tick at which a restarted task resumes. A plain test checks an Int's byte order, and others that `tasks.isolated` contains a panic or an endless loop.
+Random systems with random faults are compared with a plain model (tests/model.tests). That's what checks which task wins a tie of priorities, which job runs in a tick that began with a late one, which of several late jobs are reported, and the tick at which a restarted task resumes. A plain test checks an Int's byte order, and others that `tasks.isolated` contains a panic or an endless loop.
 
 A window switch takes constant time: moving the clock on and finding the tick's owner have no loop. tests/large.tests counts the work of whole ticks among thousands of partitions, windows and ports, and test/slowest_tick.stet times each tick of a far larger system. Finding the next job or a late one, and zeroing memory, take longer in a larger partition, and are done in that partition's own ticks.
 
