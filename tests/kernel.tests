@@ -208,3 +208,21 @@ test "each area ends just where the plan says" {
 
   expect faults == [:bad_address, :bad_address, :bad_address]
 }
+
+test "a task that fails every job is stopped, if it takes a clean period to be forgiven" {
+  period = each(1, 10)
+  var plan = Plan<u8>.new(frame: period)
+  id = plan.add_partition(Recovery {
+    ladder: [:restart_task, :restart_partition, :stop_partition],
+    forget_after: period,
+  })
+
+  plan.add_window(id, start: 0, length: 1)
+  plan.add_task(id, 0, period)
+  var kernel = Kernel.new(plan), actions = List<Action>()
+  for _ in 0..5 * period {
+    kernel.tick((_, edit _) => fail :task_failed, incident => actions.push(incident.action))
+  }
+
+  expect actions == [:restart_task, :restart_partition, :stop_partition]
+}
