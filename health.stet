@@ -49,6 +49,7 @@ pub data History { streaks: [Streak; fault_kinds] = [Streak {}; fault_kinds] }
 pub fn History.escalate(edit self, table: HealthTable, fault: Fault, now: Tick) -> Action {
   spec ladder = table.row(fault).ladder
   spec earlier = (old self).remembered(table.row(fault), fault, now)
+  spec next_count = min(old @streaks[Int(fault)].count + 1, ladder.size)
 
   claim result == if earlier < ladder.size { ladder[earlier] } else { ladder[ladder.size - 1] }
   claim @streaks[Int(fault)].count == min(earlier + 1, ladder.size)
@@ -56,6 +57,15 @@ pub fn History.escalate(edit self, table: HealthTable, fault: Fault, now: Tick) 
   claim every other: Fault {
     other == fault or @streaks[Int(other)] == old @streaks[Int(other)]
   }
+
+  // However soon it forgives, no health table forgives a task that hasn't had one good tick.
+  claim if now <= old @streaks[Int(fault)].latest + 1 { @streaks[Int(fault)].count == next_count }
+
+  // A task climbs unless enough ticks lie between its two faults. Neither's own tick is a quiet
+  // one.
+  claim @streaks[Int(fault)].count == next_count
+    or (table.row(fault).forget_after is some(quiet)
+      and range_list(old @streaks[Int(fault)].latest + 1, now).size >= quiet)
 
   claim never panics
 
