@@ -71,7 +71,7 @@ pub fn History.escalate(edit self, table: HealthTable, fault: Fault, now: Tick) 
 
   recovery = table.row(fault)
   edit streak = @streaks[Int(fault)]
-  if recovery.forget_after is some(quiet) and now - streak.latest >= quiet { streak.count = 0 }
+  if recovery.forget_after is some(quiet) and now - streak.latest > quiet { streak.count = 0 }
   rung = min(streak.count, recovery.ladder.size - 1)
   streak = Streak { count: rung + 1, latest: now }
   recovery.ladder[rung]
@@ -80,7 +80,7 @@ pub fn History.escalate(edit self, table: HealthTable, fault: Fault, now: Tick) 
 // How many faults of this kind still count against the task.
 pub spec fn History.remembered(self, recovery: Recovery, fault: Fault, now: Int) -> Int {
   streak = @streaks[Int(fault)]
-  if recovery.forget_after is some(quiet) and streak.latest + quiet <= now {
+  if recovery.forget_after is some(quiet) and streak.latest + quiet < now {
     0
   } else {
     streak.count

@@ -15,8 +15,8 @@ expect Recovery { ladder: three_strikes }.forget_after is none
 
 test "only a full quiet spell is forgiven" {
   recovery = Recovery { ladder: three_strikes, forget_after: 10 }
-  expect actions(recovery, [0, 9, 18]) == three_strikes
-  expect actions(recovery, [0, 9, 19]) == [:restart_task, :restart_partition, :restart_task]
+  expect actions(recovery, [0, 10, 20]) == three_strikes
+  expect actions(recovery, [0, 10, 21]) == [:restart_task, :restart_partition, :restart_task]
 }
 
 test "each kind of fault has its own row and its own count" {

@@ -204,7 +204,8 @@ fn Model.recover(edit self, task: Size, fault: Fault, resume_at: Int) {
   var earlier = 0, later = @now
   for (kind, at) in reverse @tasks[task].faults {
     if kind != fault { continue }
-    if row.forget_after is some(quiet) and later - at >= quiet { break }
+    quiet_ticks = later - at - 1
+    if row.forget_after is some(quiet) and quiet_ticks >= quiet { break }
     earlier += 1
     later = at
   }
