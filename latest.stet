@@ -1,5 +1,6 @@
 // The storage of a sampling port: the latest value, and when it was written.
 
+import ./storage { zeros }
 import ./units { Tick }
 
 // What a read found. The value is the first `size` bytes of the reader's buffer, and there's no way
@@ -17,7 +18,7 @@ pub type Latest {
 pub fn Latest.new(max_size: Size, max_age: Size) -> Latest {
   claim result.written_at is none and result.max_size() == max_size and result.max_age == max_age
 
-  Latest { max_age, written_at: none, bytes: List.filled(max_size, u8(0)), size: 0 }
+  Latest { max_age, written_at: none, bytes: zeros(max_size, u8(0)), size: 0 }
 }
 
 pub fn Latest.max_size(self) -> Size { @bytes.size }

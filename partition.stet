@@ -3,6 +3,7 @@
 import ./dispatch { Dispatcher, Job }
 import ./health { Action, Fault, HealthTable, History }
 import ./machine { Channels, Machine }
+import ./storage { zeros }
 import ./units { Tick, last_tick }
 
 // Partitions are numbered from 0, in the order they were added to their plan.
@@ -52,8 +53,8 @@ internal fn Partition.new(id: PartitionId, plan: PartitionPlan<Task>) -> Partiti
   Partition {
     id,
     health: plan.health,
-    memory: List.filled(plan.memory, u8(0)),
-    members: tasks.map(each => Member { task: each.task, memory: List.filled(each.memory, u8(0)) }),
+    memory: zeros(plan.memory, u8(0)),
+    members: tasks.map(each => Member { task: each.task, memory: zeros(each.memory, u8(0)) }),
     dispatcher: Dispatcher.new(tasks.map(each => each.first_job)),
   }
 }

@@ -1,5 +1,7 @@
 // The storage of a queuing port: a ring of slots, each large enough for the longest message.
 
+import ./storage { zeros }
+
 pub type Queue {
   pub readonly max_size: Size,
   bytes: List<u8>,
@@ -18,8 +20,8 @@ pub fn Queue.new(capacity: Size, max_size: Size) -> Queue {
 
   Queue {
     max_size,
-    bytes: List.filled(capacity * max_size, u8(0)),
-    sizes: List.filled(capacity, Size(0)),
+    bytes: zeros(capacity * max_size, u8(0)),
+    sizes: zeros(capacity, Size(0)),
     first: 0,
     count: 0,
   }
