@@ -1,27 +1,72 @@
 // Times the startup of very large systems in the built program. A test can't, since it counts
 // calls and loop passes, and so doesn't see the cost of moving a list's items.
 
-import playout { Kernel, Plan, Recovery }
+import playout { Kernel, PartitionId, Plan, Recovery }
+import random
 
 const size = 600_000
+const carry_on = Recovery { ladder: [:restart_task] }
 
-// Each takes a fraction of a second, and would take a minute if the work grew as the square.
-const limit = 5s
+// Each takes a fraction of a second, and would take about a minute if the work grew as the square.
+const limit = 8s
 
-fn main() -> u8 {
-  give_up_at = Clock.monotonic() + limit
-  var plan = Plan<u8>.new(frame: size)
-  for first in 0..3 {
-    id = plan.add_partition(Recovery { ladder: [:restart_task] })
-    for start in first..size by 3 {
-      plan.add_window(id, start, length: 1)
-      if Clock.monotonic() > give_up_at {
-        Console.print("planning took more than {limit}")
-        return 1
-      }
+// What a plan has very many of, and the order of their times or priorities.
+type Part = windows | tasks | partitions | ports
+type Order = ascending | descending | interleaved | shuffled
+
+fn numbers_in(order: Order) -> List<Size> {
+  var numbers = List.filled_by(size, i => Size(i)), rng = random.new(1)
+  match order {
+    :ascending => {}
+    :descending => numbers.reverse()
+    :interleaved => numbers.sort_by_int(number => number % 3)
+    :shuffled => rng.shuffle(edit numbers)
+  }
+
+  numbers
+}
+
+fn add(edit plan: Plan<u8>, part: Part, id: PartitionId, number: Size) {
+  match part {
+    :windows => plan.add_window(id, start: number, length: 1)
+    :tasks => plan.add_task(id, 0, period: size, offset: number, priority: number)
+    :partitions => {
+      added = plan.add_partition(carry_on)
+      plan.set_recovery(added, :bad_port, carry_on)
+      plan.add_window(added, start: number, length: 1)
+      plan.add_task(added, 0, period: size)
     }
+    :ports => {
+      _ = plan.add_sampling_port(id, [id], max_size: 1, max_age: number)
+      _ = plan.add_queuing_port(id, id, max_size: 1, capacity: 1)
+    }
+  }
+}
+
+fn starts_in_time(part: Part, order: Order) -> Bool {
+  numbers = numbers_in(order)
+  give_up_at = Clock.monotonic() + limit
+  var plan = Plan<u8>.new(frame: size + 1)
+  id = plan.add_partition(carry_on)
+  plan.add_window(id, start: size, length: 1)
+  for number in numbers {
+    add(edit plan, part, id, number)
+    if Clock.monotonic() > give_up_at { return false }
   }
 
   _ = Kernel.new(plan)
-  0
+  Clock.monotonic() <= give_up_at
+}
+
+fn main() -> u8 {
+  cases = Order.all.flat_map(order => [(Part.windows, order), (Part.tasks, order)])
+    + [(Part.partitions, Order.shuffled), (Part.ports, Order.ascending)]
+  var code = u8(0)
+  for (part, order) in cases {
+    if starts_in_time(part, order) { continue }
+    Console.print("{order.name} {part.name} took more than {limit}")
+    code = 1
+  }
+
+  code
 }
