@@ -1,12 +1,13 @@
 // Everything that's decided before startup. A call that's refused leaves the plan as it was.
 
+import ./bookings { Bookings }
 import ./dispatch { Job }
 import ./health { Fault, HealthTable, Recovery }
 import ./latest { Latest }
 import ./machine { Channels, QueuingChannel, QueuingPort, SamplingChannel, SamplingPort }
 import ./partition { PartitionId, PartitionPlan, TaskPlan }
 import ./queue { Queue }
-import ./schedule { Timetable, Window }
+import ./schedule { Window }
 import ./units { Span }
 
 pub type PlanError =
@@ -34,19 +35,19 @@ pub type Capacity = Size where it >= 1
 // `Task` is your own name for a task, usually a variant. The kernel hands it back to say whose step
 // it is.
 pub type Plan<Task: Plain> {
-  internal readonly timetable: Timetable,
+  internal readonly bookings: Bookings,
   internal readonly partitions: List<PartitionPlan<Task>> = [],
   internal readonly channels: Channels = Channels {},
 }
-  claim every window in @timetable.windows { window.partition < @partitions.size }
+  claim every window in @bookings.windows() { window.partition < @partitions.size }
 
 // Starts a plan whose windows repeat every `frame` ticks.
 pub fn Plan.new(frame: Span) -> Plan<Task> {
-  claim result.timetable.frame == frame and result.timetable.windows.is_empty()
+  claim result.bookings.frame == frame and result.bookings.windows().is_empty()
   claim result.partitions.is_empty()
   claim result.channels.sampling.is_empty() and result.channels.queuing.is_empty()
 
-  Plan { timetable: Timetable.new(frame) }
+  Plan { bookings: Bookings.new(frame) }
 }
 
 // Adds a partition whose tasks share `memory` bytes. `recovery` fills every row of its health
@@ -56,7 +57,7 @@ pub fn Plan.add_partition(edit self, recovery: Recovery, memory: Size = 0) -> Pa
   claim identical(@partitions[..result.index], old @partitions[..])
   claim @partitions[result.index].memory == memory and @partitions[result.index].tasks.is_empty()
   claim every fault: Fault { @partitions[result.index].health.row(fault) == recovery }
-  claim identical(@timetable, old @timetable) and identical(@channels, old @channels)
+  claim identical(@bookings, old @bookings) and identical(@channels, old @channels)
 
   @partitions.push(PartitionPlan { health: HealthTable.new(recovery), memory })
   PartitionId.new(@partitions.size - 1)
@@ -85,26 +86,27 @@ pub fn Plan.add_window(edit self, partition: PartitionId, start: Size, length: S
     fails PlanError {
   claim succeeds
     == (partition.index < @partitions.size
-      and start + length <= @timetable.frame
-      and every other in old @timetable.windows {
+      and start + length <= @bookings.frame
+      and every other in (old @bookings).windows() {
         other.end <= start or start + length <= other.start
       })
 
-  claim @timetable.frame == old @timetable.frame
+  claim @bookings.frame == old @bookings.frame
   claim identical(@partitions, old @partitions) and identical(@channels, old @channels)
   claim if succeeds {
     is_permutation(
-      @timetable.windows,
-      old @timetable.windows + [Window { partition: partition.index, start, end: start + length }],
+      @bookings.windows(),
+      (old @bookings).windows()
+        + [Window { partition: partition.index, start, end: start + length }],
     )
   } else {
-    @timetable.windows == old @timetable.windows
+    @bookings.windows() == (old @bookings).windows()
   }
 
   index = @index_of(partition)
-  if start + length > @timetable.frame { fail :window_outside_frame }
+  if start + length > @bookings.frame { fail :window_outside_frame }
   window = Window { partition: index, start, end: start + length }
-  if not @timetable.add(window) { fail :windows_overlap }
+  if not @bookings.add(window) { fail :windows_overlap }
 }
 
 // Adds a task that has a job to do at the tick `offset`, and every `period` ticks after that. Each
@@ -173,7 +175,7 @@ pub fn Plan.add_sampling_port(
   }
 
   claim identical(@channels.queuing, old @channels.queuing)
-  claim identical(@timetable, old @timetable) and identical(@partitions, old @partitions)
+  claim identical(@bookings, old @bookings) and identical(@partitions, old @partitions)
 
   @channels.sampling.push(SamplingChannel {
     writer: @index_of(writer),
@@ -213,7 +215,7 @@ pub fn Plan.add_queuing_port(
   }
 
   claim identical(@channels.sampling, old @channels.sampling)
-  claim identical(@timetable, old @timetable) and identical(@partitions, old @partitions)
+  claim identical(@bookings, old @bookings) and identical(@partitions, old @partitions)
 
   @channels.queuing.push(QueuingChannel {
     sender: @index_of(sender),
@@ -229,7 +231,7 @@ pub fn Plan.add_queuing_port(
 internal fn Plan.check_windows(self) fails PlanError {
   claim succeeds == @has_windows_for_tasks()
 
-  owners = Set.of(@timetable.windows.map(window => window.partition))
+  owners = Set.of(@bookings.timetable().windows.map(window => window.partition))
   for index, partition in @partitions {
     if not partition.tasks.is_empty() and not owners.has(index) {
       fail :no_window(PartitionId.new(index))
@@ -244,7 +246,7 @@ fn Plan.index_of(self, partition: PartitionId) -> Size fails PlanError {
 
 // Whether the windows, the ports and every other partition are as they were in `before`.
 spec fn Plan.differs_only_in(self, before: Plan<Task>, partition: PartitionId) -> Bool {
-  identical(@timetable, before.timetable)
+  identical(@bookings, before.bookings)
     and identical(@channels, before.channels)
     and @partitions.size == before.partitions.size
     and every i in 0..@partitions.size {
@@ -255,6 +257,6 @@ spec fn Plan.differs_only_in(self, before: Plan<Task>, partition: PartitionId) -
 // Whether every partition that has a task also has a window.
 internal spec fn Plan.has_windows_for_tasks(self) -> Bool {
   every i, partition in @partitions {
-    partition.tasks.is_empty() or any window in @timetable.windows { window.partition == i }
+    partition.tasks.is_empty() or any window in @bookings.windows() { window.partition == i }
   }
 }

@@ -8,7 +8,7 @@ test "a window has to fit in the frame and beside the others" {
   expect plan.add_window(sound, start: 1 << 56, length: 1 << 56) fails :window_outside_frame
   expect plan.add_window(sound, start: 0, length: 7) fails :windows_overlap
   plan.add_window(sound, start: 0, length: 6)
-  expect plan.timetable.windows.size == 2
+  expect plan.bookings.timetable().windows.size == 2
 }
 
 test "a task needs a deadline within its period, and a window to run in" {

@@ -52,7 +52,9 @@ pub unique type Kernel<Task: Plain> {
 pub fn Kernel.new(take plan: Plan<Task>) -> Kernel<Task> fails PlanError {
   claim succeeds == (old plan).has_windows_for_tasks()
   claim if succeeds {
-    result.now() == 0 and identical(result.schedule.timetable, old plan.timetable)
+    result.now() == 0
+      and result.schedule.timetable.frame == old plan.bookings.frame
+      and result.schedule.timetable.windows == (old plan.bookings).windows()
   }
 
   claim if succeeds {
@@ -64,7 +66,7 @@ pub fn Kernel.new(take plan: Plan<Task>) -> Kernel<Task> fails PlanError {
   plan.check_windows()
   partitions =
     List.filled_by(plan.partitions.size, i => Partition.new(PartitionId.new(i), plan.partitions[i]))
-  Kernel { schedule: Schedule.new(plan.timetable), partitions, channels: plan.channels }
+  Kernel { schedule: Schedule.new(plan.bookings.timetable()), partitions, channels: plan.channels }
 }
 
 // The tick that the next call of `tick` will run.

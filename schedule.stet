@@ -12,26 +12,13 @@ pub type Timetable { pub readonly frame: Span, pub readonly windows: List<Window
     every i in 0..j { @windows[i].end <= @windows[j].start }
   }
 
-pub fn Timetable.new(frame: Span) -> Timetable { Timetable { frame, windows: [] } }
-
-// Returns false, and changes nothing, if the window shares a tick with another.
-pub fn Timetable.add(edit self, window: Window) -> Bool {
-  require window.end <= @frame
-
-  claim result
-    == every other in old @windows { other.end <= window.start or window.end <= other.start }
-  claim if result {
-    is_permutation(@windows, old @windows + [window])
-  } else {
-    @windows == old @windows
+pub fn Timetable.new(frame: Span, take windows: List<Window>) -> Timetable {
+  proved require every window in windows { window.end <= frame }
+  proved require every j in 0..windows.size {
+    every i in 0..j { windows[i].end <= windows[j].start }
   }
 
-  claim @frame == old @frame
-
-  at = @windows.partition_point(other => other.end <= window.start)
-  if at < @windows.size and @windows[at].start < window.end { return false }
-  @windows.insert(at, window)
-  true
+  Timetable { frame, windows }
 }
 
 // Whether the timetable gives this tick to this partition.
