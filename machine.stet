@@ -54,6 +54,11 @@ pub unique type Machine {
   claim every pub method except [store, store_int] {
     @task_memory == old @task_memory and @partition_memory == old @partition_memory
   }
+  // Only a write changes a value or its age, and only a send or a receive changes a queue.
+  claim every pub method except [write] { identical(@channels.sampling, old @channels.sampling) }
+  claim every pub method except [send, receive] {
+    identical(@channels.queuing, old @channels.queuing)
+  }
 
 // Moves the ports and a task's memory into a machine for one step, without copying them. The kernel
 // doesn't keep a machine between steps, or it would hold a `check` too, and its host couldn't store
@@ -111,7 +116,6 @@ pub fn Machine.write(edit self, port: SamplingPort, value: [u8]) fails Fault {
     i == port.index or identical(@channels.sampling[i], before[i])
   }
 
-  claim identical(@channels.queuing, old @channels.queuing)
   claim never panics
 
   edit channel = @channels.sampling.get(port.index) else fail :bad_port
@@ -131,6 +135,12 @@ pub fn Machine.read(self, port: SamplingPort, edit buffer: [u8]) -> Reading fail
       and buffer.size >= ports[port.index].latest.max_size())
   claim if succeeds {
     ports[port.index].latest.is_reported_by(result, buffer, @now)
+  }
+
+  // The task learns nothing but the value, and nothing at all if it's refused.
+  claim every i, byte in old buffer {
+    buffer[i] == byte
+      or (succeeds and result != :empty and i < ports[port.index].latest.value().size)
   }
 
   claim never panics
@@ -196,6 +206,11 @@ pub fn Machine.receive(edit self, port: QueuingPort, edit buffer: [u8]) -> Size?
 
   claim every i in 0..before.size {
     i == port.index or identical(@channels.queuing[i], before[i])
+  }
+
+  // The task learns nothing but the message, and nothing at all if it's refused.
+  claim every i, byte in old buffer {
+    buffer[i] == byte or (succeeds and result is some(size) and i < size)
   }
 
   claim never panics
