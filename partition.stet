@@ -231,13 +231,16 @@ internal spec fn Partition.is_new_from(self, plan: PartitionPlan<Task>) -> Bool 
     }
 }
 
-// Whether it has the same tasks, sizes of memory and health table as `before`.
+// Whether it has the same tasks, periods, deadlines, sizes of memory and health table as `before`.
 internal spec fn Partition.has_layout_of(self, before: Partition<Task>) -> Bool {
   identical(@health, before.health)
     and @memory.size == before.memory.size
     and @members.size == before.members.size
     and every i, was in before.members {
-      identical(@members[i].task, was.task) and @members[i].memory.size == was.memory.size
+      identical(@members[i].task, was.task)
+        and @members[i].memory.size == was.memory.size
+        and @dispatcher.jobs[i].period == before.dispatcher.jobs[i].period
+        and @dispatcher.jobs[i].deadline == before.dispatcher.jobs[i].deadline
     }
 }
 
@@ -263,6 +266,29 @@ internal spec fn Partition.has_kept(
       and member.memory == machine.task_memory
       and @dispatcher.jobs[i].steps_taken
         == if progress == :busy { machine.steps_taken + 1 } else { 0 }
+  }
+}
+
+// Whether its memory, its tasks' counts of faults and its jobs are all as they were in `before`.
+internal spec fn Partition.is_as(self, before: Partition<Task>) -> Bool {
+  @memory == before.memory
+    and identical(@members, before.members)
+    and @dispatcher.jobs == before.dispatcher.jobs
+}
+
+// Whether the jobs are as they were in `before`, except that this task has taken a step. If that
+// ended its job, the next is released just one period after that one was.
+internal spec fn Partition.has_moved_on_from(
+  self,
+  before: Partition<Task>,
+  task: Task,
+  progress: Progress,
+) -> Bool {
+  any i, was in before.dispatcher.jobs {
+    identical(before.members[i].task, task)
+      and @dispatcher.jobs[i].release
+        == was.release + if progress == :done { was.period } else { 0 }
+      and every j, other in before.dispatcher.jobs { j == i or @dispatcher.jobs[j] == other }
   }
 }
 

@@ -91,6 +91,17 @@ pub fn any_tick(
       and kernel.partitions[machine.partition].has_kept(task, machine, progress)
   }
 
+  // Without a fault, a tick that has no step changes nothing, and a step only moves its own job on.
+  claim every i, was in old kernel.partitions {
+    had_fault() or result.task is not none or kernel.partitions[i].is_as(was)
+  }
+
+  claim had_fault() or every any_step(task, machine, _, _, _) returned progress {
+    i = machine.partition
+    i < kernel.partitions.size
+      and kernel.partitions[i].has_moved_on_from(old kernel.partitions[i], task, progress)
+  }
+
   // A tick has one step at most, and its turn says whether it had one.
   claim (result.task is none) == any_step never called
   claim any_step.calls.size <= 1
