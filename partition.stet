@@ -126,8 +126,13 @@ fn Partition.recover_late_jobs(edit self, now: Tick, report: fn(Incident<Task>))
   claim @id == old @id and @has_layout_of(old self) and @has_only_restarted_since(old self)
   claim @is_stopped or @is_on_time(now)
   claim (old self).is_on_time(now) or Partition<Task>.recover(fault: :deadline_missed) called
+  claim @has_only_counted_faults_since(old self)
+  claim old @is_stopped
+    or not @is_stopped
+    or any Partition<Task>.recover returned incident { incident.action == :stop_partition }
 
   for i in 0..@members.size {
+    invariant @has_only_counted_faults_since(old self)
     invariant every j in 0..i { not @is_late(j, now) }
     invariant @has_layout_of(old self) and @has_only_restarted_since(old self)
     invariant @dispatcher.jobs == old @dispatcher.jobs
@@ -289,6 +294,16 @@ internal spec fn Partition.has_moved_on_from(
       and @dispatcher.jobs[i].release
         == was.release + if progress == :done { was.period } else { 0 }
       and every j, other in before.dispatcher.jobs { j == i or @dispatcher.jobs[j] == other }
+  }
+}
+
+// Whether each count of faults is as it was in `before`, unless its task has had that fault since.
+internal spec fn Partition.has_only_counted_faults_since(self, before: Partition<Task>) -> Bool {
+  @members.size == before.members.size and every i, was in before.members {
+    every kind: Fault {
+      @members[i].history.streaks[Int(kind)] == was.history.streaks[Int(kind)]
+        or Partition<Task>.recover(i: i, fault: kind) called
+    }
   }
 }
 

@@ -121,6 +121,17 @@ pub fn any_tick(
       and (any_step failed fault or (fault == :deadline_missed and owner.is_late(i, now)))
   }
 
+  // Only its health table stops a partition.
+  claim every i, was in old kernel.partitions {
+    was.is_stopped or not kernel.partitions[i].is_stopped or was_told_to_stop()
+  }
+
+  // A task's count of one kind of fault only changes when it has that fault. No success forgives
+  // it.
+  claim every i, was in old kernel.partitions {
+    kernel.partitions[i].has_only_counted_faults_since(was)
+  }
+
   claim never allocates
   claim never panics except [clock_ran_out]
   claim terminates
@@ -132,6 +143,10 @@ pub fn any_tick(
 }
 
 spec fn had_fault() -> Bool { Partition<Int>.recover called }
+
+spec fn was_told_to_stop() -> Bool {
+  any Partition<Int>.recover returned incident { incident.action == :stop_partition }
+}
 
 fn any_step(
   _task: Int,
