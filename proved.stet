@@ -71,9 +71,9 @@ pub fn any_tick(
   }
 
   // No area grows or shrinks, and a task can't write to another's, even in its own partition.
+  claim every i, was in old kernel.partitions { kernel.partitions[i].has_layout_of(was) }
   claim every i, was in old kernel.partitions {
-    kernel.partitions[i].has_layout_of(was)
-      and kernel.partitions[i].keeps_tasks_apart(was, result.task, had_fault())
+    kernel.partitions[i].keeps_tasks_apart(was, result.task, had_fault())
   }
 
   // What a step wrote or sent stays, even if it then fails and its partition is restarted.
