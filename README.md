@@ -68,11 +68,11 @@ A job that isn't done within its `deadline`, which is the period unless you give
 A call that isn't allowed fails with `:bad_port`, `:bad_size` or `:bad_address`. A buffer has to fit the port's `max_size`. A step that lets a failure out, or says `fail :task_failed`, has a fault.
 
 ### Recovery
-A `Recovery` is a ladder of actions. A task climbs one rung each time it has the same kind of fault, and the last rung repeats. It starts again at the bottom after `forget_after` ticks without that fault. `add_partition` gives every kind the same ladder, and `set_recovery` changes one.
+A `Recovery` is a ladder of actions. A task climbs one rung each time it has the same kind of fault, and the last rung repeats. It starts again at the bottom after `forget_after` ticks without that fault, so make that at least the task's period. `add_partition` gives every kind the same ladder, and `set_recovery` changes one.
 
 | Action | What it does |
 |-|-|
-| `:restart_task` | Zeroes the task's memory and abandons its job. The task resumes with its next job |
+| `:restart_task` | Zeroes the task's memory and abandons its job. The task resumes with the next job whose start is still to come |
 | `:restart_partition` | Does that to every task, and zeroes the partition's memory |
 | `:stop_partition` | Leaves its windows idle, until the host calls `kernel.restart(partition)` |
 
@@ -87,26 +87,31 @@ A step is ordinary code in your program, and takes one simulated tick however lo
 These hold for any timetable, any health table, and steps that make any calls of the machine with any arguments (proved.stet). They're checked with `Int` as the type of task names.
 - Each call of a `Plan` adds just what you asked for, and is refused exactly when it names an unknown partition, or its window or deadline doesn't fit. A kernel starts with the plan's windows, ports, health tables, jobs and sizes of memory, and is refused exactly when a partition has tasks but no window.
 - Who owns a tick depends only on the clock and the windows in the plan. A tick changes no other partition's memory, tasks or health, and a stopped partition stays stopped.
-- If a running partition has no late job, its tick goes to the waiting job with the highest priority.
-- A read gives the port's last value, and marks it stale exactly when it's older than the port's limit, by the kernel's clock. Only the writer can change the value, which is then stamped with that tick.
+- If a running partition has no late job, its tick goes to the waiting job with the highest priority. Until there's a fault, a task's jobs come just one period apart.
+- A read gives the port's last value, and marks it stale exactly when it's older than the port's limit, by the kernel's clock. Only the writer's `write` changes the value or its age, and stamps it with that tick.
 - Messages come out whole, once and in order. Only the sender can add one, and only the receiver's own calls remove one. No restart or stop changes any port, even after a step that sent and then failed.
-- A port call is refused exactly when the partition lacks that end of the port, or a size is wrong. A full queue isn't a fault for the sender, and a port's ends and limits never change.
+- A port call is refused exactly when the partition lacks that end of the port, or a size is wrong. A refused call puts nothing in the task's buffer. A full queue isn't a fault for the sender, and a port's ends and limits never change.
 - A step gets its own task's memory and its partition's, and what it stores is kept unless it fails. It can't write to another task's, and nothing is zeroed in a tick without a fault. A load or a store is refused exactly when it leaves its area, and otherwise touches just those bytes.
-- A failed step is a fault of that task, and a partition with a late job has a fault in its next tick. Nothing else is a fault, and each is reported to the host.
-- Recovering from a fault takes the ladder's action for the task's count of such faults, and a restart leaves zeroed memory. A restart by the health table keeps the counts, and the host's clears them.
+- A failed step is a fault of that task, and a partition with a late job has a fault in its next tick. Nothing else is a fault, and each fault that the kernel acts on is reported to the host.
+- Recovering from a fault takes the ladder's action for the task's count of such faults, and a restart leaves zeroed memory. Only the health table stops a partition.
+- A task goes back down its ladder only after `forget_after` whole ticks without that fault, or when the host restarts its partition.
 - In a tick or a restart, no area changes size, and the kernel allocates nothing and doesn't panic, short of 2^62 ticks. No call of the machine, recovery or restart frees anything.
 
 ### Where the proofs stop
 They only cover a step's calls of the machine. That it can do nothing else with one, such as copy it or swap it for another kernel's, is up to the compiler's rules for `unique` and `check` types. test/misuse.sh tries those tricks, and expects each to be refused.
 
-The rest of a tick has no claim that it frees nothing, because the compiler counts dropping a step's emptied `Machine` as a free. Whatever your own closures allocate, or however long they take, isn't covered either.
+In a tick that has a fault, what each recovery does is proved, but that nothing more is zeroed or abandoned is only tested.
+
+A whole tick has no claim that it frees nothing, because the compiler counts dropping a step's emptied `Machine` as a free. Whatever your own closures allocate, or however long they take, isn't covered either.
 
 ## What's only tested
 Random systems with random faults are compared with a plain model (tests/model.tests). That's what checks which task wins a tie of priorities, which job runs in a tick that began with a late one, which of several late jobs are reported, and the tick at which a restarted task resumes. A plain test checks an Int's byte order, and others that `tasks.isolated` contains a panic or an endless loop.
 
 A window switch takes constant time: moving the clock on and finding the tick's owner have no loop. tests/large.tests counts the work of whole ticks among thousands of partitions, windows and ports, and test/slowest_tick.stet times each tick of a far larger system. Finding the next job or a late one, and zeroing memory, take longer in a larger partition, and are done in that partition's own ticks.
 
-Numbers outside their types' ranges, such as a period of 0, and an empty ladder are the caller's mistakes, and panic at run time while the plan is being built. So does asking a kernel about a partition number that it doesn't have. A plan that needs more memory than there is ends the program at startup.
+Numbers outside their types' ranges, such as a period of 0, and an empty ladder are the caller's mistakes, and panic at run time while the plan is being built. So does asking a kernel about a partition number that it doesn't have.
+
+Startup writes to all the memory that the plan asks for, so a plan that needs more than there is ends the program then, and not on air. test/fixed_memory.stet checks that using it takes no more. The operating system can still swap it out. test/large_plan.stet checks that plans with 600,000 windows, tasks, partitions or ports start within seconds.
 
 ## Speed
 bench/main.stet measured about 14 ns for a tick that switches windows and runs a job, with 3 windows or 3 million, and 25 ns if it also moves a 64-byte message. With 100,000 partitions, which no longer fit in the cache, it was 27 ns, though an earlier run took 70 ns.
