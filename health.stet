@@ -43,7 +43,10 @@ pub data Streak { count: Size = 0, latest: Tick = 0 }
 
 // One task's faults. They're counted for each task so that one overrun, which can make several
 // tasks late at once, takes each of them up one rung and not the partition up several.
-pub data History { streaks: [Streak; fault_kinds] = [Streak {}; fault_kinds] }
+pub data History {
+  streaks: [Streak; fault_kinds] = [Streak {}; fault_kinds],
+  finished_at: Tick? = none,  // When it last finished a job.
+}
 
 // Records a fault, and returns the action that it calls for.
 pub fn History.escalate(edit self, table: HealthTable, fault: Fault, now: Tick) -> Action {
@@ -53,7 +56,7 @@ pub fn History.escalate(edit self, table: HealthTable, fault: Fault, now: Tick) 
 
   claim result == if earlier < ladder.size { ladder[earlier] } else { ladder[ladder.size - 1] }
   claim @streaks[Int(fault)].count == min(earlier + 1, ladder.size)
-  claim @streaks[Int(fault)].latest == now
+  claim @streaks[Int(fault)].latest == now and @finished_at == old @finished_at
   claim every other: Fault {
     other == fault or @streaks[Int(other)] == old @streaks[Int(other)]
   }
@@ -66,6 +69,10 @@ pub fn History.escalate(edit self, table: HealthTable, fault: Fault, now: Tick) 
   claim @streaks[Int(fault)].count == next_count
     or (table.row(fault).forget_after is some(quiet)
       and range_list(old @streaks[Int(fault)].latest + 1, now).size >= quiet)
+
+  // No wait is long enough for a task that has never finished a job, or none since its last fault.
+  claim @streaks[Int(fault)].count == next_count
+    or (@finished_at is some(at) and at >= old @streaks[Int(fault)].latest)
 
   claim never panics
 

@@ -115,7 +115,10 @@ internal fn Partition.run(
   machine.give_back(edit channels, edit @members[i].memory, edit @memory)
   match progress {
     :busy => @dispatcher.count_step(i)
-    :done => @dispatcher.finish_job(i)
+    :done => {
+      @dispatcher.finish_job(i)
+      @members[i].history.finished_at = now
+    }
   }
 
   @members[i].task
@@ -126,13 +129,13 @@ fn Partition.recover_late_jobs(edit self, now: Tick, report: fn(Incident<Task>))
   claim @id == old @id and @has_layout_of(old self) and @has_only_restarted_since(old self)
   claim @is_stopped or @is_on_time(now)
   claim (old self).is_on_time(now) or Partition<Task>.recover(fault: :deadline_missed) called
-  claim @has_only_counted_faults_since(old self)
+  claim @has_only_counted_faults_since(old self) and @has_finished_nothing_since(old self)
   claim old @is_stopped
     or not @is_stopped
     or any Partition<Task>.recover returned incident { incident.action == :stop_partition }
 
   for i in 0..@members.size {
-    invariant @has_only_counted_faults_since(old self)
+    invariant @has_only_counted_faults_since(old self) and @has_finished_nothing_since(old self)
     invariant every j in 0..i { not @is_late(j, now) }
     invariant @has_layout_of(old self) and @has_only_restarted_since(old self)
     invariant @dispatcher.jobs == old @dispatcher.jobs
@@ -157,7 +160,7 @@ fn Partition.recover(
   spec row = old @health.row(fault)
   spec earlier = old @members[i].history.remembered(row, fault, now)
 
-  claim @has_layout_of(old self)
+  claim @has_layout_of(old self) and @has_finished_nothing_since(old self)
   claim result.action == row.ladder[min(earlier, row.ladder.size - 1)]
   claim @is_stopped == (old @is_stopped or result.action == :stop_partition)
   claim if result.action == :restart_task {
@@ -304,6 +307,30 @@ internal spec fn Partition.has_only_counted_faults_since(self, before: Partition
       @members[i].history.streaks[Int(kind)] == was.history.streaks[Int(kind)]
         or Partition<Task>.recover(i: i, fault: kind) called
     }
+  }
+}
+
+// Whether each task last finished a job at the same tick as in `before`.
+internal spec fn Partition.has_finished_nothing_since(self, before: Partition<Task>) -> Bool {
+  @members.size == before.members.size and every i, was in before.members {
+    @members[i].history.finished_at == was.history.finished_at
+  }
+}
+
+// Whether this task is on record as finishing a job at `now`, and the others' records are as they
+// were in `before`.
+internal spec fn Partition.has_only_credited(
+  self,
+  before: Partition<Task>,
+  task: Task,
+  now: Tick,
+) -> Bool {
+  @members.size == before.members.size and any i, member in @members {
+    identical(member.task, task)
+      and member.history.finished_at == some(now)
+      and every j, was in before.members {
+        j == i or @members[j].history.finished_at == was.history.finished_at
+      }
   }
 }
 

@@ -132,6 +132,15 @@ pub fn any_tick(
     kernel.partitions[i].has_only_counted_faults_since(was)
   }
 
+  // A task has finished a job, and so may be forgiven, just when its own step has said so.
+  claim every i, was in old kernel.partitions {
+    if timetable.gives(now, i) and any_step returned :done {
+      result.task is some(task) and kernel.partitions[i].has_only_credited(was, task, now)
+    } else {
+      kernel.partitions[i].has_finished_nothing_since(was)
+    }
+  }
+
   claim never allocates
   claim never panics except [clock_ran_out]
   claim terminates

@@ -43,7 +43,16 @@ pub type Call =
 // unless the task catches it.
 pub data Script { calls: List<Call>, catches: Bool, ending: Progress? }
 
-data TaskState { release: Int, steps: Int = 0, memory: List<u8>, faults: List<(Fault, Int)> = [] }
+// A fault, and how many jobs its task had finished by then.
+data PastFault { kind: Fault, at: Int, jobs_done: Int }
+
+data TaskState {
+  release: Int,
+  steps: Int = 0,
+  jobs_done: Int = 0,
+  memory: List<u8>,
+  faults: List<PastFault> = [],
+}
 
 pub type Model {
   system: System,
@@ -122,6 +131,7 @@ fn Model.run(edit self, partition: Size, script: Script) {
     some(:busy) => @tasks[task].steps += 1
     some(:done) => {
       @tasks[task].steps = 0
+      @tasks[task].jobs_done += 1
       @tasks[task].release += @system.tasks[task].period
     }
   }
@@ -200,18 +210,21 @@ fn Model.recover(edit self, task: Size, fault: Fault, resume_at: Int) {
   partition = @system.tasks[task].partition
   row = @system.partitions[partition].health[Int(fault)]
 
-  // Count back through the earlier faults of this kind, as far as the last quiet spell.
-  var earlier = 0, later = @now
-  for (kind, at) in reverse @tasks[task].faults {
-    if kind != fault { continue }
-    quiet_ticks = later - at - 1
-    if row.forget_after is some(quiet) and quiet_ticks >= quiet { break }
+  // Count back through the earlier faults of this kind, as far as the last quiet spell in which the
+  // task finished a job.
+  present = PastFault { kind: fault, at: @now, jobs_done: @tasks[task].jobs_done }
+  var earlier = 0, later = present
+  for past in reverse @tasks[task].faults {
+    if past.kind != fault { continue }
+    quiet_ticks = later.at - past.at - 1
+    has_worked = later.jobs_done > past.jobs_done
+    if row.forget_after is some(quiet) and quiet_ticks >= quiet and has_worked { break }
     earlier += 1
-    later = at
+    later = past
   }
 
   action = row.ladder[min(earlier, row.ladder.size - 1)]
-  @tasks[task].faults.push((fault, @now))
+  @tasks[task].faults.push(present)
   @log.push("{fault.name} in {partition}/{task} at {@now}: {action.name}")
   match action {
     :restart_task => @restart_task(task, resume_at)
