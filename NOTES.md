@@ -2,7 +2,7 @@
 ## Open questions
 - **When is a message "delivered"?** Taken to be as soon as `send` answers `:sent`, even if the receiver hasn't run since. A restart touches no port at all, so a partition's own unread messages survive it too.
 - **Should a panic in a task's code count as a fault?** The kernel can't catch one without allocating, so it doesn't. A task that may panic or loop forever has to do that work inside `tasks.isolated`. As it is, one bad index in the subtitles' step ends the program, and the sound with it. The alternative is to isolate every step, which gives up rule 6 and needs another interface, since isolated code can't edit its machine.
-- **Should a restarted task take up a job that could still meet its deadline?** It doesn't. With a period of 10, an offset of 0 and a window at 6, a job that hangs is noticed at tick 16, and the task next runs at 26. So one hang costs two jobs. The skipped time also counts as quiet, so with `forget_after: 15` a task that always hangs never climbs its ladder. The alternative is to run that job with what's left of its time.
+- **Should a restarted task take up a job that could still meet its deadline?** It doesn't. With a period of 10, an offset of 0 and a window at 6, a job that hangs is noticed at tick 16, and the task next runs at 26. So one hang costs two jobs. The alternative is to run that job with what's left of its time.
 - **Should a plan be refused if a task can never run in time?** It isn't. A task whose deadline always passes before its window opens takes no step, and climbs its ladder once on air. Checking that takes a rule for jobs that only sometimes miss their windows.
 - **Should a partition or a port from another plan be refused?** They're known by number, so it's taken for this plan's one with that number, if there is one. A task still only gets its own partition's ends of a port. Telling plans apart would need a name from the caller, or a random number.
 
@@ -13,12 +13,14 @@
 4. Another partition can't touch my memory, write in my name, take my messages or get me restarted by its own fault.
 5. A fault gets the action that the health table gives it, and a stopped partition stays stopped until the host restarts it.
 6. The kernel has all its memory at startup, and allocates none later. A window switch takes constant time.
+7. A task that never finishes a job is never forgiven, except by the host's restart.
 
 ## Other rules that a user would notice
 - A missed deadline is noticed in the partition's next own tick, and dealing with it costs no simulated time.
 - A restarted task resumes at its first release that isn't in the past, so it never starts with a job that's already partly late. The jobs that it passes over aren't reported as faults.
 - Faults are counted for each task, so an overrun that makes several tasks late takes each up one rung. Once one of them restarts or stops the partition, the rest aren't reported.
-- A quiet spell is the ticks between two faults, and includes neither's own. With `forget_after: 10`, faults at ticks 0 and 10 climb the ladder, and faults at 0 and 11 don't.
+- A quiet spell is the ticks between two faults, and includes neither's own. With `forget_after: 10`, faults at ticks 0 and 10 climb the ladder, and faults at 0 and 11 don't, if the task finished a job between them.
+- A job that's finished in the tick in which a missed deadline was noticed counts as coming after that fault.
 - What a step wrote or sent before its fault stays done.
 - A task may catch a refused call and carry on. The call changed nothing, and there's no fault.
 - A step can run a kernel of its own, but that kernel's steps can't edit the outer machine. The compiler refuses it.

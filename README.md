@@ -68,7 +68,7 @@ A job that isn't done within its `deadline`, which is the period unless you give
 A call that isn't allowed fails with `:bad_port`, `:bad_size` or `:bad_address`. A buffer has to fit the port's `max_size`. A step that lets a failure out, or says `fail :task_failed`, has a fault.
 
 ### Recovery
-A `Recovery` is a ladder of actions. A task climbs one rung each time it has the same kind of fault, and the last rung repeats. It starts again at the bottom after `forget_after` ticks without that fault, so make that at least the task's period. `add_partition` gives every kind the same ladder, and `set_recovery` changes one.
+A `Recovery` is a ladder of actions. A task climbs one rung each time it has the same kind of fault, and the last rung repeats. It starts again at the bottom only if `forget_after` whole ticks lie between two such faults, and it has also finished a job between them. So a task that never works is never forgiven, except by the host's restart. `add_partition` gives every kind the same ladder, and `set_recovery` changes one.
 
 | Action | What it does |
 |-|-|
@@ -94,7 +94,7 @@ These hold for any timetable, any health table, and steps that make any calls of
 - A step gets its own task's memory and its partition's, and what it stores is kept unless it fails. It can't write to another task's, and nothing is zeroed in a tick without a fault. A load or a store is refused exactly when it leaves its area, and otherwise touches just those bytes.
 - A failed step is a fault of that task, and a partition with a late job has a fault in its next tick. Nothing else is a fault, and each fault that the kernel acts on is reported to the host.
 - Recovering from a fault takes the ladder's action for the task's count of such faults, and a restart leaves zeroed memory. Only the health table stops a partition.
-- A task goes back down its ladder only after `forget_after` whole ticks without that fault, or when the host restarts its partition.
+- A task goes back down its ladder only after `forget_after` whole ticks without that fault and a job that it has finished since, or when the host restarts its partition. Only its own step's `:done` finishes a job.
 - In a tick or a restart, no area changes size, and the kernel allocates nothing and doesn't panic, short of 2^62 ticks. No call of the machine, recovery or restart frees anything.
 
 ### Where the proofs stop

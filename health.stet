@@ -13,7 +13,8 @@ pub type Action = restart_task | restart_partition | stop_partition
 
 // One row of a health table. A task's first fault of a kind gets the ladder's first action, its
 // second gets the second, and so on, and the last action repeats. The task starts at the bottom
-// again once it has gone `forget_after` ticks without that kind of fault.
+// again once it has gone `forget_after` ticks without that kind of fault, and has also finished a
+// job since the last one.
 pub data Recovery { ladder: List<Action>, forget_after: Span? = none }
   where ladder.size > 0, "a ladder needs at least one action"
 
@@ -78,7 +79,11 @@ pub fn History.escalate(edit self, table: HealthTable, fault: Fault, now: Tick) 
 
   recovery = table.row(fault)
   edit streak = @streaks[Int(fault)]
-  if recovery.forget_after is some(quiet) and now - streak.latest > quiet { streak.count = 0 }
+
+  // A job that was finished in a fault's own tick came after it, since a step ends its tick.
+  has_worked = @finished_at is some(at) and at >= streak.latest
+  was_quiet = recovery.forget_after is some(quiet) and now - streak.latest > quiet
+  if has_worked and was_quiet { streak.count = 0 }
   rung = min(streak.count, recovery.ladder.size - 1)
   streak = Streak { count: rung + 1, latest: now }
   recovery.ladder[rung]
@@ -87,9 +92,7 @@ pub fn History.escalate(edit self, table: HealthTable, fault: Fault, now: Tick) 
 // How many faults of this kind still count against the task.
 pub spec fn History.remembered(self, recovery: Recovery, fault: Fault, now: Int) -> Int {
   streak = @streaks[Int(fault)]
-  if recovery.forget_after is some(quiet) and streak.latest + quiet < now {
-    0
-  } else {
-    streak.count
-  }
+  quiet = recovery.forget_after else return streak.count
+  finished_at = @finished_at else return streak.count
+  if streak.latest + quiet < now and streak.latest <= finished_at { 0 } else { streak.count }
 }

@@ -1,9 +1,14 @@
 const three_strikes: List<Action> = [:restart_task, :restart_partition, :stop_partition]
 
+// The task finishes a job in the tick after each fault.
 fn actions(recovery: Recovery, times: [Tick]) -> List<Action> {
   health = HealthTable.new(recovery)
   var history = History {}
-  times.map(now => history.escalate(health, :task_failed, now))
+  times.map(now => {
+    action = history.escalate(health, :task_failed, now)
+    history.finished_at = now + 1
+    action
+  })
 }
 
 test "repeated faults climb the ladder, and stay on its last rung" {
@@ -17,6 +22,15 @@ test "only a full quiet spell is forgiven" {
   recovery = Recovery { ladder: three_strikes, forget_after: 10 }
   expect actions(recovery, [0, 10, 20]) == three_strikes
   expect actions(recovery, [0, 10, 21]) == [:restart_task, :restart_partition, :restart_task]
+}
+
+test "a quiet spell only forgives a task that has finished a job since its fault" {
+  health = HealthTable.new(Recovery { ladder: three_strikes, forget_after: 10 })
+  var history = History {}
+  expect history.escalate(health, :deadline_missed, 5) == :restart_task
+  history.finished_at = each<Tick?>(none, 4, 5, 6)
+  is_forgiven = history.finished_at is some(5 | 6)
+  expect (history.escalate(health, :deadline_missed, 1_000) == :restart_task) == is_forgiven
 }
 
 test "each kind of fault has its own row and its own count" {
