@@ -12,7 +12,7 @@
 3. Restarting a partition never removes a message that it had delivered. Each one arrives once, whole and in order.
 4. Another partition can't touch my memory, write in my name, take my messages or get me restarted by its own fault.
 5. A fault gets the action that the health table gives it, and a stopped partition stays stopped until the host restarts it.
-6. The kernel has all its memory at startup, and allocates none later. A window switch takes constant time.
+6. The kernel has all its memory at startup, and no tick allocates or frees any. A window switch takes constant time.
 7. A task that never finishes a job is never forgiven, except by the host's restart.
 
 ## Other rules that a user would notice

@@ -102,7 +102,7 @@ They only cover a step's calls of the machine. That it can do nothing else with 
 
 In a tick that has a fault, what each recovery does is proved, but that nothing more is zeroed or abandoned is only tested.
 
-A whole tick has no claim that it frees nothing, because the compiler counts dropping a step's emptied `Machine` as a free. Whatever your own closures allocate, or however long they take, isn't covered either.
+That a whole tick frees nothing is only tested, because the compiler counts dropping a step's emptied `Machine` as a free. proved.tests counts the heap around each tick of the example above, and of a system with generated calls and faults. Whatever your own closures allocate, or however long they take, isn't covered either.
 
 ## What's only tested
 Random systems with random faults are compared with a plain model (tests/model.tests). That's what checks which task wins a tie of priorities, which job runs in a tick that began with a late one, which of several late jobs are reported, and the tick at which a restarted task resumes. A plain test checks an Int's byte order, and others that `tasks.isolated` contains a panic or an endless loop.
