@@ -1,0 +1,64 @@
+// A kernel is only made if every job has a tick in which to run.
+
+import playout { Kernel, Plan, Recovery }
+import tasks
+import ./rig { Rig }
+
+const carry_on = Recovery { ladder: [:restart_task] }
+
+fn verdict<Task: Plain>(plan: Plan<Task>) -> Text {
+  _ = Kernel.new(plan) catch error { return "{error}" }
+  "accepted"
+}
+
+fn refusal(task: Int, partition: Int) -> Text {
+  "task {task} of partition {partition} has a job that no window can serve"
+}
+
+test "a job has to have a tick before the one at which it's late" {
+  var hopeless = Rig.new(first: 6, last: 9), tight = Rig.new(first: 6, last: 9)
+  hopeless.plan.add_task(hopeless.id, 'a', period: 10, deadline: 6)
+  expect verdict(hopeless.plan) == "task 0 of partition 0 has a job that no window can serve"
+
+  tight.plan.add_task(tight.id, 'a', period: 10, deadline: 7)
+  run = tight.run(20, (_, _) => :done)
+  expect run.steps == [('a', 6), ('a', 16)] and run.incidents.is_empty()
+}
+
+test "a later job counts too, and tasks are numbered in the order they were added" {
+  deadline = each(5, 6)
+  var rig = Rig.new(first: 0, last: 3)
+  rig.plan.add_task(rig.id, 'a', period: 10)
+  rig.plan.add_task(rig.id, 'b', period: 15, deadline: deadline, priority: 1)
+  if deadline == 5 {
+    expect verdict(rig.plan) == refusal(task: 1, partition: 0)
+  } else {
+    steps = rig.run(40, (_, _) => :done).steps
+    expect steps.filter(((task, _)) => task == 'b') == [('b', 0), ('b', 20), ('b', 30)]
+  }
+}
+
+test "a job that's very far ahead is found without a search" {
+  (deadline, expected) = each((1_000, refusal(0, 0)), (1_001, "accepted"))
+  frame = 1_000_000_000_000
+  var plan = Plan<u8>.new(frame)
+  id = plan.add_partition(carry_on)
+  plan.add_window(id, start: 0, length: frame - 1_000)
+  plan.add_task(id, 0, period: 1_000_003, deadline: deadline)
+
+  // A test measures CPU time by counting calls and loop passes, so this is the same on any machine.
+  expect tasks.isolated(limits: tasks.Limits { cpu: :total(1ms) }, () => verdict(plan)) == expected
+}
+
+test "the lowest partition's lowest task is named, unless any partition has no window" {
+  var plan = Plan<u8>.new(frame: 12)
+  ids = List.filled_by(4, _ => plan.add_partition(carry_on))
+  for i in 0..3 { plan.add_window(ids[i], start: 2 - i, length: 1) }
+  plan.add_task(ids[0], 0, period: 12)
+  plan.add_task(ids[2], 0, period: 1)
+  for period in [12, 6, 4, 1] { plan.add_task(ids[1], 0, period, priority: -period) }
+  expect verdict(plan) == refusal(task: 1, partition: 1)
+
+  plan.add_task(ids[3], 0, period: 12)
+  expect verdict(plan) == "partition 3 has tasks but no window"
+}
