@@ -8,6 +8,11 @@ type Release = Int where 0 <= it <= last_tick + longest_span
 // A task's present job, or its next one if `release` is still to come.
 pub data Job { period: Span, deadline: Span, release: Release, steps_taken: Tick = 0 }
 
+// Whether this job, or a later one of its task, is released at this tick.
+pub spec fn Job.comes_at(self, tick: Int) -> Bool {
+  tick >= @release and tick % @period == @release % @period
+}
+
 // The jobs are in order of priority, highest first. The other fields let most ticks skip any
 // search. A release only ever moves later, so they stay true when a job ends or is dropped.
 pub type Dispatcher {

@@ -8,6 +8,7 @@ import ./machine { Channels, QueuingChannel, QueuingPort, SamplingChannel, Sampl
 import ./partition { PartitionId, PartitionPlan, TaskPlan }
 import ./queue { Queue }
 import ./schedule { Window }
+import ./serving { serves }
 import ./units { Span }
 
 pub type PlanError =
@@ -258,5 +259,12 @@ spec fn Plan.differs_only_in(self, before: Plan<Task>, partition: PartitionId) -
 internal spec fn Plan.has_windows_for_tasks(self) -> Bool {
   every i, partition in @partitions {
     partition.tasks.is_empty() or any window in @bookings.windows() { window.partition == i }
+  }
+}
+
+// Whether every job of every task has a tick of its partition's windows before it's late.
+internal spec fn Plan.serves_every_job(self) -> Bool {
+  every i, partition in @partitions {
+    every task in partition.tasks { serves(@bookings.timetable(), i, task.first_job) }
   }
 }

@@ -50,7 +50,7 @@ pub unique type Kernel<Task: Plain> {
 
 // Allocates all the memory that the kernel will ever use.
 pub fn Kernel.new(take plan: Plan<Task>) -> Kernel<Task> fails PlanError {
-  claim succeeds == (old plan).has_windows_for_tasks()
+  claim succeeds == ((old plan).has_windows_for_tasks() and (old plan).serves_every_job())
   claim if succeeds {
     result.now() == 0
       and result.schedule.timetable.frame == old plan.bookings.frame

@@ -7,5 +7,8 @@ pub const longest_span = 1 << 56
 // A point in time, counted from startup.
 pub type Tick = Int where 0 <= it <= last_tick
 
+// A point in time for claims, which may be later than the clock can count.
+pub spec data Instant { tick: Int }
+
 // A length of time, in ticks.
 pub type Span = Int where 1 <= it <= longest_span

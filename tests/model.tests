@@ -30,6 +30,21 @@ pub data System {
   queuing: List<QueuingSpec>,
 }
 
+// Whether every job has a tick. After as many jobs as the frame has ticks, their places repeat.
+pub fn can_serve(owners: [Size?], task: TaskSpec) -> Bool {
+  for job in 0..owners.size {
+    release = task.offset + job * task.period
+    var ticks = 0
+    for tick in release..release + (task.deadline else task.period) {
+      if owners[tick % owners.size] == task.partition { ticks += 1 }
+    }
+
+    if ticks == 0 { return false }
+  }
+
+  true
+}
+
 // A call that a task makes. The last Size of a `read`, `receive` or `load` is its buffer's.
 pub type Call =
   | write(Size, List<u8>)

@@ -1,7 +1,9 @@
 // A kernel is only made if every job has a tick in which to run.
 
 import playout { Kernel, Plan, Recovery }
+import random
 import tasks
+import ./model { TaskSpec, can_serve }
 import ./rig { Rig }
 
 const carry_on = Recovery { ladder: [:restart_task] }
@@ -61,4 +63,55 @@ test "the lowest partition's lowest task is named, unless any partition has no w
 
   plan.add_task(ids[3], 0, period: 12)
   expect verdict(plan) == "partition 3 has tasks but no window"
+}
+
+// Each tick is a window of its own, or joins the one before it.
+fn plan_of(owners: [Size?], planned: [TaskSpec], joins: Bool) -> Plan<u8> {
+  var plan = Plan<u8>.new(frame: owners.size), start = 0
+  ids = List.filled_by(2, _ => plan.add_partition(carry_on))
+  for tick, owner in owners {
+    if joins and tick + 1 < owners.size and owners[tick + 1] == owner { continue }
+    if owner is some(i) { plan.add_window(ids[i], start, length: tick + 1 - start) }
+    start = tick + 1
+  }
+
+  for TaskSpec { partition, period, offset, deadline, priority, .. } in planned {
+    plan.add_task(ids[partition], 0, period, offset, deadline, priority)
+  }
+
+  plan
+}
+
+test "a plan is refused for just the tasks that the model can't serve" (seed: u64, joins: Bool) {
+  var rng = random.new(seed), owners: List<Size?> = [0, 1]
+  for _ in 0..rng.below(23) {
+    owners.push(if rng.below(3) == 0 { none } else { rng.below(2) })
+  }
+
+  rng.shuffle(edit owners)
+
+  // Most periods share a factor with the frame, and so leave out some of its ticks.
+  var planned = List.filled_by(12, _ => {
+    period = (1 + rng.below(3)) * owners.size.gcd(rng.below(owners.size)) + rng.below(5) / 4
+    TaskSpec {
+      partition: rng.below(2),
+      period,
+      deadline: 1 + rng.below(min(period, 8)),
+      offset: rng.below(3 * owners.size),
+      priority: rng.below(3),
+      memory: 0,
+    }
+  })
+
+  // Each task that's named is taken out, until the plan is accepted.
+  for partition in 0..2 {
+    while planned.find_where(it => it.partition == partition and not can_serve(owners, it))
+        is some(i) {
+      number = planned[..i].count(it => it.partition == partition)
+      expect verdict(plan_of(owners, planned, joins)) == refusal(number, partition)
+      planned.remove(i)
+    }
+  }
+
+  expect verdict(plan_of(owners, planned, joins)) == "accepted"
 }
