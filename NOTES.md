@@ -3,7 +3,6 @@
 - **When is a message "delivered"?** Taken to be as soon as `send` answers `:sent`, even if the receiver hasn't run since. A restart touches no port at all, so a partition's own unread messages survive it too.
 - **Should a panic in a task's code count as a fault?** The kernel can't catch one without allocating, so it doesn't. A task that may panic or loop forever has to do that work inside `tasks.isolated`. As it is, one bad index in the subtitles' step ends the program, and the sound with it. The alternative is to isolate every step, which gives up rule 6 and needs another interface, since isolated code can't edit its machine.
 - **Should a restarted task take up a job that could still meet its deadline?** It doesn't. With a period of 10, an offset of 0 and a window at 6, a job that hangs is noticed at tick 16, and the task next runs at 26. So one hang costs two jobs. The alternative is to run that job with what's left of its time.
-- **Should a plan be refused if a task can never run in time?** It isn't. A task whose deadline always passes before its window opens takes no step, and climbs its ladder once on air. Checking that takes a rule for jobs that only sometimes miss their windows.
 - **Should a partition or a port from another plan be refused?** They're known by number, so it's taken for this plan's one with that number, if there is one. A task still only gets its own partition's ends of a port. Telling plans apart would need a name from the caller, or a random number.
 
 ## Rules that must always hold
@@ -14,6 +13,7 @@
 5. A fault gets the action that the health table gives it, and a stopped partition stays stopped until the host restarts it.
 6. The kernel has all its memory at startup, and no tick allocates or frees any. A window switch takes constant time.
 7. A task that never finishes a job is never forgiven, except by the host's restart.
+8. In a plan that's accepted, every job has at least one tick of its partition's windows in which to run.
 
 ## Other rules that a user would notice
 - A missed deadline is noticed in the partition's next own tick, and dealing with it costs no simulated time.
@@ -26,3 +26,4 @@
 - A step can run a kernel of its own, but that kernel's steps can't edit the outer machine. The compiler refuses it.
 - A stopped partition's queues fill up, and then their senders get `:full`. Nothing is dropped.
 - A plan is refused if a window overlaps another or crosses the end of the frame, if a deadline is longer than its period, or if a partition has tasks but no window.
+- If several tasks have a job that no window can serve, the error names the lowest such partition, and its lowest such task. "Has tasks but no window" comes first, for any partition. A job counts even if it's later than the clock's last tick.

@@ -55,6 +55,8 @@ A task has a *job* to do at the tick `offset`, and every `period` ticks after th
 
 A job that isn't done within its `deadline`, which is the period unless you give a shorter one, is a fault. Deadlines run on outside the partition's windows, so line a task's `offset` and `period` up with them.
 
+`Kernel.new` refuses a plan in which any job, however far ahead, has no tick of its partition's windows from its release up to, but not including, the tick at which it's late. The error is `:unserved_job(partition, task)`, which reads "task 1 of partition 0 has a job that no window can serve". A partition's tasks are counted from 0 in the order that you added them. **One tick is enough,** since the kernel can't know how many steps a job needs. So a plan that's accepted can still miss deadlines, if a job needs more steps or another task takes its ticks.
+
 ### What a step can do
 | On the `Machine` | |
 |-|-|
@@ -85,7 +87,7 @@ A step is ordinary code in your program, and takes one simulated tick however lo
 
 ## What's proved
 These hold for any timetable, any health table, and steps that make any calls of the machine with any arguments (proved.stet). They're checked with `Int` as the type of task names.
-- Each call of a `Plan` adds just what you asked for, and is refused exactly when it names an unknown partition, or its window or deadline doesn't fit. A kernel starts with the plan's windows, ports, health tables, jobs and sizes of memory, and is refused exactly when a partition has tasks but no window.
+- Each call of a `Plan` adds just what you asked for, and is refused exactly when it names an unknown partition, or its window or deadline doesn't fit. A kernel starts with the plan's windows, ports, health tables, jobs and sizes of memory, and is refused exactly when a partition has tasks but no window, or some job has no tick before it's late.
 - Who owns a tick depends only on the clock and the windows in the plan. A tick changes no other partition's memory, tasks or health, and a stopped partition stays stopped.
 - If a running partition has no late job, its tick goes to the waiting job with the highest priority. Until there's a fault, a task's jobs come just one period apart.
 - A read gives the port's last value, and marks it stale exactly when it's older than the port's limit, by the kernel's clock. Only the writer's `write` changes the value or its age, and stamps it with that tick.
@@ -105,13 +107,13 @@ In a tick that has a fault, what each recovery does is proved, but that nothing 
 That a whole tick frees nothing is only tested, because the compiler counts dropping a step's emptied `Machine` as a free. proved.tests counts the heap around each tick of the example above, and of a system with generated calls and faults. Whatever your own closures allocate, or however long they take, isn't covered either.
 
 ## What's only tested
-Random systems with random faults are compared with a plain model (tests/model.tests). That's what checks which task wins a tie of priorities, which job runs in a tick that began with a late one, which of several late jobs are reported, and the tick at which a restarted task resumes. A plain test checks an Int's byte order, and others that `tasks.isolated` contains a panic or an endless loop.
+Random systems with random faults are compared with a plain model (tests/model.tests). That's what checks which task wins a tie of priorities, which job runs in a tick that began with a late one, which of several late jobs are reported, and the tick at which a restarted task resumes. Random plans check which partition and task a refusal names. A plain test checks an Int's byte order, and others that `tasks.isolated` contains a panic or an endless loop.
 
 A window switch takes constant time: moving the clock on and finding the tick's owner have no loop. tests/large.tests counts the work of whole ticks among thousands of partitions, windows and ports, and test/slowest_tick.stet times each tick of a far larger system. Finding the next job or a late one, and zeroing memory, take longer in a larger partition, and are done in that partition's own ticks.
 
 Numbers outside their types' ranges, such as a period of 0, and an empty ladder are the caller's mistakes, and panic at run time while the plan is being built. So does asking a kernel about a partition number that it doesn't have.
 
-Startup writes to all the memory that the plan asks for, so a plan that needs more than there is ends the program then, and not on air. test/fixed_memory.stet checks that using it takes no more. The operating system can still swap it out. test/large_plan.stet checks that plans with 600,000 windows, tasks, partitions or ports start within seconds.
+Startup writes to all the memory that the plan asks for, so a plan that needs more than there is ends the program then, and not on air. test/fixed_memory.stet checks that using it takes no more. The operating system can still swap it out. test/large_plan.stet checks that plans with 600,000 windows, tasks, partitions or ports start within seconds, as does one with that many windows and different periods in one partition. Checking the jobs takes a pass over a partition's gaps for each different greatest common divisor of a period and the frame, and skips the gaps that are shorter than those tasks' deadlines.
 
 ## Speed
 bench/main.stet measured about 14 ns for a tick that switches windows and runs a job, with 3 windows or 3 million, and 25 ns if it also moves a 64-byte message. With 100,000 partitions, which no longer fit in the cache, it was 27 ns, though an earlier run took 70 ns.

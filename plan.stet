@@ -8,7 +8,7 @@ import ./machine { Channels, QueuingChannel, QueuingPort, SamplingChannel, Sampl
 import ./partition { PartitionId, PartitionPlan, TaskPlan }
 import ./queue { Queue }
 import ./schedule { Window }
-import ./serving { serves }
+import ./serving { Shares, serves }
 import ./units { Span }
 
 pub type PlanError =
@@ -17,6 +17,7 @@ pub type PlanError =
   | windows_overlap
   | deadline_after_period
   | no_window(PartitionId)
+  | unserved_job(PartitionId, Size)  // A partition's tasks are numbered from 0, as they were added.
 
 PlanError is Shown {
   fn text(self) -> Text {
@@ -26,6 +27,8 @@ PlanError is Shown {
       :windows_overlap => "the window overlaps another"
       :deadline_after_period => "the task's deadline is longer than its period"
       :no_window(partition) => "partition {partition.index} has tasks but no window"
+      :unserved_job(partition, task) =>
+        "task {task} of partition {partition.index} has a job that no window can serve"
     }
   }
 }
@@ -228,14 +231,22 @@ pub fn Plan.add_queuing_port(
 }
 
 // Deadlines are checked in a partition's own windows, so one without any would never run and never
-// report a fault either.
+// report a fault either. A job with no tick in them would be a fault whatever its task did.
 internal fn Plan.check_windows(self) fails PlanError {
-  claim succeeds == @has_windows_for_tasks()
+  claim succeeds == (@has_windows_for_tasks() and @serves_every_job())
 
-  owners = Set.of(@bookings.timetable().windows.map(window => window.partition))
+  shares = Shares.new(@bookings.timetable())
   for index, partition in @partitions {
-    if not partition.tasks.is_empty() and not owners.has(index) {
+    if not partition.tasks.is_empty() and not shares.has_window(index) {
       fail :no_window(PartitionId.new(index))
+    }
+  }
+
+  for index, partition in @partitions {
+    if partition.tasks.is_empty() { continue }
+    jobs = partition.tasks.map(task => task.first_job)
+    if shares.first_unserved(index, jobs) is some(task) {
+      fail :unserved_job(PartitionId.new(index), task)
     }
   }
 }

@@ -1,8 +1,173 @@
-// Says whether a partition's windows give each job of a task a tick in which to run.
+// Finds a task with a job that its partition's windows give no tick.
+//
+// Such a job lies wholly in a gap between two windows. There may be too many jobs to try, but they
+// follow a pattern. Call the greatest common divisor of a task's period and the frame its *beat*.
+// Over all frames, its jobs are released at every place in the frame that's a whole number of beats
+// from its offset, and nowhere else. So only the place of a job or a gap within a beat matters.
+
+part proofs/serving
 
 import ./dispatch { Job }
-import ./schedule { Timetable }
-import ./units { Instant }
+import ./schedule { Timetable, Window }
+import ./units { Instant, Span }
+
+// A timetable's windows, sorted out by partition.
+pub type Shares { pub readonly timetable: Timetable, windows: Map<Size, List<Window>> }
+  claim every window in @timetable.windows { @windows.has(window.partition) }
+  claim every partition, own in @windows { is_share(own, @timetable, partition) }
+
+// The ticks from the end of a partition's window to the start of its next, perhaps a frame later.
+data Gap { start: Size, length: Size }
+
+// A task's jobs come `phase` ticks into a beat.
+data Demand { number: Size, beat: Span, phase: Size, deadline: Span }
+
+pub fn Shares.new(take timetable: Timetable) -> Shares {
+  claim identical(result.timetable, old timetable)
+
+  windows = timetable.windows.group_by(window => window.partition)
+  Shares { timetable, windows }
+}
+
+pub fn Shares.has_window(self, partition: Size) -> Bool {
+  claim result == any window in @timetable.windows { window.partition == partition }
+
+  @windows.has(partition)
+}
+
+// Returns the position of the first task that has a job with no tick, given each one's first job.
+// This makes one pass over the gaps for each beat, and not for each task.
+pub fn Shares.first_unserved(self, partition: Size, jobs: [Job]) -> Size? {
+  require @has_window(partition)
+
+  claim if result is some(i) { i < jobs.size and not serves(@timetable, partition, jobs[i]) }
+  claim every i in 0..(result else jobs.size) { serves(@timetable, partition, jobs[i]) }
+
+  frame = @timetable.frame
+  var gaps = gaps_between(frame, @windows[partition])
+  proof gaps_are_exact(@timetable, partition, @windows[partition], gaps)
+  gaps.sort_by_int(gap => -gap.length)
+  demands = List.filled_by(jobs.size, i => Demand.new(i, jobs[i], frame))
+  prove are_gaps_of(gaps, @timetable, partition)
+  prove every i in 0..jobs.size {
+    serves(@timetable, partition, jobs[i]) == not demands[i].falls_in(gaps)
+  } by {
+    beat_decides(@timetable, partition, gaps, jobs[i], demands[i])
+  }
+
+  first_of_any_beat(gaps, demands)
+}
+
+fn gaps_between(frame: Span, windows: [Window]) -> List<Gap> {
+  proved require is_in_order(windows, frame)
+
+  claim lie_between(result, windows, frame)
+
+  List.filled_by(windows.size, i => {
+    next = if i + 1 < windows.size { windows[i + 1].start } else { windows[0].start + frame }
+    Gap { start: windows[i].end, length: next - windows[i].end }
+  })
+}
+
+fn Demand.new(number: Size, job: Job, frame: Span) -> Demand {
+  claim result.number == number and result.is_for(job, frame)
+
+  beat = frame.gcd(job.period)
+  Demand { number, beat, phase: job.release % beat, deadline: job.deadline }
+}
+
+fn first_of_any_beat(gaps: [Gap], demands: [Demand]) -> Size? {
+  proved require is_longest_first(gaps)
+  proved require every demand in demands { demand.phase < demand.beat }
+
+  claim is_first_in_gap(result, demands, gaps)
+
+  groups = demands.group_by(demand => demand.beat)
+  var first: Size? = none
+  for beat, group in groups {
+    invariant if first is some(number) {
+      any demand in demands { demand.number == number and demand.falls_in(gaps) }
+    }
+
+    invariant every demand in demands {
+      _rest.has(demand.beat)
+        or not demand.falls_in(gaps)
+        or (first is some(number) and number <= demand.number)
+    }
+
+    if first_in_gap(gaps, beat, group) is some(number) { first = min(first else number, number) }
+  }
+
+  first
+}
+
+// Returns the lowest number of these tasks that has a job in a gap.
+fn first_in_gap(gaps: [Gap], beat: Span, take demands: List<Demand>) -> Size? {
+  proved require is_longest_first(gaps)
+  proved require every demand in demands { demand.beat == beat and demand.phase < beat }
+
+  claim is_first_in_gap(result, old demands, gaps)
+
+  demands.sort_by_int(demand => demand.phase)
+  shortest = try demands.map(demand => demand.deadline).min()
+  long_gaps = gaps[..gaps.partition_point(gap => gap.length >= shortest)]
+  ends = latest_ends(long_gaps, beat, demands)
+  prove every demand in demands { demand.falls_in(gaps) == demand.falls_in(long_gaps) }
+  var first: Size? = none
+  for i, demand in demands {
+    invariant is_first_in_gap(first, demands[..i], gaps)
+
+    if demand.phase + demand.deadline <= ends[i] {
+      first = min(first else demand.number, demand.number)
+    }
+  }
+
+  first
+}
+
+// Lays a copy of each gap in every beat. For each task, in order of phase, returns the latest end
+// of those that begin by its phase, counted from the start of the beat.
+fn latest_ends(gaps: [Gap], beat: Span, demands: [Demand]) -> List<Int> {
+  proved require every demand in demands { demand.beat == beat and demand.phase < beat }
+  proved require every j in 0..demands.size {
+    every i in 0..j { demands[i].phase <= demands[j].phase }
+  }
+
+  claim result.size > demands.size
+  claim every i, demand in demands {
+    demand.falls_in(gaps) == (demand.phase + demand.deadline <= result[i])
+  }
+
+  var ends = List.filled(demands.size + 1, 0)
+  for done, gap in gaps {
+    invariant ends.size == demands.size + 1
+    invariant every i, demand in demands { is_reached(ends[i], gaps, beat, demand.phase) }
+    invariant every k in 0..done {
+      every i, demand in demands {
+        any j in 0..=i { gaps[k].end_for(demand.phase, beat) <= ends[j] }
+      }
+    }
+
+    start = gap.start % beat
+    i = demands.partition_point(demand => demand.phase < start)
+    ends[i] = max(ends[i], start + gap.length)
+    ends[0] = max(ends[0], start + gap.length - beat)  // The copy in the beat before.
+  }
+
+  spec own = ends
+  for i in 1..demands.size {
+    invariant ends.size == own.size
+    invariant every k, demand in demands { is_reached(ends[k], gaps, beat, demand.phase) }
+    invariant every k in 0..ends.size { own[k] <= ends[k] }
+    invariant every k in 0..i {
+      every j in 0..=k { own[j] <= ends[k] }
+    }
+
+    ends[i] = max(ends[i], ends[i - 1])
+  }
+
+  ends
+}
 
 // Whether the partition has a tick for this job, and for every later one of the same task.
 pub spec fn serves(timetable: Timetable, partition: Int, job: Job) -> Bool {

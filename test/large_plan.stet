@@ -5,13 +5,14 @@ import playout { Kernel, PartitionId, Plan, Recovery }
 import random
 
 const size = 600_000
+const frame = 2 * size
 const carry_on = Recovery { ladder: [:restart_task] }
 
 // Each takes a fraction of a second, and would take about a minute if the work grew as the square.
 const limit = 8s
 
 // What a plan has very many of, and the order of their times or priorities.
-type Part = windows | tasks | partitions | ports
+type Part = windows | tasks | windows_and_tasks | partitions | ports
 type Order = ascending | descending | interleaved | shuffled
 
 fn numbers_in(order: Order) -> List<Size> {
@@ -29,12 +30,18 @@ fn numbers_in(order: Order) -> List<Size> {
 fn add(edit plan: Plan<u8>, part: Part, id: PartitionId, number: Size) {
   match part {
     :windows => plan.add_window(id, start: number, length: 1)
-    :tasks => plan.add_task(id, 0, period: size, offset: number, priority: number)
+    :tasks => plan.add_task(id, 0, period: frame, offset: number, priority: number)
+    // Every period is different, and every gap is as long as a deadline, though no job falls in
+    // one.
+    :windows_and_tasks => {
+      plan.add_window(id, start: 2 * number, length: 1)
+      plan.add_task(id, 0, period: 2 * (number + 1), offset: 2 * number, deadline: 1)
+    }
     :partitions => {
       added = plan.add_partition(carry_on)
       plan.set_recovery(added, :bad_port, carry_on)
       plan.add_window(added, start: number, length: 1)
-      plan.add_task(added, 0, period: size)
+      plan.add_task(added, 0, period: frame)
     }
     :ports => {
       _ = plan.add_sampling_port(id, [id], max_size: 1, max_age: number)
@@ -46,9 +53,9 @@ fn add(edit plan: Plan<u8>, part: Part, id: PartitionId, number: Size) {
 fn starts_in_time(part: Part, order: Order) -> Bool {
   numbers = numbers_in(order)
   give_up_at = Clock.monotonic() + limit
-  var plan = Plan<u8>.new(frame: size + 1)
+  var plan = Plan<u8>.new(frame)
   id = plan.add_partition(carry_on)
-  plan.add_window(id, start: size, length: 1)
+  plan.add_window(id, start: frame - 1, length: 1)
   for number in numbers {
     add(edit plan, part, id, number)
     if Clock.monotonic() > give_up_at { return false }
@@ -60,6 +67,7 @@ fn starts_in_time(part: Part, order: Order) -> Bool {
 
 fn main() -> u8 {
   cases = Order.all.flat_map(order => [(Part.windows, order), (Part.tasks, order)])
+    + [(Part.windows_and_tasks, Order.shuffled)]
     + [(Part.partitions, Order.shuffled), (Part.ports, Order.ascending)]
   var code = u8(0)
   for (part, order) in cases {

@@ -8,6 +8,7 @@ import playout {
 import random { Rng }
 import ./model {
   Call, Model, PartitionSpec, QueuingSpec, RowSpec, SamplingSpec, Script, System, TaskSpec,
+  can_serve,
 }
 
 const partition_count = 3
@@ -22,14 +23,15 @@ fn random_system(edit rng: Rng) -> System {
   }
 
   rng.shuffle(edit windows)
-  frame = windows.sum(((_, length)) => length)
+  owners = windows.flat_map(((owner, length)) => List.filled(length, owner))
+  frame = owners.size
   System {
     windows,
     partitions: List.filled_by(partition_count, _ => PartitionSpec {
       health: Fault.all.map(_ => random_row(edit rng)),
       memory: rng.below(most_memory + 1),
     }),
-    tasks: List.filled_by(3 + rng.below(6), _ => random_task(edit rng, frame)),
+    tasks: List.filled_by(3 + rng.below(6), _ => random_task(edit rng, owners)),
     sampling: List.filled_by(3 + rng.below(4), _ => SamplingSpec {
       writer: rng.below(partition_count),
       // There may be no reader or several, in any order, and one may be named twice.
@@ -61,15 +63,21 @@ fn random_row(edit rng: Rng) -> RowSpec {
   }
 }
 
-fn random_task(edit rng: Rng, frame: Int) -> TaskSpec {
-  period = if rng.below(3) == 0 { 1 + rng.below(2 * frame) } else { frame }
-  TaskSpec {
-    partition: rng.below(partition_count),
-    period,
-    deadline: if rng.below(4) == 0 { 1 + rng.below(period) } else { none },
-    offset: rng.below(2 * frame),
-    priority: rng.below(3) - 1,
-    memory: rng.below(most_memory + 1),
+// A plan with a task that can't be served is refused, which serving.tests checks.
+fn random_task(edit rng: Rng, owners: [Size?]) -> TaskSpec {
+  frame = owners.size
+  loop {
+    period = if rng.below(2) == 0 { 1 + rng.below(2 * frame) } else { frame }
+    task = TaskSpec {
+      partition: rng.below(partition_count),
+      period,
+      deadline: if rng.below(3) == 0 { 1 + rng.below(period) } else { none },
+      offset: rng.below(2 * frame),
+      priority: rng.below(3) - 1,
+      memory: rng.below(most_memory + 1),
+    }
+
+    if can_serve(owners, task) { return task }
   }
 }
 

@@ -1,0 +1,348 @@
+// Why it's enough to look for each task's jobs within one beat.
+
+part of serving
+
+spec fn is_in_order(windows: [Window], frame: Int) -> Bool {
+  (every window in windows { window.end <= frame }) and every j in 0..windows.size {
+    every i in 0..j { windows[i].end <= windows[j].start }
+  }
+}
+
+// Whether these are just the partition's windows, in order, and it has some.
+spec fn is_share(own: [Window], timetable: Timetable, partition: Int) -> Bool {
+  own.size > 0
+    and is_in_order(own, timetable.frame)
+    and (every window in own {
+      window.partition == partition and timetable.windows.has(window)
+    })
+    and every window in timetable.windows { window.partition != partition or own.has(window) }
+}
+
+spec fn lie_between(gaps: [Gap], windows: [Window], frame: Int) -> Bool {
+  gaps.size == windows.size and every i, gap in gaps {
+    gap.start == windows[i].end
+      and gap.start + gap.length
+        == if i + 1 < windows.size { windows[i + 1].start } else { windows[0].start + frame }
+  }
+}
+
+spec fn is_longest_first(gaps: [Gap]) -> Bool {
+  every j in 0..gaps.size {
+    every i in 0..j { gaps[i].length >= gaps[j].length }
+  }
+}
+
+// With a copy of the gap in every cycle, the end of the last one that begins by `place`.
+spec fn Gap.end_for(self, place: Int, cycle: Span) -> Int {
+  start = @start % cycle
+  start + @length - if place < start { cycle } else { 0 }
+}
+
+// Whether a copy of the gap holds all the `length` ticks that begin at `tick`.
+spec fn Gap.holds(self, tick: Int, length: Int, cycle: Span) -> Bool {
+  tick % cycle + length <= @end_for(tick % cycle, cycle)
+}
+
+spec fn is_reached(end: Int, gaps: [Gap], beat: Span, phase: Int) -> Bool {
+  end <= 0 or any gap in gaps { end <= gap.end_for(phase, beat) }
+}
+
+spec fn Demand.is_for(self, job: Job, frame: Span) -> Bool {
+  @beat == frame.gcd(job.period) and @phase == job.release % @beat and @deadline == job.deadline
+}
+
+spec fn Demand.falls_in(self, gaps: [Gap]) -> Bool {
+  any gap in gaps { @phase + @deadline <= gap.end_for(@phase, @beat) }
+}
+
+spec fn is_first_in_gap(first: Size?, demands: [Demand], gaps: [Gap]) -> Bool {
+  if first is some(number) {
+    (any demand in demands { demand.number == number and demand.falls_in(gaps) })
+      and every demand in demands { number <= demand.number or not demand.falls_in(gaps) }
+  } else {
+    every demand in demands { not demand.falls_in(gaps) }
+  }
+}
+
+// Whether the stretches of time in which the partition has no tick are just those that a gap holds.
+spec fn are_gaps_of(gaps: [Gap], timetable: Timetable, partition: Int) -> Bool {
+  every start: Instant {
+    every length: Span {
+      start.tick < 0
+        or has_tick(timetable, partition, start.tick, length)
+          != any gap in gaps { gap.holds(start.tick, length, timetable.frame) }
+    }
+  }
+}
+
+proof fn gaps_are_exact(timetable: Timetable, partition: Int, own: [Window], gaps: [Gap]) {
+  require is_share(own, timetable, partition), lie_between(gaps, own, timetable.frame)
+
+  claim are_gaps_of(gaps, timetable, partition)
+
+  prove every start: Instant {
+    every length: Span {
+      every i in 0..gaps.size {
+        if start.tick >= 0 and gaps[i].holds(start.tick, length, timetable.frame) {
+          every tick in start.tick..start.tick + length { not timetable.gives(tick, partition) }
+        }
+      }
+    }
+  } by {
+    gap_has_no_tick(timetable, partition, own, gaps, i, start.tick, length)
+  }
+
+  prove every start: Instant {
+    every length: Span {
+      if start.tick >= 0 and not has_tick(timetable, partition, start.tick, length) {
+        any gap in gaps { gap.holds(start.tick, length, timetable.frame) }
+      }
+    }
+  } by {
+    wait_is_in_gap(timetable, partition, own, gaps, start.tick, length)
+  }
+}
+
+// Where a tick less than a frame after `start` lies in its frame.
+proof fn place_after(start: Int, ticks: Int, frame: Int) {
+  require start >= 0, 0 <= ticks <= frame, frame > 0
+
+  spec sum = start % frame + ticks
+
+  claim (start + ticks) % frame == if sum < frame { sum } else { sum - frame }
+
+  if sum < frame {
+    division_is_unique(start + ticks, frame, start / frame, sum)
+  } else {
+    division_is_unique(start + ticks, frame, start / frame + 1, sum - frame)
+  }
+}
+
+proof fn gap_has_no_tick(
+  timetable: Timetable,
+  partition: Int,
+  own: [Window],
+  gaps: [Gap],
+  i: Int,
+  start: Int,
+  length: Span,
+) {
+  require is_share(own, timetable, partition), lie_between(gaps, own, timetable.frame)
+  require 0 <= i < gaps.size, start >= 0, gaps[i].holds(start, length, timetable.frame)
+
+  claim every tick in start..start + length { not timetable.gives(tick, partition) }
+
+  frame = timetable.frame
+  prove gaps[i].start % frame == if gaps[i].start == frame { 0 } else { gaps[i].start }
+  prove length <= gaps[i].length <= frame
+  prove every tick in start..start + length {
+    every j in 0..own.size { not own[j].start <= tick % frame < own[j].end }
+  } by {
+    place_after(start, tick - start, frame)
+  }
+}
+
+// The last window that begins by this place in the frame, or -1 if there's none.
+spec fn last_begun(own: [Window], place: Int, count: Int) -> Int {
+  require 0 <= count <= own.size
+
+  claim -1 <= result < count and (result < 0 or own[result].start <= place)
+  claim every i in result + 1..count { own[i].start > place }
+
+  if count == 0 or own[count - 1].start <= place {
+    count - 1
+  } else {
+    last_begun(own, place, count - 1)
+  }
+}
+
+proof fn wait_is_in_gap(
+  timetable: Timetable,
+  partition: Int,
+  own: [Window],
+  gaps: [Gap],
+  start: Int,
+  length: Span,
+) {
+  require is_share(own, timetable, partition), lie_between(gaps, own, timetable.frame)
+  require start >= 0, not has_tick(timetable, partition, start, length)
+
+  claim any gap in gaps { gap.holds(start, length, timetable.frame) }
+
+  frame = timetable.frame
+  place = start % frame
+  last = last_begun(own, place, own.size)
+  i = if last < 0 { own.size - 1 } else { last }
+  next = if last + 1 < own.size { own[last + 1] } else { own[0] }
+  wait = next.start - place + if last + 1 < own.size { 0 } else { frame }
+  prove not timetable.gives(start, partition)
+  prove last < 0 or own[last].end <= place
+  place_after(start, wait, frame)
+  prove timetable.gives(start + wait, partition)
+  prove length <= wait
+  prove gaps[i].start % frame == if gaps[i].start == frame { 0 } else { gaps[i].start }
+  prove gaps[i].holds(start, length, frame)
+}
+
+// Euclid's algorithm, with the multiples of a and b that add up to their common divisor.
+spec data Bezout { divisor: Int, of_a: Int, of_b: Int, in_a: Int, in_b: Int }
+
+spec fn bezout(a: Int, b: Int) -> Bezout {
+  require a > 0, b >= 0
+  decreases b
+
+  claim result.divisor > 0 and result.divisor == result.of_a * a + result.of_b * b
+  claim a == result.in_a * result.divisor and b == result.in_b * result.divisor
+
+  if b == 0 {
+    return Bezout { divisor: a, of_a: 1, of_b: 0, in_a: 1, in_b: 0 }
+  }
+
+  rest = bezout(b, a % b)
+  Bezout {
+    divisor: rest.divisor,
+    of_a: rest.of_b,
+    of_b: rest.of_a - a / b * rest.of_b,
+    in_a: a / b * rest.in_a + rest.in_b,
+    in_b: rest.in_a,
+  }
+}
+
+// Adding a multiple of the divisor, even a negative one, leaves the remainder alone.
+proof fn same_remainder(a: Int, b: Int, times: Int, divisor: Int) {
+  require a >= 0, b >= 0, divisor > 0, b == a + times * divisor
+
+  claim b % divisor == a % divisor
+
+  division_is_unique(b, divisor, a / divisor + times, a % divisor)
+}
+
+proof fn gcd_is_bezout(frame: Span, period: Span) {
+  claim frame.gcd(period) == bezout(frame, period).divisor
+
+  found = bezout(frame, period)
+  gcd = frame.gcd(period)
+  division_is_unique(frame, found.divisor, found.in_a, 0)
+  division_is_unique(period, found.divisor, found.in_b, 0)
+  prove found.divisor <= frame
+  prove gcd % found.divisor == 0
+  prove frame == frame / gcd * gcd and period == period / gcd * gcd
+  division_is_unique(
+    found.divisor,
+    gcd,
+    found.of_a * (frame / gcd) + found.of_b * (period / gcd),
+    0,
+  )
+}
+
+// A release of the task that's at the same place in its frame as `tick`.
+spec fn release_like(job: Job, frame: Span, tick: Int) -> Int {
+  found = bezout(frame, job.period)
+  beats = tick / found.divisor - job.release / found.divisor
+  periods = beats * found.of_b
+  job.release + (if periods >= 0 { periods } else { periods - periods * frame }) * job.period
+}
+
+proof fn every_beat_is_reached(job: Job, frame: Span, tick: Int) {
+  require tick >= 0, tick % frame.gcd(job.period) == job.release % frame.gcd(job.period)
+
+  claim job.comes_at(release_like(job, frame, tick))
+  claim release_like(job, frame, tick) % frame == tick % frame
+
+  gcd_is_bezout(frame, job.period)
+  found = bezout(frame, job.period)
+  beats = tick / found.divisor - job.release / found.divisor
+  periods = beats * found.of_b
+  extra = if periods >= 0 { 0 } else { -periods }
+  release = release_like(job, frame, tick)
+  prove periods + extra * frame >= 0
+  prove release == job.release + (periods + extra * frame) * job.period
+  prove release >= job.release
+  same_remainder(job.release, release, periods + extra * frame, job.period)
+  prove tick == job.release + beats * found.divisor
+  prove tick == job.release + beats * found.of_a * frame + periods * job.period
+  same_remainder(tick, release, extra * job.period - beats * found.of_a, frame)
+}
+
+proof fn same_in_beat(a: Int, b: Int, cycle: Int, beat: Int) {
+  require a >= 0, b >= 0, cycle > 0, beat > 0, cycle % beat == 0, a % cycle == b % cycle
+
+  claim a % beat == b % beat
+
+  prove cycle == cycle / beat * beat
+  prove b == a + (b / cycle - a / cycle) * cycle
+
+  same_remainder(a, b, (b / cycle - a / cycle) * (cycle / beat), beat)
+}
+
+// How far `tick` is past the start of the gap's last copy.
+spec fn Gap.depth(self, tick: Int, cycle: Span) -> Int {
+  @length - (@end_for(tick % cycle, cycle) - tick % cycle)
+}
+
+proof fn depth_leads_there(gap: Gap, tick: Int, cycle: Span) {
+  require tick >= 0
+
+  claim 0 <= gap.depth(tick, cycle) < cycle
+  claim (gap.start + gap.depth(tick, cycle)) % cycle == tick % cycle
+
+  place_after(gap.start, gap.depth(tick, cycle), cycle)
+}
+
+proof fn depth_is_least(gap: Gap, tick: Int, cycle: Span, ticks: Int) {
+  require tick >= 0, ticks >= 0, (gap.start + ticks) % cycle == tick % cycle
+
+  claim gap.depth(tick, cycle) <= ticks
+
+  if ticks < cycle { place_after(gap.start, ticks, cycle) }
+}
+
+proof fn job_in_gap_shows_in_beat(gap: Gap, job: Job, frame: Span, demand: Demand, release: Int) {
+  require demand.is_for(job, frame), job.comes_at(release), gap.holds(release, job.deadline, frame)
+
+  claim gap.holds(job.release, job.deadline, demand.beat)
+
+  depth = gap.depth(release, frame)
+  depth_leads_there(gap, release, frame)
+  same_in_beat(gap.start + depth, release, frame, demand.beat)
+  same_in_beat(release, job.release, job.period, demand.beat)
+  depth_is_least(gap, job.release, demand.beat, depth)
+}
+
+proof fn gap_in_beat_has_job(gap: Gap, job: Job, frame: Span, demand: Demand) {
+  require demand.is_for(job, frame), gap.holds(job.release, job.deadline, demand.beat)
+
+  spec release = release_like(job, frame, gap.start + gap.depth(job.release, demand.beat))
+
+  claim job.comes_at(release) and gap.holds(release, job.deadline, frame)
+
+  depth = gap.depth(job.release, demand.beat)
+  depth_leads_there(gap, job.release, demand.beat)
+  every_beat_is_reached(job, frame, gap.start + depth)
+  depth_is_least(gap, release, frame, depth)
+}
+
+proof fn beat_decides(timetable: Timetable, partition: Int, gaps: [Gap], job: Job, demand: Demand) {
+  require are_gaps_of(gaps, timetable, partition), demand.is_for(job, timetable.frame)
+
+  claim serves(timetable, partition, job) == not demand.falls_in(gaps)
+
+  frame = timetable.frame
+  if gaps.first_where(gap => gap.holds(job.release, job.deadline, demand.beat)) is some(gap) {
+    gap_in_beat_has_job(gap, job, frame, demand)
+    release = Instant {
+      tick: release_like(job, frame, gap.start + gap.depth(job.release, demand.beat)),
+    }
+
+    prove not has_tick(timetable, partition, release.tick, job.deadline)
+    prove not serves(timetable, partition, job)
+  } else {
+    prove every release: Instant {
+      every gap in gaps {
+        if job.comes_at(release.tick) and gap.holds(release.tick, job.deadline, frame) { false }
+      }
+    } by {
+      job_in_gap_shows_in_beat(gap, job, frame, demand, release.tick)
+    }
+  }
+}
