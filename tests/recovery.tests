@@ -1,11 +1,12 @@
 // When a task is forgiven, and with which job it resumes.
 
-import ./rig { Rig, three_strikes }
+import ./rig { Rig }
 
 test "a task that hangs in every job is stopped" {
   var rig = Rig.new(first: 6, last: 9, forget_after: 15)
   rig.plan.add_task(rig.id, 'a', period: 10)
-  expect rig.run(100, (_, _) => :busy).incidents.map(it => it.action) == three_strikes
+  expect rig.run(100, (_, _) => :busy).actions()
+    == [(16, :restart_task), (26, :restart_partition), (36, :stop_partition)]
 }
 
 test "a task that fails every job is stopped, even if its period is longer than forget_after" {
@@ -32,4 +33,40 @@ test "a task isn't forgiven for another's finished jobs, or for steps that finis
   })
 
   expect run.actions() == [(2, :restart_task), (102, :restart_partition), (202, :stop_partition)]
+}
+
+test "a hang that's noticed as the window opens costs no job that's been waiting for it" {
+  var rig = Rig.new(first: 6, last: 9, ladder: [:restart_partition])
+  rig.plan.add_task(rig.id, 'a', period: 10, priority: 1)
+  rig.plan.add_task(rig.id, 'b', period: 10)
+  run = rig.run(30, (task, now) => if task == 'b' and now < 10 { :busy } else { :done })
+  expect run.faults() == [(16, 'b', :deadline_missed)]
+  expect run.steps
+    == [('a', 6), ('b', 7), ('b', 8), ('b', 9), ('a', 16), ('b', 17), ('a', 26), ('b', 27)]
+}
+
+test "a restart for a missed deadline abandons the jobs that have already had a tick" {
+  var rig = Rig.new(first: 0, last: 5, ladder: [:restart_partition])
+  rig.plan.add_task(rig.id, 'a', period: 10, deadline: 3, priority: 1)
+  rig.plan.add_task(rig.id, 'b', period: 10)
+  run = rig.run(20, (task, now) => if task == 'a' and now < 10 { :busy } else { :done })
+  expect run.faults() == [(3, 'a', :deadline_missed)]
+  expect run.steps == [('a', 0), ('a', 1), ('a', 2), ('a', 10), ('b', 11)]
+}
+
+test "the job that a task resumes with keeps its usual deadline" {
+  var rig = Rig.new(first: 6, last: 9, ladder: [:restart_partition])
+  rig.plan.add_task(rig.id, 'a', period: 10)
+  rig.plan.add_task(rig.id, 'b', period: 10, offset: 10, deadline: 8, priority: 1)
+  run = rig.run(20, (_, _) => :busy)
+  expect run.faults() == [(16, 'a', :deadline_missed), (18, 'b', :deadline_missed)]
+  expect run.steps[4..] == [('b', 16), ('b', 17)]
+}
+
+test "a restart after a failed step still abandons the jobs that were waiting" {
+  var rig = Rig.new(first: 6, last: 9, ladder: [:restart_partition])
+  rig.plan.add_task(rig.id, 'a', period: 10, priority: 1)
+  rig.plan.add_task(rig.id, 'b', period: 10)
+  run = rig.run(20, (_, now) => if now == 6 { fail :task_failed } else { :done })
+  expect run.steps == [('a', 6), ('a', 16), ('b', 17)]
 }

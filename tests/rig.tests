@@ -4,7 +4,7 @@ import playout {
   Action, Fault, Incident, Kernel, PartitionId, Plan, Progress, Recovery, Span, Tick,
 }
 
-pub const three_strikes: List<Action> = [:restart_task, :restart_partition, :stop_partition]
+const three_strikes: List<Action> = [:restart_task, :restart_partition, :stop_partition]
 
 pub data Rig { plan: Plan<Char>, id: PartitionId }
 pub data Run { steps: List<(Char, Tick)> = [], incidents: List<Incident<Char>> = [] }
@@ -37,3 +37,7 @@ pub fn Rig.run(self, ticks: Int, step: fn(Char, Tick) -> Progress fails Fault) -
 }
 
 pub fn Run.actions(self) -> List<(Tick, Action)> { @incidents.map(it => (it.at, it.action)) }
+
+pub fn Run.faults(self) -> List<(Tick, Char, Fault)> {
+  @incidents.map(it => (it.at, it.task, it.fault))
+}
