@@ -3,8 +3,10 @@
 import ./dispatch { Dispatcher, Job }
 import ./health { Action, Fault, HealthTable, History }
 import ./machine { Channels, Machine }
+import ./schedule { Timetable }
+import ./serving { has_tick }
 import ./storage { zeros }
-import ./units { Tick, last_tick }
+import ./units { Instant, Tick, last_tick }
 
 // Partitions are numbered from 0, in the order they were added to their plan.
 pub type PartitionId { pub readonly index: Size }
@@ -331,6 +333,26 @@ internal spec fn Partition.has_only_credited(
       and every j, was in before.members {
         j == i or @members[j].history.finished_at == was.history.finished_at
       }
+  }
+}
+
+// Whether each job that was released after the partition's last tick before `now` is still to be
+// done, unless its task finished it at `now`.
+internal spec fn Partition.has_kept_new_jobs(
+  self,
+  before: Partition<Task>,
+  timetable: Timetable,
+  now: Tick,
+) -> Bool {
+  @members.size == before.members.size and every i, was in before.dispatcher.jobs {
+    job = @dispatcher.jobs[i]
+    every release: Instant {
+      not was.comes_at(release.tick)
+        or has_tick(timetable, @id.index, release.tick, now - release.tick)
+        or job.comes_at(release.tick)
+        or (@members[i].history.finished_at == some(now)
+          and job.release == release.tick + job.period)
+    }
   }
 }
 

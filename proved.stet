@@ -132,6 +132,11 @@ pub fn any_tick(
     kernel.partitions[i].has_only_counted_faults_since(was)
   }
 
+  // Only a failed step can cost a task a job for which its partition hasn't had a tick before.
+  claim every i, was in old kernel.partitions {
+    any_step failed _ or kernel.partitions[i].has_kept_new_jobs(was, timetable, now)
+  }
+
   // A task has finished a job, and so may be forgiven, just when its own step has said so.
   claim every i, was in old kernel.partitions {
     if timetable.gives(now, i) and any_step returned :done {

@@ -93,8 +93,7 @@ fn blank(size: Size) -> List<u8> { List.filled(size, u8(0)) }
 
 // Returns a line for everything that could be seen to happen.
 pub fn Model.tick(edit self, script: Script) -> List<Text> {
-  owners = @system.windows.flat_map(((owner, length)) => List.filled(length, owner))
-  if owners[@now % owners.size] is some(partition) {
+  if @owner(@now) is some(partition) {
     @run(partition, script)
     @log.push("owner {partition}")
   }
@@ -110,6 +109,18 @@ pub fn Model.host_restarts(edit self, partition: Size) {
   _ = @stopped.swap_remove(partition)
 }
 
+fn Model.owner(self, tick: Int) -> Size? {
+  owners = @system.windows.flat_map(((owner, length)) => List.filled(length, owner))
+  owners[tick % owners.size]
+}
+
+// This is -1 if the partition hasn't had a tick before.
+fn Model.previous_tick(self, partition: Size) -> Int {
+  var tick = @now - 1
+  while tick >= 0 and @owner(tick) != partition { tick -= 1 }
+  tick
+}
+
 fn Model.tasks_of(self, partition: Size) -> List<Size> {
   List
     .filled_by(@tasks.size, i => Size(i))
@@ -122,7 +133,9 @@ fn Model.run(edit self, partition: Size, script: Script) {
   for task in members {
     deadline = @system.tasks[task].deadline else @system.tasks[task].period
     is_late = @now >= @tasks[task].release + deadline
-    if is_late and not @stopped.has(partition) { @recover(task, :deadline_missed, @now) }
+    if is_late and not @stopped.has(partition) {
+      @recover(task, :deadline_missed, resume_at: @previous_tick(partition) + 1)
+    }
   }
 
   if @stopped.has(partition) { return }
