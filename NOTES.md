@@ -2,7 +2,6 @@
 ## Open questions
 - **When is a message "delivered"?** Taken to be as soon as `send` answers `:sent`, even if the receiver hasn't run since. A restart touches no port at all, so a partition's own unread messages survive it too.
 - **Should a panic in a task's code count as a fault?** The kernel can't catch one without allocating, so it doesn't. A task that may panic or loop forever has to do that work inside `tasks.isolated`. As it is, one bad index in the subtitles' step ends the program, and the sound with it. The alternative is to isolate every step, which gives up rule 6 and needs another interface, since isolated code can't edit its machine.
-- **Should a restarted task take up a job that could still meet its deadline?** It doesn't. With a period of 10, an offset of 0 and a window at 6, a job that hangs is noticed at tick 16, and the task next runs at 26. So one hang costs two jobs. The alternative is to run that job with what's left of its time.
 - **Should a partition or a port from another plan be refused?** They're known by number, so it's taken for this plan's one with that number, if there is one. A task still only gets its own partition's ends of a port. Telling plans apart would need a name from the caller, or a random number.
 
 ## Rules that must always hold
@@ -14,10 +13,11 @@
 6. The kernel has all its memory at startup, and no tick allocates or frees any. A window switch takes constant time.
 7. A task that never finishes a job is never forgiven, except by the host's restart.
 8. In a plan that's accepted, every job has at least one tick of its partition's windows in which to run.
+9. Recovering from a missed deadline never throws away a job that was released since the partition's previous tick.
 
 ## Other rules that a user would notice
 - A missed deadline is noticed in the partition's next own tick, and dealing with it costs no simulated time.
-- A restarted task resumes at its first release that isn't in the past, so it never starts with a job that's already partly late. The jobs that it passes over aren't reported as faults.
+- The jobs that a restarted task passes over aren't reported as faults.
 - Faults are counted for each task, so an overrun that makes several tasks late takes each up one rung. Once one of them restarts or stops the partition, the rest aren't reported.
 - A quiet spell is the ticks between two faults, and includes neither's own. With `forget_after: 10`, faults at ticks 0 and 10 climb the ladder, and faults at 0 and 11 don't, if the task finished a job between them.
 - A job that's finished in the tick in which a missed deadline was noticed counts as coming after that fault.

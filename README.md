@@ -74,11 +74,13 @@ A `Recovery` is a ladder of actions. A task climbs one rung each time it has the
 
 | Action | What it does |
 |-|-|
-| `:restart_task` | Zeroes the task's memory and abandons its job. The task resumes with the next job whose start is still to come |
+| `:restart_task` | Zeroes the task's memory and abandons its job |
 | `:restart_partition` | Does that to every task, and zeroes the partition's memory |
 | `:stop_partition` | Leaves its windows idle, until the host calls `kernel.restart(partition)` |
 
 None of them touches a port.
+
+After a missed deadline, each restarted task resumes with its first job that was released after the partition's previous tick of its own. That job may take a step in the same tick, and keeps its usual deadline. After a failed step, or the host's restart, a task resumes with the next job whose start is still to come.
 
 ### What the kernel can't do for you
 A step is ordinary code in your program, and takes one simulated tick however long it really runs.
@@ -96,6 +98,7 @@ These hold for any timetable, any health table, and steps that make any calls of
 - A step gets its own task's memory and its partition's, and what it stores is kept unless it fails. It can't write to another task's, and nothing is zeroed in a tick without a fault. A load or a store is refused exactly when it leaves its area, and otherwise touches just those bytes.
 - A failed step is a fault of that task, and a partition with a late job has a fault in its next tick. Nothing else is a fault, and each fault that the kernel acts on is reported to the host.
 - Recovering from a fault takes the ladder's action for the task's count of such faults, and a restart leaves zeroed memory. Only the health table stops a partition.
+- Recovering from a missed deadline never throws away a job that was released since the partition's previous tick, and leaves no task with a job that's already late.
 - A task goes back down its ladder only after `forget_after` whole ticks without that fault and a job that it has finished since, or when the host restarts its partition. Only its own step's `:done` finishes a job.
 - In a tick or a restart, no area changes size, and the kernel allocates nothing and doesn't panic, short of 2^62 ticks. No call of the machine, recovery or restart frees anything.
 
@@ -107,7 +110,7 @@ In a tick that has a fault, what each recovery does is proved, but that nothing 
 That a whole tick frees nothing is only tested, because the compiler counts dropping a step's emptied `Machine` as a free. proved.tests counts the heap around each tick of the example above, and of a system with generated calls and faults. Whatever your own closures allocate, or however long they take, isn't covered either.
 
 ## What's only tested
-Random systems with random faults are compared with a plain model (tests/model.tests). That's what checks which task wins a tie of priorities, which job runs in a tick that began with a late one, which of several late jobs are reported, and the tick at which a restarted task resumes. Random plans check which partition and task a refusal names. A plain test checks an Int's byte order, and others that `tasks.isolated` contains a panic or an endless loop.
+Random systems with random faults are compared with a plain model (tests/model.tests). That's what checks which task wins a tie of priorities, which job runs in a tick that began with a late one, which of several late jobs are reported, and just which job a restarted task resumes with. Random plans check which partition and task a refusal names. A plain test checks an Int's byte order, and others that `tasks.isolated` contains a panic or an endless loop.
 
 A window switch takes constant time: moving the clock on and finding the tick's owner have no loop. tests/large.tests counts the work of whole ticks among thousands of partitions, windows and ports, and test/slowest_tick.stet times each tick of a far larger system. Finding the next job or a late one, and zeroing memory, take longer in a larger partition, and are done in that partition's own ticks.
 

@@ -1,7 +1,7 @@
 // Chooses which of a partition's tasks runs, and finds the jobs that are late.
 
 import ./schedule { clock_ran_out }
-import ./units { Span, Tick, last_tick, longest_span }
+import ./units { Instant, Span, Tick, last_tick, longest_span }
 
 type Release = Int where 0 <= it <= last_tick + longest_span
 
@@ -11,6 +11,18 @@ pub data Job { period: Span, deadline: Span, release: Release, steps_taken: Tick
 // Whether this job, or a later one of its task, is released at this tick.
 pub spec fn Job.comes_at(self, tick: Int) -> Bool {
   tick >= @release and tick % @period == @release % @period
+}
+
+// Whether this is the job `before`, or a later one of the same task.
+pub spec fn Job.follows(self, before: Job) -> Bool {
+  @period == before.period and @deadline == before.deadline and before.comes_at(@release)
+}
+
+// Whether the task still has each job that it had in `before` from the tick `resume_at` on.
+pub spec fn Job.keeps_from(self, before: Job, resume_at: Int) -> Bool {
+  every release: Instant {
+    release.tick < resume_at or not before.comes_at(release.tick) or @comes_at(release.tick)
+  }
 }
 
 // The jobs are in order of priority, highest first. The other fields let most ticks skip any
@@ -92,6 +104,7 @@ pub fn Dispatcher.finish_job(edit self, task: Size) {
   claim @jobs.size == old @jobs.size
   claim every i in 0..@jobs.size { i == task or @jobs[i] == old @jobs[i] }
   claim @jobs[task] == Job { ..before, release: before.release + before.period, steps_taken: 0 }
+  claim @jobs[task].follows(before) and @jobs[task].keeps_from(before, before.release + 1)
 
   edit job = @jobs[task]
   job.steps_taken = 0
@@ -114,6 +127,8 @@ pub fn Dispatcher.drop_job(edit self, task: Size, resume_at: Tick) {
     resume_at <= @jobs[task].release < resume_at + before.period
       and (@jobs[task].release - before.release) % before.period == 0
   }
+
+  claim @jobs[task].follows(before) and @jobs[task].keeps_from(before, resume_at)
 
   edit job = @jobs[task]
   job.steps_taken = 0

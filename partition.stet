@@ -4,7 +4,7 @@ import ./dispatch { Dispatcher, Job }
 import ./health { Action, Fault, HealthTable, History }
 import ./machine { Channels, Machine }
 import ./schedule { Timetable }
-import ./serving { has_tick }
+import ./serving { has_tick, serves }
 import ./storage { zeros }
 import ./units { Instant, Tick, last_tick }
 
@@ -45,6 +45,7 @@ internal type Partition<Task: Plain> {
   members: List<Member<Task>>,  // These are in the same order as the dispatcher's jobs.
   dispatcher: Dispatcher,
   pub readonly is_stopped: Bool = false,
+  pub readonly away_since: Tick = 0,  // The tick after the last one in which it was running.
 }
   claim @members.size == @dispatcher.jobs.size
 
@@ -81,8 +82,10 @@ internal fn Partition.run(
   report: fn(Incident<Task>),
 ) -> Task? {
   require now < last_tick
+  proved require @is_stopped or @can_resume(@away_since, now)
 
-  claim @id == old @id
+  claim @id == old @id and @has_layout_of(old self)
+  claim old @is_stopped or @away_since == now + 1
   claim if old @is_stopped {
     result is none and identical(self, old self) and identical(channels, old channels)
   }
@@ -99,8 +102,12 @@ internal fn Partition.run(
   claim @is_stopped or @is_on_time(now)
 
   if @is_stopped { return none }
+
+  // A job that was released while the partition was away has lost nothing, so it's no part of a
+  // missed deadline. Nor can it be late already, in a plan that was accepted.
+  away_since = replace(edit @away_since, now + 1)
   if @dispatcher.has_late_job(now) {
-    @recover_late_jobs(now, report)
+    @recover_late_jobs(now, resume_at: away_since, report)
     if @is_stopped { return none }
   }
 
@@ -127,7 +134,10 @@ internal fn Partition.run(
 }
 
 // Treats each late job as a fault, unless an earlier one has restarted or stopped the partition.
-fn Partition.recover_late_jobs(edit self, now: Tick, report: fn(Incident<Task>)) {
+fn Partition.recover_late_jobs(edit self, now: Tick, resume_at: Tick, report: fn(Incident<Task>)) {
+  proved require @can_resume(resume_at, now)
+
+  claim @keeps_jobs_from(old self, resume_at) and @away_since == old @away_since
   claim @id == old @id and @has_layout_of(old self) and @has_only_restarted_since(old self)
   claim @is_stopped or @is_on_time(now)
   claim (old self).is_on_time(now) or Partition<Task>.recover(fault: :deadline_missed) called
@@ -139,12 +149,13 @@ fn Partition.recover_late_jobs(edit self, now: Tick, report: fn(Incident<Task>))
   for i in 0..@members.size {
     invariant @has_only_counted_faults_since(old self) and @has_finished_nothing_since(old self)
     invariant every j in 0..i { not @is_late(j, now) }
+    invariant @keeps_jobs_from(old self, resume_at) and @can_resume(resume_at, now)
     invariant @has_layout_of(old self) and @has_only_restarted_since(old self)
     invariant @dispatcher.jobs == old @dispatcher.jobs
       or Partition<Task>.recover(fault: :deadline_missed) called
 
     if not @dispatcher.is_late(i, now) { continue }
-    report(@recover(i, :deadline_missed, now, resume_at: now))
+    report(@recover(i, :deadline_missed, now, resume_at))
     if @is_stopped { return }
   }
 }
@@ -163,6 +174,7 @@ fn Partition.recover(
   spec earlier = old @members[i].history.remembered(row, fault, now)
 
   claim @has_layout_of(old self) and @has_finished_nothing_since(old self)
+  claim @keeps_jobs_from(old self, resume_at)
   claim result.action == row.ladder[min(earlier, row.ladder.size - 1)]
   claim @is_stopped == (old @is_stopped or result.action == :stop_partition)
   claim if result.action == :restart_task {
@@ -207,7 +219,7 @@ fn Partition.restart_task(edit self, i: Size, resume_at: Tick) {
 }
 
 fn Partition.restart(edit self, resume_at: Tick) {
-  claim @is_reset(resume_at) and @has_layout_of(old self)
+  claim @is_reset(resume_at) and @has_layout_of(old self) and @keeps_jobs_from(old self, resume_at)
   claim every i, was in old @members { @members[i].history == was.history }
 
   @memory.fill(0)
@@ -228,6 +240,7 @@ internal fn Partition.start_afresh(edit self, now: Tick) {
 // Whether this is the planned partition before its first tick. Each area has just the planned size.
 internal spec fn Partition.is_new_from(self, plan: PartitionPlan<Task>) -> Bool {
   not @is_stopped
+    and @away_since == 0
     and identical(@health, plan.health)
     and @memory.size == plan.memory
     and (every byte in @memory { byte == 0 })
@@ -241,7 +254,8 @@ internal spec fn Partition.is_new_from(self, plan: PartitionPlan<Task>) -> Bool 
     }
 }
 
-// Whether it has the same tasks, periods, deadlines, sizes of memory and health table as `before`.
+// Whether it has the same tasks, periods, deadlines, sizes of memory and health table as `before`,
+// and each task's jobs keep to the same ticks.
 internal spec fn Partition.has_layout_of(self, before: Partition<Task>) -> Bool {
   identical(@health, before.health)
     and @memory.size == before.memory.size
@@ -249,8 +263,7 @@ internal spec fn Partition.has_layout_of(self, before: Partition<Task>) -> Bool 
     and every i, was in before.members {
       identical(@members[i].task, was.task)
         and @members[i].memory.size == was.memory.size
-        and @dispatcher.jobs[i].period == before.dispatcher.jobs[i].period
-        and @dispatcher.jobs[i].deadline == before.dispatcher.jobs[i].deadline
+        and @dispatcher.jobs[i].follows(before.dispatcher.jobs[i])
     }
 }
 
@@ -334,6 +347,38 @@ internal spec fn Partition.has_only_credited(
         j == i or @members[j].history.finished_at == was.history.finished_at
       }
   }
+}
+
+// Whether no job that's released at or after `resume_at` has been dropped since `before`.
+spec fn Partition.keeps_jobs_from(self, before: Partition<Task>, resume_at: Int) -> Bool {
+  @members.size == before.members.size
+    and every i, was in before.dispatcher.jobs { @dispatcher.jobs[i].keeps_from(was, resume_at) }
+}
+
+// Whether no job that's released at or after `resume_at` is late yet.
+internal spec fn Partition.can_resume(self, resume_at: Int, now: Int) -> Bool {
+  every job in @dispatcher.jobs {
+    every release: Instant {
+      release.tick < resume_at
+        or not job.comes_at(release.tick)
+        or now < release.tick + job.deadline
+    }
+  }
+}
+
+// Whether every job has a tick in the timetable.
+internal spec fn Partition.is_served_by(self, timetable: Timetable) -> Bool {
+  every job in @dispatcher.jobs { serves(timetable, @id.index, job) }
+}
+
+// Whether `away_since` follows one of its ticks, and no later one has gone by while it had a job.
+// Some may have while it was stopped, but the host's restart drops the jobs from that time.
+internal spec fn Partition.has_had_its_ticks(self, timetable: Timetable, now: Int) -> Bool {
+  @away_since <= now
+    and (@away_since == 0 or timetable.gives(@away_since - 1, @id.index))
+    and (@is_stopped or every job in @dispatcher.jobs {
+      every tick in max(@away_since, job.release)..now { not timetable.gives(tick, @id.index) }
+    })
 }
 
 // Whether each job that was released after the partition's last tick before `now` is still to be

@@ -47,6 +47,8 @@ pub unique type Kernel<Task: Plain> {
 }
   claim every window in @schedule.timetable.windows { window.partition < @partitions.size }
   claim every i, each in @partitions { each.id.index == i }
+  claim every each in @partitions { each.is_served_by(@schedule.timetable) }
+  claim every each in @partitions { each.has_had_its_ticks(@schedule.timetable, @schedule.now) }
 
 // Allocates all the memory that the kernel will ever use.
 pub fn Kernel.new(take plan: Plan<Task>) -> Kernel<Task> fails PlanError {
