@@ -1,7 +1,6 @@
 # Notes
 ## Open questions
 - **When is a message "delivered"?** Taken to be as soon as `send` answers `:sent`, even if the receiver hasn't run since. A restart touches no port at all, so a partition's own unread messages survive it too.
-- **Should a panic in a task's code count as a fault?** The kernel can't catch one without allocating, so it doesn't. A task that may panic or loop forever has to do that work inside `tasks.isolated`. As it is, one bad index in the subtitles' step ends the program, and the sound with it. The alternative is to isolate every step, which gives up rule 6 and needs another interface, since isolated code can't edit its machine.
 - **Should a partition or a port from another plan be refused?** They're known by number, so it's taken for this plan's one with that number, if there is one. A task still only gets its own partition's ends of a port. Telling plans apart would need a name from the caller, or a random number.
 
 ## Rules that must always hold
@@ -21,6 +20,7 @@
 - Faults are counted for each task, so an overrun that makes several tasks late takes each up one rung. Once one of them restarts or stops the partition, the rest aren't reported.
 - A quiet spell is the ticks between two faults, and includes neither's own. With `forget_after: 10`, faults at ticks 0 and 10 climb the ladder, and faults at 0 and 11 don't, if the task finished a job between them.
 - A job that's finished in the tick in which a missed deadline was noticed counts as coming after that fault.
+- A panic or an endless loop in a step isn't a fault. It ends or hangs the whole program, and is the task's own job to prevent.
 - What a step wrote or sent before its fault stays done.
 - A task may catch a refused call and carry on. The call changed nothing, and there's no fault.
 - A step can run a kernel of its own, but that kernel's steps can't edit the outer machine. The compiler refuses it.

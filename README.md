@@ -85,7 +85,22 @@ After a missed deadline, each restarted task resumes with its first job that was
 ### What the kernel can't do for you
 A step is ordinary code in your program, and takes one simulated tick however long it really runs.
 - The kernel can't reset or protect a variable that your closure captures, so keep a task's state in its memory.
-- A panic or an endless loop in a step stops your whole program. Put such work, like decoding an outside feed, in `tasks.isolated` with a CPU limit, and turn its failure into `:task_failed`, as test/endless_loop.stet does. That call allocates, and the whole kernel waits in real time until it returns or is stopped.
+- A panic or an endless loop in a step stops your whole program, so it's the task's own job to prevent them.
+
+Against panics, the first choice is to begin the step with `claim never panics`, as the demo's steps do. `stet prove` then shows that nothing in it can panic, or says what could. That allocates nothing, since a claim never runs.
+
+```stet
+fn count_block(edit machine: Machine) -> Progress fails Fault {
+  claim never panics
+
+  // A plain `+ 1` could overflow, so the claim would be refused.
+  blocks = machine.load_int(:task, 0).checked_add(1) else fail :task_failed
+  machine.store_int(:task, 0, blocks)
+  :done
+}
+```
+
+Put work that you can't prove, or that may never end, like decoding an outside feed, in `tasks.isolated` with a CPU limit, and turn its failure into `:task_failed`, as test/endless_loop.stet does. That call allocates, and the whole kernel waits in real time until it returns or is stopped.
 
 ## What's proved
 These hold for any timetable, any health table, and steps that make any calls of the machine with any arguments (proved.stet). They're checked with `Int` as the type of task names.
@@ -101,6 +116,8 @@ These hold for any timetable, any health table, and steps that make any calls of
 - Recovering from a missed deadline never throws away a job that was released since the partition's previous tick, and leaves no task with a job that's already late.
 - A task goes back down its ladder only after `forget_after` whole ticks without that fault and a job that it has finished since, or when the host restarts its partition. Only its own step's `:done` finishes a job.
 - In a tick or a restart, no area changes size, and the kernel allocates nothing and doesn't panic, short of 2^62 ticks. No call of the machine, recovery or restart frees anything.
+
+The demo's three steps are proved never to panic, so long as the log that one of them writes to doesn't.
 
 ### Where the proofs stop
 They only cover a step's calls of the machine. That it can do nothing else with one, such as copy it or swap it for another kernel's, is up to the compiler's rules for `unique` and `check` types. test/misuse.sh tries those tricks, and expects each to be refused.

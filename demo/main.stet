@@ -1,4 +1,6 @@
 // An evening's playout, in which the subtitles keep going wrong and the sound never notices.
+//
+// A panic in one step would end the program, and the sound with it, so each is proved to have none.
 
 import playout {
   Fault, Kernel, Machine, PartitionId, Plan, Progress, QueuingPort, Recovery, SamplingPort,
@@ -50,8 +52,10 @@ fn Station.new() -> Station {
 
 // A block of sound takes three ticks to mix. The count of blocks lives in the task's memory.
 fn mix(edit machine: Machine, wiring: Wiring) -> Progress {
+  claim never panics
+
   if machine.steps_taken < 2 { return :busy }
-  blocks = machine.load_int(:task, 0) + 1
+  blocks = machine.load_int(:task, 0).checked_add(1) else fail Fault.task_failed
   machine.store_int(:task, 0, blocks)
   machine.write(wiring.loudness, [u8(22 + blocks % 3)])
   :done
@@ -73,8 +77,11 @@ const feed: List<Packet> = [
 ]
 
 fn decode(edit machine: Machine, wiring: Wiring) -> Progress {
+  claim never panics
+
   if machine.steps_taken < 1 { return :busy }
-  match feed[machine.now / frame] {
+  packet = feed.get(machine.now / frame) else fail Fault.task_failed  // The feed has run out.
+  match packet {
     :endless => return :busy
     :lines(lines) => send_lines(edit machine, wiring, lines)
     :corrupt_after(lines) => {
@@ -95,6 +102,8 @@ fn send_lines(edit machine: Machine, wiring: Wiring, lines: [Text]) {
 
 // Shows the state of the other two, and one line of subtitles.
 fn display(edit machine: Machine, wiring: Wiring, edit screen: Text) -> Progress {
+  claim never panics
+
   var buffer = [u8(0); line_size]
   screen.add(match machine.read(wiring.loudness, edit buffer) {
     :fresh(_) => "-{buffer[0]} LUFS"
