@@ -1,7 +1,6 @@
 # Notes
 ## Open questions
-- **When is a message "delivered"?** Taken to be as soon as `send` answers `:sent`, even if the receiver hasn't run since. A restart touches no port at all, so a partition's own unread messages survive it too.
-- **Should a partition or a port from another plan be refused?** They're known by number, so it's taken for this plan's one with that number, if there is one. A task still only gets its own partition's ends of a port. Telling plans apart would need a name from the caller, or a random number.
+There are none.
 
 ## Rules that must always hold
 1. My partition's windows begin and end on the same ticks, whatever the others do.
@@ -21,6 +20,8 @@
 - A quiet spell is the ticks between two faults, and includes neither's own. With `forget_after: 10`, faults at ticks 0 and 10 climb the ladder, and faults at 0 and 11 don't, if the task finished a job between them.
 - A job that's finished in the tick in which a missed deadline was noticed counts as coming after that fault.
 - A panic or an endless loop in a step isn't a fault. It ends or hangs the whole program, and is the task's own job to prevent.
+- A message is delivered once `send` answers `:sent`, even if the receiver hasn't run since. A restart touches no port, so a partition's own unread messages survive it too.
+- Partitions and ports are known by number. One from another plan is taken for this plan's one with that number, if there is one. A task still only gets its own partition's ends of a port.
 - What a step wrote or sent before its fault stays done.
 - A task may catch a refused call and carry on. The call changed nothing, and there's no fault.
 - A step can run a kernel of its own, but that kernel's steps can't edit the outer machine. The compiler refuses it.

@@ -50,6 +50,8 @@ no sound
 
 demo/main.stet is a fuller broadcast, with a queue, task memory, a hang and an operator's restart. Build it with `stet build demo/main.stet -o tmp/demo`, and run `tmp/demo`.
 
+**Don't use one plan's partitions or ports with another plan or its kernel.** They're known only by number, so each is silently taken for the other plan's one with that number, if there is one.
+
 ### Time
 A task has a *job* to do at the tick `offset`, and every `period` ticks after that. In each tick of a partition's windows, its waiting job with the highest `priority` takes one *step*, which is one call of your closure. The step answers `:busy` if the job needs another, or `:done`. A tick that a partition doesn't use is never given to another.
 
@@ -63,7 +65,7 @@ A job that isn't done within its `deadline`, which is the period unless you give
 | `now`, `steps_taken` | The tick, and how many steps this job has already taken |
 | `write(port, value)` | Replaces a sampling port's value |
 | `read(port, edit buffer)` | Answers `:empty`, `:fresh(size)` or `:stale(size)`. A value is stale once it's more than `max_age` ticks old |
-| `send(port, message)` | Adds to a queuing port, and answers `:sent` or `:full` |
+| `send(port, message)` | Adds to a queuing port, and answers `:sent` or `:full`. A message is delivered once it's `:sent` |
 | `receive(port, edit buffer)` | Takes the oldest message, and returns its size, or none |
 | `load`, `store`, `load_int`, `store_int` | Use the `:task` memory or the shared `:partition` memory, whose sizes are in the plan |
 
