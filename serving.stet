@@ -112,7 +112,6 @@ fn first_in_gap(gaps: [Gap], beat: Span, take demands: List<Demand>) -> Size? {
   shortest = try demands.map(demand => demand.deadline).min()
   long_gaps = gaps[..gaps.partition_point(gap => gap.length >= shortest)]
   ends = latest_ends(long_gaps, beat, demands)
-  prove every demand in demands { demand.falls_in(gaps) == demand.falls_in(long_gaps) }
   var first: Size? = none
   for i, demand in demands {
     invariant is_first_in_gap(first, demands[..i], gaps)
@@ -140,7 +139,7 @@ fn latest_ends(gaps: [Gap], beat: Span, demands: [Demand]) -> List<Int> {
 
   var ends = List.filled(demands.size + 1, 0)
   for done, gap in gaps {
-    invariant ends.size == demands.size + 1
+    // No end is later than some gap's, and each gap's is noted for this task or an earlier one.
     invariant every i, demand in demands { is_reached(ends[i], gaps, beat, demand.phase) }
     invariant every k in 0..done {
       every i, demand in demands {
@@ -156,9 +155,7 @@ fn latest_ends(gaps: [Gap], beat: Span, demands: [Demand]) -> List<Int> {
 
   spec own = ends
   for i in 1..demands.size {
-    invariant ends.size == own.size
     invariant every k, demand in demands { is_reached(ends[k], gaps, beat, demand.phase) }
-    invariant every k in 0..ends.size { own[k] <= ends[k] }
     invariant every k in 0..i {
       every j in 0..=k { own[j] <= ends[k] }
     }

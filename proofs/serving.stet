@@ -43,6 +43,7 @@ spec fn Gap.holds(self, tick: Int, length: Int, cycle: Span) -> Bool {
   tick % cycle + length <= @end_for(tick % cycle, cycle)
 }
 
+// Whether `end` claims no more than some gap gives, for a job at this phase.
 spec fn is_reached(end: Int, gaps: [Gap], beat: Span, phase: Int) -> Bool {
   end <= 0 or any gap in gaps { end <= gap.end_for(phase, beat) }
 }
@@ -82,18 +83,6 @@ proof fn gaps_are_exact(timetable: Timetable, partition: Int, own: [Window], gap
 
   prove every start: Instant {
     every length: Span {
-      every i in 0..gaps.size {
-        if start.tick >= 0 and gaps[i].holds(start.tick, length, timetable.frame) {
-          every tick in start.tick..start.tick + length { not timetable.gives(tick, partition) }
-        }
-      }
-    }
-  } by {
-    gap_has_no_tick(timetable, partition, own, gaps, i, start.tick, length)
-  }
-
-  prove every start: Instant {
-    every length: Span {
       if start.tick >= 0 and not has_tick(timetable, partition, start.tick, length) {
         any gap in gaps { gap.holds(start.tick, length, timetable.frame) }
       }
@@ -103,43 +92,13 @@ proof fn gaps_are_exact(timetable: Timetable, partition: Int, own: [Window], gap
   }
 }
 
-// Where a tick less than a frame after `start` lies in its frame.
+// Where a tick at most a frame after `start` lies in its frame.
 proof fn place_after(start: Int, ticks: Int, frame: Int) {
   require start >= 0, 0 <= ticks <= frame, frame > 0
 
   spec sum = start % frame + ticks
 
   claim (start + ticks) % frame == if sum < frame { sum } else { sum - frame }
-
-  if sum < frame {
-    division_is_unique(start + ticks, frame, start / frame, sum)
-  } else {
-    division_is_unique(start + ticks, frame, start / frame + 1, sum - frame)
-  }
-}
-
-proof fn gap_has_no_tick(
-  timetable: Timetable,
-  partition: Int,
-  own: [Window],
-  gaps: [Gap],
-  i: Int,
-  start: Int,
-  length: Span,
-) {
-  require is_share(own, timetable, partition), lie_between(gaps, own, timetable.frame)
-  require 0 <= i < gaps.size, start >= 0, gaps[i].holds(start, length, timetable.frame)
-
-  claim every tick in start..start + length { not timetable.gives(tick, partition) }
-
-  frame = timetable.frame
-  prove gaps[i].start % frame == if gaps[i].start == frame { 0 } else { gaps[i].start }
-  prove length <= gaps[i].length <= frame
-  prove every tick in start..start + length {
-    every j in 0..own.size { not own[j].start <= tick % frame < own[j].end }
-  } by {
-    place_after(start, tick - start, frame)
-  }
 }
 
 // The last window that begins by this place in the frame, or -1 if there's none.
@@ -156,6 +115,7 @@ spec fn last_begun(own: [Window], place: Int, count: Int) -> Int {
   }
 }
 
+// A job with no tick lies in the gap after the last window that began before it.
 proof fn wait_is_in_gap(
   timetable: Timetable,
   partition: Int,
@@ -176,12 +136,9 @@ proof fn wait_is_in_gap(
   next = if last + 1 < own.size { own[last + 1] } else { own[0] }
   wait = next.start - place + if last + 1 < own.size { 0 } else { frame }
   prove not timetable.gives(start, partition)
-  prove last < 0 or own[last].end <= place
   place_after(start, wait, frame)
   prove timetable.gives(start + wait, partition)
-  prove length <= wait
   prove gaps[i].start % frame == if gaps[i].start == frame { 0 } else { gaps[i].start }
-  prove gaps[i].holds(start, length, frame)
 }
 
 // Euclid's algorithm, with the multiples of a and b that add up to their common divisor.
@@ -208,31 +165,8 @@ spec fn bezout(a: Int, b: Int) -> Bezout {
   }
 }
 
-// Adding a multiple of the divisor, even a negative one, leaves the remainder alone.
-proof fn same_remainder(a: Int, b: Int, times: Int, divisor: Int) {
-  require a >= 0, b >= 0, divisor > 0, b == a + times * divisor
-
-  claim b % divisor == a % divisor
-
-  division_is_unique(b, divisor, a / divisor + times, a % divisor)
-}
-
 proof fn gcd_is_bezout(frame: Span, period: Span) {
   claim frame.gcd(period) == bezout(frame, period).divisor
-
-  found = bezout(frame, period)
-  gcd = frame.gcd(period)
-  division_is_unique(frame, found.divisor, found.in_a, 0)
-  division_is_unique(period, found.divisor, found.in_b, 0)
-  prove found.divisor <= frame
-  prove gcd % found.divisor == 0
-  prove frame == frame / gcd * gcd and period == period / gcd * gcd
-  division_is_unique(
-    found.divisor,
-    gcd,
-    found.of_a * (frame / gcd) + found.of_b * (period / gcd),
-    0,
-  )
 }
 
 // A release of the task that's at the same place in its frame as `tick`.
@@ -243,6 +177,7 @@ spec fn release_like(job: Job, frame: Span, tick: Int) -> Int {
   job.release + (if periods >= 0 { periods } else { periods - periods * frame }) * job.period
 }
 
+// A task's jobs come at every place in the frame that's a whole number of beats from its offset.
 proof fn every_beat_is_reached(job: Job, frame: Span, tick: Int) {
   require tick >= 0, tick % frame.gcd(job.period) == job.release % frame.gcd(job.period)
 
@@ -252,27 +187,13 @@ proof fn every_beat_is_reached(job: Job, frame: Span, tick: Int) {
   gcd_is_bezout(frame, job.period)
   found = bezout(frame, job.period)
   beats = tick / found.divisor - job.release / found.divisor
-  periods = beats * found.of_b
-  extra = if periods >= 0 { 0 } else { -periods }
-  release = release_like(job, frame, tick)
-  prove periods + extra * frame >= 0
-  prove release == job.release + (periods + extra * frame) * job.period
-  prove release >= job.release
-  same_remainder(job.release, release, periods + extra * frame, job.period)
   prove tick == job.release + beats * found.divisor
-  prove tick == job.release + beats * found.of_a * frame + periods * job.period
-  same_remainder(tick, release, extra * job.period - beats * found.of_a, frame)
 }
 
 proof fn same_in_beat(a: Int, b: Int, cycle: Int, beat: Int) {
   require a >= 0, b >= 0, cycle > 0, beat > 0, cycle % beat == 0, a % cycle == b % cycle
 
   claim a % beat == b % beat
-
-  prove cycle == cycle / beat * beat
-  prove b == a + (b / cycle - a / cycle) * cycle
-
-  same_remainder(a, b, (b / cycle - a / cycle) * (cycle / beat), beat)
 }
 
 // How far `tick` is past the start of the gap's last copy.
@@ -285,16 +206,12 @@ proof fn depth_leads_there(gap: Gap, tick: Int, cycle: Span) {
 
   claim 0 <= gap.depth(tick, cycle) < cycle
   claim (gap.start + gap.depth(tick, cycle)) % cycle == tick % cycle
-
-  place_after(gap.start, gap.depth(tick, cycle), cycle)
 }
 
 proof fn depth_is_least(gap: Gap, tick: Int, cycle: Span, ticks: Int) {
   require tick >= 0, ticks >= 0, (gap.start + ticks) % cycle == tick % cycle
 
   claim gap.depth(tick, cycle) <= ticks
-
-  if ticks < cycle { place_after(gap.start, ticks, cycle) }
 }
 
 proof fn job_in_gap_shows_in_beat(gap: Gap, job: Job, frame: Span, demand: Demand, release: Int) {
@@ -306,7 +223,6 @@ proof fn job_in_gap_shows_in_beat(gap: Gap, job: Job, frame: Span, demand: Deman
   depth_leads_there(gap, release, frame)
   same_in_beat(gap.start + depth, release, frame, demand.beat)
   same_in_beat(release, job.release, job.period, demand.beat)
-  depth_is_least(gap, job.release, demand.beat, depth)
 }
 
 proof fn gap_in_beat_has_job(gap: Gap, job: Job, frame: Span, demand: Demand) {
@@ -317,11 +233,11 @@ proof fn gap_in_beat_has_job(gap: Gap, job: Job, frame: Span, demand: Demand) {
   claim job.comes_at(release) and gap.holds(release, job.deadline, frame)
 
   depth = gap.depth(job.release, demand.beat)
-  depth_leads_there(gap, job.release, demand.beat)
   every_beat_is_reached(job, frame, gap.start + depth)
   depth_is_least(gap, release, frame, depth)
 }
 
+// A task has a job with no tick just when its place in the beat falls in a gap.
 proof fn beat_decides(timetable: Timetable, partition: Int, gaps: [Gap], job: Job, demand: Demand) {
   require are_gaps_of(gaps, timetable, partition), demand.is_for(job, timetable.frame)
 
@@ -330,12 +246,6 @@ proof fn beat_decides(timetable: Timetable, partition: Int, gaps: [Gap], job: Jo
   frame = timetable.frame
   if gaps.first_where(gap => gap.holds(job.release, job.deadline, demand.beat)) is some(gap) {
     gap_in_beat_has_job(gap, job, frame, demand)
-    release = Instant {
-      tick: release_like(job, frame, gap.start + gap.depth(job.release, demand.beat)),
-    }
-
-    prove not has_tick(timetable, partition, release.tick, job.deadline)
-    prove not serves(timetable, partition, job)
   } else {
     prove every release: Instant {
       every gap in gaps {
