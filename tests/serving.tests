@@ -115,3 +115,15 @@ test "a plan is refused for just the tasks that the model can't serve" (seed: u6
 
   expect verdict(plan_of(owners, planned, joins)) == "accepted"
 }
+
+test "the longest frame, period and offset are checked exactly" {
+  longest = 1 << 56
+  (period, deadline, is_served) =
+    each((longest, longest, true), (longest, longest - 1, false), (longest - 1, longest - 1, false))
+
+  var plan = Plan<u8>.new(frame: longest)
+  id = plan.add_partition(carry_on)
+  plan.add_window(id, start: longest - 1, length: 1)
+  plan.add_task(id, 0, period, offset: longest, deadline: deadline)
+  expect verdict(plan) == if is_served { "accepted" } else { refusal(0, 0) }
+}
