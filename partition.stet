@@ -94,6 +94,8 @@ internal fn Partition.run(
     any member in old @members { identical(member.task, task) }
   }
 
+  claim @keeps_tasks_apart(old self, result, had_fault: Partition<Task>.recover called)
+
   // If no job is late, the most urgent one runs. If any is, that's a fault in this very tick.
   claim if not old @is_stopped and (old self).is_on_time(now) { (old self).is_next(result, now) }
   claim old @is_stopped
