@@ -115,7 +115,7 @@ These hold for any timetable, any health table, and steps that make any calls of
 - A step gets its own task's memory and its partition's, and what it stores is kept unless it fails. It can't write to another task's, and nothing is zeroed in a tick without a fault. A load or a store is refused exactly when it leaves its area, and otherwise touches just those bytes.
 - A failed step is a fault of that task, and a partition with a late job has a fault in its next tick. Nothing else is a fault, and each fault that the kernel acts on is reported to the host.
 - Recovering from a fault takes the ladder's action for the task's count of such faults, and a restart leaves zeroed memory. Only the health table stops a partition.
-- Recovering from a missed deadline never throws away a job that was released since the partition's previous tick, and leaves no task with a job that's already late.
+- Recovering from a missed deadline never throws away a job that was released since the partition's previous tick, and a partition that's still running afterward has no late job.
 - A task goes back down its ladder only after `forget_after` whole ticks without that fault and a job that it has finished since, or when the host restarts its partition. Only its own step's `:done` finishes a job.
 - In a tick or a restart, no area changes size, and the kernel allocates nothing and doesn't panic, short of 2^62 ticks. No call of the machine, recovery or restart frees anything.
 
@@ -135,7 +135,7 @@ A window switch takes constant time: moving the clock on and finding the tick's 
 
 Numbers outside their types' ranges, such as a period of 0, and an empty ladder are the caller's mistakes, and panic at run time while the plan is being built. So does asking a kernel about a partition number that it doesn't have.
 
-Startup writes to all the memory that the plan asks for, so a plan that needs more than there is ends the program then, and not on air. test/fixed_memory.stet checks that using it takes no more. The operating system can still swap it out. test/large_plan.stet checks that plans with 600,000 windows, tasks, partitions or ports start within seconds, as does one with that many windows and different periods in one partition. Checking the jobs takes a pass over a partition's gaps for each different greatest common divisor of a period and the frame, and skips the gaps that are shorter than those tasks' deadlines.
+Startup writes to all the memory that the plan asks for, so a plan that needs more than there is ends the program then, and not on air. test/fixed_memory.stet checks that using it takes no more. The operating system can still swap it out. test/large_plan.stet checks that plans with 600,000 windows, tasks, partitions or ports start within seconds, as does one with that many windows and different periods in one partition. Checking the jobs takes a pass over a partition's gaps for each different greatest common divisor of a period and the frame, and skips the gaps that are shorter than those tasks' deadlines. The slowest plan that was tried took 9 s. It had 600,000 windows, thousands of such divisors, and deadlines no longer than its gaps.
 
 ## Speed
 bench/main.stet measured about 14 ns for a tick that switches windows and runs a job, with 3 windows or 3 million, and 25 ns if it also moves a 64-byte message. With 100,000 partitions, which no longer fit in the cache, it was 27 ns, though an earlier run took 70 ns.

@@ -8,7 +8,7 @@ const size = 600_000
 const frame = 2 * size
 const carry_on = Recovery { ladder: [:restart_task] }
 
-// Each takes a fraction of a second, and would take about a minute if the work grew as the square.
+// Each takes under two seconds, and would take a minute or more if the work grew as the square.
 const limit = 8s
 
 // What a plan has very many of, and the order of their times or priorities.
