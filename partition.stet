@@ -94,7 +94,8 @@ internal fn Partition.run(
     any member in old @members { identical(member.task, task) }
   }
 
-  claim @keeps_tasks_apart(old self, result, had_fault: Partition<Task>.recover called)
+  claim @keeps_tasks_apart(old self, result, had_fault: true)
+  claim Partition<Task>.recover called or @keeps_tasks_apart(old self, result, had_fault: false)
 
   // If no job is late, the most urgent one runs. If any is, that's a fault in this very tick.
   claim if not old @is_stopped and (old self).is_on_time(now) { (old self).is_next(result, now) }
