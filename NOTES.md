@@ -11,10 +11,15 @@ There are none.
 6. The kernel has all its memory at startup, and no tick allocates or frees any. A window switch takes constant time.
 7. A task that never finishes a job is never forgiven, except by the host's restart.
 8. In a plan that's accepted, every job has at least one tick of its partition's windows in which to run.
-9. Recovering from a missed deadline never throws away a job that was released since the partition's previous tick.
+9. Recovering from a missed deadline never throws away a job that was released since the partition's previous tick. The one exception is a job that's passed over for a start-up, which could otherwise be late again.
+10. A periodic task never takes a step unless all its partition's start-up tasks have finished since that partition's last restart, or since tick 0 if there was none.
+11. However long a start-up takes, no window moves, and it makes no periodic job late.
 
 ## Other rules that a user would notice
-- A missed deadline is noticed in the partition's next own tick, and dealing with it costs no simulated time.
+- A periodic task's missed deadline is noticed in the partition's next own tick, and dealing with it costs no simulated time. A start-up task's is noticed just after the last step of its limit, so a tick can have one of each.
+- A start-up task's limit counts its own steps, and not the ticks in which its partition is away. What it wrote or sent in the step that used up its limit stays done.
+- A start-up task's fault that restarts the partition at power-on is a restart like any other, so even the periodic tasks' first steps are told `:partition_restart`. A host's restart before tick 0 is likewise told as `:host_restart`.
+- A partition that's stopped in the middle of starting is `:stopped`, and the host's restart begins again from its first start-up task.
 - The jobs that a restarted task passes over aren't reported as faults.
 - Faults are counted for each task, so an overrun that makes several tasks late takes each up one rung. Once one of them restarts or stops the partition, the rest aren't reported.
 - A quiet spell is the ticks between two faults, and includes neither's own. With `forget_after: 10`, faults at ticks 0 and 10 climb the ladder, and faults at 0 and 11 don't, if the task finished a job between them.
@@ -26,5 +31,5 @@ There are none.
 - A task may catch a refused call and carry on. The call changed nothing, and there's no fault.
 - A step can run a kernel of its own, but that kernel's steps can't edit the outer machine. The compiler refuses it.
 - A stopped partition's queues fill up, and then their senders get `:full`. Nothing is dropped.
-- A plan is refused if a window overlaps another or crosses the end of the frame, if a deadline is longer than its period, or if a partition has tasks but no window.
-- If several tasks have a job that no window can serve, the error names the lowest such partition, and its lowest such task. "Has tasks but no window" comes first, for any partition. A job counts even if it's later than the clock's last tick.
+- A plan is refused if a window overlaps another or crosses the end of the frame, if a deadline is longer than its period, or if a partition has tasks of either kind but no window.
+- If several tasks have a job that no window can serve, the error names the lowest such partition, and its lowest such task, counting periodic tasks only. "Has tasks but no window" comes first, for any partition. A job counts even if it's later than the clock's last tick.
