@@ -9,6 +9,9 @@ import ./units { Tick }
 // A task has memory of its own, and memory that it shares with the rest of its partition.
 pub type Area = task | partition
 
+// Why a task last started. It holds until the task is next restarted, alone or with its partition.
+pub type StartReason = power_on | task_restart | partition_restart | host_restart
+
 // These name ports. Knowing one gives a task no right to it.
 pub type SamplingPort { internal index: Size }
 pub type QueuingPort { internal index: Size }
@@ -32,6 +35,7 @@ pub unique type Machine {
   pub readonly now: Tick,
   // The steps that this job took before the present one.
   pub readonly steps_taken: Tick,
+  pub readonly start_reason: StartReason,
   internal readonly partition: Size,
   // These are lent for one step, so no other task's memory is ever in the machine.
   internal readonly channels: Channels,
@@ -43,6 +47,7 @@ pub unique type Machine {
   claim every pub method {
     @now == old @now
       and @steps_taken == old @steps_taken
+      and @start_reason == old @start_reason
       and @partition == old @partition
       and @channels.respect_others(old @channels, @partition, @now)
   }
@@ -67,6 +72,7 @@ internal fn Machine.lend(
   partition: Size,
   now: Tick,
   steps_taken: Tick,
+  start_reason: StartReason,
   edit channels: Channels,
   edit task_memory: List<u8>,
   edit partition_memory: List<u8>,
@@ -74,6 +80,7 @@ internal fn Machine.lend(
   Machine {
     now,
     steps_taken,
+    start_reason,
     partition,
     channels: replace(edit channels, Channels {}),
     task_memory: replace(edit task_memory, []),

@@ -1,6 +1,6 @@
 fn new_machine(take channels: Channels, task: Size, partition: Size) -> Machine {
   var task_memory = List.filled(task, u8(0)), partition_memory = List.filled(partition, u8(0))
-  Machine.lend(0, 0, 0, edit channels, edit task_memory, edit partition_memory)
+  Machine.lend(0, 0, 0, :power_on, edit channels, edit task_memory, edit partition_memory)
 }
 
 fn machine_with_memory(task: Size, partition: Size) -> Machine {

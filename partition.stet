@@ -2,7 +2,7 @@
 
 import ./dispatch { Dispatcher, Job }
 import ./health { Action, Fault, HealthTable, History }
-import ./machine { Channels, Machine }
+import ./machine { Channels, Machine, StartReason }
 import ./schedule { Timetable }
 import ./serving { has_tick, serves }
 import ./storage { zeros }
@@ -36,7 +36,12 @@ internal data PartitionPlan<Task: Plain> {
 }
 
 // The history outlasts restarts, or faults would never escalate.
-type Member<Task: Plain> { task: Task, memory: List<u8>, history: History = History {} }
+type Member<Task: Plain> {
+  task: Task,
+  memory: List<u8>,
+  start_reason: StartReason = :power_on,
+  history: History = History {},
+}
 
 internal type Partition<Task: Plain> {
   pub readonly id: PartitionId,
@@ -115,9 +120,16 @@ internal fn Partition.run(
   }
 
   i = try @dispatcher.pick(now)
-  steps_taken = @dispatcher.jobs[i].steps_taken
-  var machine =
-    Machine.lend(@id.index, now, steps_taken, edit channels, edit @members[i].memory, edit @memory)
+  var machine = Machine.lend(
+    @id.index,
+    now,
+    @dispatcher.jobs[i].steps_taken,
+    @members[i].start_reason,
+    edit channels,
+    edit @members[i].memory,
+    edit @memory,
+  )
+
   progress = step(@members[i].task, edit machine) catch fault {
     machine.give_back(edit channels, edit @members[i].memory, edit @memory)
     report(@recover(i, fault, now, resume_at: now + 1))
@@ -181,14 +193,16 @@ fn Partition.recover(
   claim result.action == row.ladder[min(earlier, row.ladder.size - 1)]
   claim @is_stopped == (old @is_stopped or result.action == :stop_partition)
   claim if result.action == :restart_task {
-    @is_task_reset(i, resume_at) and @memory == old @memory and every j in 0..@members.size {
-      j == i
-        or (identical(@members[j], old @members[j])
-          and @dispatcher.jobs[j] == old @dispatcher.jobs[j])
-    }
+    @is_task_reset(i, resume_at, :task_restart)
+      and @memory == old @memory
+      and every j in 0..@members.size {
+        j == i
+          or (identical(@members[j], old @members[j])
+            and @dispatcher.jobs[j] == old @dispatcher.jobs[j])
+      }
   }
 
-  claim if result.action == :restart_partition { @is_reset(resume_at) }
+  claim if result.action == :restart_partition { @is_reset(resume_at, :partition_restart) }
   claim result.at == now and result.partition == @id and result.fault == fault
   claim identical(result.task, @members[i].task)
 
@@ -208,34 +222,36 @@ fn Partition.recover(
 
   action = @members[i].history.escalate(@health, fault, now)
   match action {
-    :restart_task => @restart_task(i, resume_at)
-    :restart_partition => @restart(resume_at)
+    :restart_task => @restart_task(i, resume_at, :task_restart)
+    :restart_partition => @restart(resume_at, :partition_restart)
     :stop_partition => @is_stopped = true
   }
 
   Incident { at: now, partition: @id, task: @members[i].task, fault, action }
 }
 
-fn Partition.restart_task(edit self, i: Size, resume_at: Tick) {
+fn Partition.restart_task(edit self, i: Size, resume_at: Tick, reason: StartReason) {
   @members[i].memory.fill(0)
+  @members[i].start_reason = reason
   @dispatcher.drop_job(i, resume_at)
 }
 
-fn Partition.restart(edit self, resume_at: Tick) {
-  claim @is_reset(resume_at) and @has_layout_of(old self) and @keeps_jobs_from(old self, resume_at)
+fn Partition.restart(edit self, resume_at: Tick, reason: StartReason) {
+  claim @is_reset(resume_at, reason)
+  claim @has_layout_of(old self) and @keeps_jobs_from(old self, resume_at)
   claim every i, was in old @members { @members[i].history == was.history }
 
   @memory.fill(0)
-  for i in 0..@members.size { @restart_task(i, resume_at) }
+  for i in 0..@members.size { @restart_task(i, resume_at, reason) }
 }
 
 // Restarts the partition at the host's request, even if it's stopped, and forgets its faults.
 internal fn Partition.start_afresh(edit self, now: Tick) {
-  claim @is_reset(now) and not @is_stopped and @id == old @id
+  claim @is_reset(now, :host_restart) and not @is_stopped and @id == old @id
   claim @has_layout_of(old self)
   claim every member in @members { member.history == History {} }
 
-  @restart(resume_at: now)
+  @restart(resume_at: now, reason: :host_restart)
   for edit member in @members { member.history = History {} }
   @is_stopped = false
 }
@@ -252,6 +268,7 @@ internal spec fn Partition.is_new_from(self, plan: PartitionPlan<Task>) -> Bool 
       identical(@members[i].task, planned.task)
         and @members[i].memory.size == planned.memory
         and (every byte in @members[i].memory { byte == 0 })
+        and @members[i].start_reason == :power_on
         and @members[i].history == History {}
         and @dispatcher.jobs[i] == planned.first_job
     }
@@ -457,14 +474,15 @@ internal spec fn Partition.is_next(self, task: Task?, now: Int) -> Bool {
 }
 
 // Whether all the partition's memory is zero, and every task is waiting for a whole new job.
-internal spec fn Partition.is_reset(self, resume_at: Int) -> Bool {
+internal spec fn Partition.is_reset(self, resume_at: Int, reason: StartReason) -> Bool {
   (every byte in @memory { byte == 0 })
-    and every i in 0..@members.size { @is_task_reset(i, resume_at) }
+    and every i in 0..@members.size { @is_task_reset(i, resume_at, reason) }
 }
 
-spec fn Partition.is_task_reset(self, i: Int, resume_at: Int) -> Bool {
+spec fn Partition.is_task_reset(self, i: Int, resume_at: Int, reason: StartReason) -> Bool {
   job = @dispatcher.jobs[i]
   job.steps_taken == 0
     and job.release >= resume_at
+    and @members[i].start_reason == reason
     and every byte in @members[i].memory { byte == 0 }
 }

@@ -28,6 +28,7 @@ pub type Action = health.Action
 
 // For a task's code.
 pub type Machine = machine.Machine
+pub type StartReason = machine.StartReason
 pub type Area = machine.Area
 pub type Delivery = machine.Delivery
 pub type Reading = latest.Reading
@@ -131,7 +132,7 @@ pub fn Kernel.restart(edit self, partition: PartitionId) {
     i == partition.index or identical(@partitions[i], before)
   }
 
-  claim @partitions[partition.index].is_reset(@now()) and not @is_stopped(partition)
+  claim @partitions[partition.index].is_reset(@now(), :host_restart) and not @is_stopped(partition)
 
   @partitions[partition.index].start_afresh(@schedule.now)
 }

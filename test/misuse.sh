@@ -80,6 +80,7 @@ refuses 'private' 'machine = Machine { now: 0, steps_taken: 0, partition: 1 }'
 refuses 'internal' 'machine = Machine.lend(1, 0, 0)'
 refuses 'private' '_ = machine.send(QueuingPort { index: 0 }, "b")'
 refuses 'readonly' 'machine.now = 0'
+refuses 'readonly' 'machine.start_reason = :power_on'
 refuses 'internal' 'machine.partition = 1'
 refuses 'internal' 'machine.channels.queuing.clear()'
 refuses 'internal' 'machine.task_memory.push(0)'

@@ -3,7 +3,7 @@
 import codec
 import playout {
   Action, Area, Fault, Incident, Kernel, Machine, PartitionId, Plan, QueuingPort, Recovery,
-  SamplingPort,
+  SamplingPort, StartReason,
 }
 import random { Rng }
 import ./model {
@@ -177,6 +177,7 @@ fn Real.tick(edit self, script: Script) -> List<Text> {
     (task, edit machine) => {
       stepped = task
       steps.push("task {task} at {machine.now} after {machine.steps_taken} steps")
+      steps.push("told {machine.start_reason.name}")
       for call in script.calls {
         answer = make_call(edit machine, @ports, call) catch fault {
           if not script.catches { fail fault }
@@ -269,6 +270,7 @@ test "the random systems reach every answer, fault and action" {
     expect log.any(line => line.starts_with(word))
   }
 
+  for reason in StartReason.all { expect log.has("told {reason.name}") }
   for fault in Fault.all {
     for action in Action.all {
       expect log.any(line => line.starts_with(fault.name) and line.ends_with(action.name))

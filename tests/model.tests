@@ -2,7 +2,7 @@
 // real one, and keeps no cursor, cache or ring.
 
 import codec
-import playout { Action, Area, Fault, Progress }
+import playout { Action, Area, Fault, Progress, StartReason }
 
 // A deadline of none is the whole period.
 pub data TaskSpec {
@@ -65,6 +65,7 @@ data TaskState {
   release: Int,
   steps: Int = 0,
   jobs_done: Int = 0,
+  reason: StartReason = :power_on,
   memory: List<u8>,
   faults: List<PastFault> = [],
 }
@@ -104,7 +105,7 @@ pub fn Model.tick(edit self, script: Script) -> List<Text> {
 }
 
 pub fn Model.host_restarts(edit self, partition: Size) {
-  @restart_partition(partition, @now)
+  @restart_partition(partition, @now, :host_restart)
   for task in @tasks_of(partition) { @tasks[task].faults = [] }
   _ = @stopped.swap_remove(partition)
 }
@@ -141,6 +142,7 @@ fn Model.run(edit self, partition: Size, script: Script) {
   if @stopped.has(partition) { return }
   task = members.first_where(each => @tasks[each].release <= @now) else return
   @log.push("task {task} at {@now} after {@tasks[task].steps} steps")
+  @log.push("told {@tasks[task].reason.name}")
   for call in script.calls {
     answer = @call(task, call) catch fault {
       if not script.catches {
@@ -255,20 +257,21 @@ fn Model.recover(edit self, task: Size, fault: Fault, resume_at: Int) {
   @tasks[task].faults.push(present)
   @log.push("{fault.name} in {partition}/{task} at {@now}: {action.name}")
   match action {
-    :restart_task => @restart_task(task, resume_at)
-    :restart_partition => @restart_partition(partition, resume_at)
+    :restart_task => @restart_task(task, resume_at, :task_restart)
+    :restart_partition => @restart_partition(partition, resume_at, :partition_restart)
     :stop_partition => _ = @stopped.add(partition)
   }
 }
 
-fn Model.restart_task(edit self, task: Size, resume_at: Int) {
+fn Model.restart_task(edit self, task: Size, resume_at: Int, reason: StartReason) {
   edit state = @tasks[task]
   state.memory = blank(@system.tasks[task].memory)
   state.steps = 0
+  state.reason = reason
   while state.release < resume_at { state.release += @system.tasks[task].period }
 }
 
-fn Model.restart_partition(edit self, partition: Size, resume_at: Int) {
+fn Model.restart_partition(edit self, partition: Size, resume_at: Int, reason: StartReason) {
   @memories[partition] = blank(@system.partitions[partition].memory)
-  for task in @tasks_of(partition) { @restart_task(task, resume_at) }
+  for task in @tasks_of(partition) { @restart_task(task, resume_at, reason) }
 }

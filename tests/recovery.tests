@@ -1,5 +1,6 @@
-// When a task is forgiven, and with which job it resumes.
+// When a task is forgiven, with which job it resumes, and what it's told.
 
+import playout { Kernel, StartReason }
 import ./rig { Rig }
 
 test "a task that hangs in every job is stopped" {
@@ -69,4 +70,35 @@ test "a restart after a failed step still abandons the jobs that were waiting" {
   rig.plan.add_task(rig.id, 'b', period: 10)
   run = rig.run(20, (_, now) => if now == 6 { fail :task_failed } else { :done })
   expect run.steps == [('a', 6), ('a', 16), ('b', 17)]
+}
+
+test "a task is told why it last started, until it's restarted again" {
+  var rig = Rig.new(first: 0, last: 3)
+  for task in ['a', 'b'] { rig.plan.add_task(rig.id, task, period: 10) }
+  var kernel = Kernel.new(rig.plan), told = List<(Char, Int, StartReason)>()
+  for now in 0..60 {
+    if now == 45 { kernel.restart(rig.id) }
+    kernel.tick(
+      (task, edit machine) => {
+        told.push((task, now, machine.start_reason))
+        if now is 0 | 20 { fail :task_failed }
+        :done
+      },
+      _ => {},
+    )
+  }
+
+  expect told == [
+    ('a', 0, :power_on),
+    ('b', 1, :power_on),
+    ('a', 10, :task_restart),
+    ('b', 11, :power_on),
+    ('a', 20, :task_restart),
+    ('a', 30, :partition_restart),
+    ('b', 31, :partition_restart),
+    ('a', 40, :partition_restart),
+    ('b', 41, :partition_restart),
+    ('a', 50, :host_restart),
+    ('b', 51, :host_restart),
+  ]
 }
