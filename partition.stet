@@ -6,7 +6,7 @@ import ./machine { Channels, Machine, StartReason }
 import ./schedule { Timetable }
 import ./serving { has_tick, serves }
 import ./storage { zeros }
-import ./units { Instant, Tick, last_tick }
+import ./units { Instant, StepLimit, Tick, last_tick }
 
 // Partitions are numbered from 0, in the order they were added to their plan.
 pub type PartitionId { pub readonly index: Size }
@@ -28,11 +28,13 @@ pub data Incident<Task: Plain> {
 }
 
 internal data TaskPlan<Task: Plain> { task: Task, priority: Int, first_job: Job, memory: Size }
+internal data StartupPlan<Task: Plain> { task: Task, limit: StepLimit, memory: Size }
 
 internal data PartitionPlan<Task: Plain> {
   health: HealthTable,
   memory: Size,
   tasks: List<TaskPlan<Task>> = [],
+  startup_tasks: List<StartupPlan<Task>> = [],
 }
 
 // The history outlasts restarts, or faults would never escalate.

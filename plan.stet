@@ -5,11 +5,11 @@ import ./dispatch { Job }
 import ./health { Fault, HealthTable, Recovery }
 import ./latest { Latest }
 import ./machine { Channels, QueuingChannel, QueuingPort, SamplingChannel, SamplingPort }
-import ./partition { PartitionId, PartitionPlan, TaskPlan }
+import ./partition { PartitionId, PartitionPlan, StartupPlan, TaskPlan }
 import ./queue { Queue }
 import ./schedule { Window }
 import ./serving { Shares, serves }
-import ./units { Span }
+import ./units { Span, StepLimit }
 
 pub type PlanError =
   | unknown_partition
@@ -17,7 +17,7 @@ pub type PlanError =
   | windows_overlap
   | deadline_after_period
   | no_window(PartitionId)
-  | unserved_job(PartitionId, Size)  // A partition's tasks are numbered from 0, as they were added.
+  | unserved_job(PartitionId, Size)  // Periodic tasks are numbered from 0, as they were added.
 
 PlanError is Shown {
   fn text(self) -> Text {
@@ -60,6 +60,7 @@ pub fn Plan.add_partition(edit self, recovery: Recovery, memory: Size = 0) -> Pa
   claim result.index == old @partitions.size and @partitions.size == result.index + 1
   claim identical(@partitions[..result.index], old @partitions[..])
   claim @partitions[result.index].memory == memory and @partitions[result.index].tasks.is_empty()
+  claim @partitions[result.index].startup_tasks.is_empty()
   claim every fault: Fault { @partitions[result.index].health.row(fault) == recovery }
   claim identical(@bookings, old @bookings) and identical(@channels, old @channels)
 
@@ -144,6 +145,30 @@ pub fn Plan.add_task(
   // A task has one job at a time, so a longer deadline would let its jobs fall ever further behind.
   if first_job.deadline > period { fail :deadline_after_period }
   @partitions[index].tasks.push(TaskPlan { task, priority, first_job, memory })
+}
+
+// Adds a task that has one job to do each time its partition starts, before any periodic task may
+// run. Such jobs are done in the order that their tasks were added. The job may take up to `limit`
+// steps, and the task has `memory` bytes of its own.
+pub fn Plan.add_startup_task(
+  edit self,
+  partition: PartitionId,
+  task: Task,
+  limit: StepLimit,
+  memory: Size = 0,
+) fails PlanError {
+  claim succeeds == (partition.index < old @partitions.size)
+  claim @differs_only_in(old self, partition)
+  claim if succeeds {
+    was = old @partitions[partition.index]
+    now = @partitions[partition.index]
+    identical(now, PartitionPlan { ..was, startup_tasks: now.startup_tasks })
+      and identical(now.startup_tasks, was.startup_tasks + [StartupPlan { task, limit, memory }])
+  } else {
+    identical(self, old self)
+  }
+
+  @partitions[@index_of(partition)].startup_tasks.push(StartupPlan { task, limit, memory })
 }
 
 // Adds a port that holds the latest value, of up to `max_size` bytes. The value is stale once more
@@ -237,9 +262,8 @@ internal fn Plan.check_windows(self) fails PlanError {
 
   shares = Shares.new(@bookings.timetable())
   for index, partition in @partitions {
-    if not partition.tasks.is_empty() and not shares.has_window(index) {
-      fail :no_window(PartitionId.new(index))
-    }
+    if partition.tasks.is_empty() and partition.startup_tasks.is_empty() { continue }
+    if not shares.has_window(index) { fail :no_window(PartitionId.new(index)) }
   }
 
   for index, partition in @partitions {
@@ -266,14 +290,15 @@ spec fn Plan.differs_only_in(self, before: Plan<Task>, partition: PartitionId) -
     }
 }
 
-// Whether every partition that has a task also has a window.
+// Whether every partition that has a task of either kind also has a window.
 internal spec fn Plan.has_windows_for_tasks(self) -> Bool {
   every i, partition in @partitions {
-    partition.tasks.is_empty() or any window in @bookings.windows() { window.partition == i }
+    (partition.tasks.is_empty() and partition.startup_tasks.is_empty())
+      or any window in @bookings.windows() { window.partition == i }
   }
 }
 
-// Whether every job of every task has a tick of its partition's windows before it's late.
+// Whether every job of every periodic task has a tick of its partition's windows before it's late.
 internal spec fn Plan.serves_every_job(self) -> Bool {
   every i, partition in @partitions {
     every task in partition.tasks { serves(@bookings.timetable(), i, task.first_job) }

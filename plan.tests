@@ -31,6 +31,7 @@ test "a partition that isn't in the plan is refused everywhere" {
   unknown = PartitionId.new(1)
   expect plan.add_window(unknown, 0, 1) fails :unknown_partition
   expect plan.add_task(unknown, 0, period: 1) fails :unknown_partition
+  expect plan.add_startup_task(unknown, 0, limit: 1) fails :unknown_partition
   expect plan.set_recovery(unknown, :bad_port, stop_at_once) fails :unknown_partition
   for (a, b) in [(known, unknown), (unknown, known)] {
     expect plan.add_sampling_port(a, [b], max_size: 1, max_age: 1) fails :unknown_partition

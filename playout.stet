@@ -20,6 +20,7 @@ pub type Span = units.Span
 pub type Plan<Task: Plain> = plan.Plan<Task>
 pub type PlanError = plan.PlanError
 pub type Capacity = plan.Capacity
+pub type StepLimit = units.StepLimit
 pub type PartitionId = partition.PartitionId
 pub type SamplingPort = machine.SamplingPort
 pub type QueuingPort = machine.QueuingPort

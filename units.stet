@@ -12,3 +12,6 @@ pub spec data Instant { tick: Int }
 
 // A length of time, in ticks.
 pub type Span = Int where 1 <= it <= longest_span
+
+// The most steps that a start-up task's job may take.
+pub type StepLimit = Int where it >= 1

@@ -40,6 +40,19 @@ test "a later job counts too, and tasks are numbered in the order they were adde
   }
 }
 
+test "a start-up task needs a window, but isn't among the tasks that are checked and counted" {
+  var plan = Plan<Char>.new(frame: 10)
+  id = plan.add_partition(carry_on)
+  plan.add_startup_task(id, 'S', limit: 10)
+  expect verdict(plan) == "partition 0 has tasks but no window"
+
+  plan.add_window(id, start: 6, length: 4)
+  expect verdict(plan) == "accepted"
+
+  plan.add_task(id, 'M', period: 10, deadline: 6)
+  expect verdict(plan) == "task 0 of partition 0 has a job that no window can serve"
+}
+
 test "a job that's very far ahead is found without a search" {
   (deadline, expected) = each((1_000, refusal(0, 0)), (1_001, "accepted"))
   frame = 1_000_000_000_000
