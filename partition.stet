@@ -5,6 +5,7 @@ import ./health { Action, Fault, HealthTable, History }
 import ./machine { Channels, Machine, StartReason }
 import ./schedule { Timetable }
 import ./serving { has_tick, serves }
+import ./startup { Startup }
 import ./storage { zeros }
 import ./units { Instant, StepLimit, Tick, last_tick }
 
@@ -17,6 +18,8 @@ internal fn PartitionId.new(index: Size) -> PartitionId { PartitionId { index } 
 
 // What a step says about its job.
 pub type Progress = busy | done
+
+pub type PartitionState = starting | running | stopped
 
 // A fault, and what the kernel did about it.
 pub data Incident<Task: Plain> {
@@ -49,12 +52,15 @@ internal type Partition<Task: Plain> {
   pub readonly id: PartitionId,
   health: HealthTable,
   memory: List<u8>,
-  members: List<Member<Task>>,  // These are in the same order as the dispatcher's jobs.
+  // The periodic tasks come first, in the same order as the dispatcher's jobs. The start-up tasks
+  // follow, in the order that they run.
+  members: List<Member<Task>>,
   dispatcher: Dispatcher,
+  startup: Startup,
   pub readonly is_stopped: Bool = false,
-  pub readonly away_since: Tick = 0,  // The tick after the last one in which it was running.
+  pub readonly away_since: Tick = 0,  // The tick after the last one that it had while not stopped.
 }
-  claim @members.size == @dispatcher.jobs.size
+  claim @members.size == @dispatcher.jobs.size + @startup.limits.size
 
 internal fn Partition.new(id: PartitionId, plan: PartitionPlan<Task>) -> Partition<Task> {
   claim result.id == id and result.is_new_from(plan)
@@ -64,9 +70,15 @@ internal fn Partition.new(id: PartitionId, plan: PartitionPlan<Task>) -> Partiti
     id,
     health: plan.health,
     memory: zeros(plan.memory, u8(0)),
-    members: tasks.map(each => Member { task: each.task, memory: zeros(each.memory, u8(0)) }),
+    members: tasks.map(each => Member.new(each.task, each.memory))
+      + plan.startup_tasks.map(each => Member.new(each.task, each.memory)),
     dispatcher: Dispatcher.new(tasks.map(each => each.first_job)),
+    startup: Startup.new(plan.startup_tasks.map(each => each.limit)),
   }
+}
+
+fn Member.new(task: Task, memory: Size) -> Member<Task> {
+  Member { task, memory: zeros(memory, u8(0)) }
 }
 
 fn by_priority<Task: Plain>(tasks: [TaskPlan<Task>]) -> List<TaskPlan<Task>> {
@@ -78,6 +90,10 @@ fn by_priority<Task: Plain>(tasks: [TaskPlan<Task>]) -> List<TaskPlan<Task>> {
   var sorted = copy tasks
   sorted.sort_with((a, b) => a.priority > b.priority)
   sorted
+}
+
+internal fn Partition.state(self) -> PartitionState {
+  if @is_stopped { :stopped } else if @startup.is_under_way() { :starting } else { :running }
 }
 
 // Spends one of the partition's own ticks, and returns the task that took a step in it.
@@ -116,16 +132,23 @@ internal fn Partition.run(
   // A job that was released while the partition was away has lost nothing, so it's no part of a
   // missed deadline. Nor can it be late already, in a plan that was accepted.
   away_since = replace(edit @away_since, now + 1)
-  if @dispatcher.has_late_job(now) {
+  if not @startup.is_under_way() and @dispatcher.has_late_job(now) {
     @recover_late_jobs(now, resume_at: away_since, report)
     if @is_stopped { return none }
   }
 
-  i = try @dispatcher.pick(now)
+  // A late job may just have restarted the partition, so this asks again.
+  is_starting = @startup.is_under_way()
+  i = if is_starting {
+    @dispatcher.jobs.size + @startup.finished
+  } else {
+    try @dispatcher.pick(now)
+  }
+
   var machine = Machine.lend(
     @id.index,
     now,
-    @dispatcher.jobs[i].steps_taken,
+    if is_starting { @startup.steps_taken } else { @dispatcher.jobs[i].steps_taken },
     @members[i].start_reason,
     edit channels,
     edit @members[i].memory,
@@ -140,14 +163,23 @@ internal fn Partition.run(
 
   machine.give_back(edit channels, edit @members[i].memory, edit @memory)
   match progress {
-    :busy => @dispatcher.count_step(i)
+    :busy => if is_starting { @startup.count_step() } else { @dispatcher.count_step(i) }
     :done => {
-      @dispatcher.finish_job(i)
+      if is_starting { @finish_startup_job(now) } else { @dispatcher.finish_job(i) }
       @members[i].history.finished_at = now
     }
   }
 
   @members[i].task
+}
+
+// After the last start-up job, each periodic task resumes with a job that has lost no tick to it.
+fn Partition.finish_startup_job(edit self, now: Tick) {
+  proved require @startup.is_under_way() and now < last_tick
+
+  @startup.finish_job()
+  if @startup.is_under_way() { return }
+  for i in 0..@dispatcher.jobs.size { @dispatcher.drop_job(i, resume_at: now + 1) }
 }
 
 // Treats each late job as a fault, unless an earlier one has restarted or stopped the partition.
@@ -163,7 +195,7 @@ fn Partition.recover_late_jobs(edit self, now: Tick, resume_at: Tick, report: fn
     or not @is_stopped
     or any Partition<Task>.recover returned incident { incident.action == :stop_partition }
 
-  for i in 0..@members.size {
+  for i in 0..@dispatcher.jobs.size {
     invariant @has_only_counted_faults_since(old self) and @has_finished_nothing_since(old self)
     invariant every j in 0..i { not @is_late(j, now) }
     invariant @keeps_jobs_from(old self, resume_at) and @can_resume(resume_at, now)
@@ -235,7 +267,7 @@ fn Partition.recover(
 fn Partition.restart_task(edit self, i: Size, resume_at: Tick, reason: StartReason) {
   @members[i].memory.fill(0)
   @members[i].start_reason = reason
-  @dispatcher.drop_job(i, resume_at)
+  if i < @dispatcher.jobs.size { @dispatcher.drop_job(i, resume_at) } else { @startup.drop_job() }
 }
 
 fn Partition.restart(edit self, resume_at: Tick, reason: StartReason) {
@@ -244,6 +276,7 @@ fn Partition.restart(edit self, resume_at: Tick, reason: StartReason) {
   claim every i, was in old @members { @members[i].history == was.history }
 
   @memory.fill(0)
+  @startup.begin_again()
   for i in 0..@members.size { @restart_task(i, resume_at, reason) }
 }
 

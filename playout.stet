@@ -38,6 +38,7 @@ pub type Fault = health.Fault
 
 // For the host, which is the program that calls `tick`.
 pub type Incident<Task: Plain> = partition.Incident<Task>
+pub type PartitionState = partition.PartitionState
 
 // Whose window a tick was in, if anyone's, and which task took a step, if any did.
 pub data Turn<Task: Plain> { at: Tick, partition: PartitionId?, task: Task? }
@@ -115,6 +116,13 @@ pub fn Kernel.tick(
   index = owner else return Turn { at: now, partition: none, task: none }
   task = @partitions[index].run(edit @channels, now, step, report)
   Turn { at: now, partition: PartitionId.new(index), task }
+}
+
+// A partition is starting until its start-up tasks have finished, and again after each restart.
+pub fn Kernel.state(self, partition: PartitionId) -> PartitionState {
+  require partition.index < @partitions.size
+
+  @partitions[partition.index].state()
 }
 
 pub fn Kernel.is_stopped(self, partition: PartitionId) -> Bool {

@@ -4,7 +4,7 @@ import playout {
   Action, Fault, Incident, Kernel, PartitionId, Plan, Progress, Recovery, Span, Tick,
 }
 
-const three_strikes: List<Action> = [:restart_task, :restart_partition, :stop_partition]
+pub const three_strikes: List<Action> = [:restart_task, :restart_partition, :stop_partition]
 
 pub data Rig { plan: Plan<Char>, id: PartitionId }
 pub data Run { steps: List<(Char, Tick)> = [], incidents: List<Incident<Char>> = [] }
@@ -15,9 +15,10 @@ pub fn Rig.new(
   last: Size,
   ladder: [Action] = three_strikes,
   forget_after: Span? = none,
+  memory: Size = 0,
 ) -> Rig {
   var plan = Plan<Char>.new(frame: 10)
-  id = plan.add_partition(Recovery { ladder: copy ladder, forget_after })
+  id = plan.add_partition(Recovery { ladder: copy ladder, forget_after }, memory)
   plan.add_window(id, start: first, length: last + 1 - first)
   Rig { plan, id }
 }

@@ -1,0 +1,206 @@
+// How a partition starts up. 'S' and 'T' are start-up tasks, and the other letters are periodic.
+
+import playout {
+  Action, Fault, Incident, Kernel, Machine, PartitionId, PartitionState, Progress, Reading,
+  Recovery, StartReason, StepLimit, Tick,
+}
+import ./rig { Rig, three_strikes }
+
+data Step { task: Char, at: Tick, reason: StartReason }
+
+// A kernel that can be run a stretch at a time, and all that it has done.
+type Show { kernel: Kernel<Char>, steps: List<Step> = [], incidents: List<Incident<Char>> = [] }
+
+fn Show.new(rig: Rig) -> Show { Show { kernel: Kernel.new(rig.plan) } }
+
+// Runs up to, but not including, the tick `end`.
+fn Show.run_to(edit self, end: Tick, step: fn(Char, edit Machine) -> Progress fails Fault) {
+  while @kernel.now() < end {
+    var stepped: Char? = none
+    turn = @kernel.tick(
+      (task, edit machine) => {
+        stepped = task
+        @steps.push(Step { task, at: machine.now, reason: machine.start_reason })
+        step(task, edit machine)
+      },
+      incident => @incidents.push(incident),
+    )
+
+    expect turn.task == stepped
+  }
+}
+
+fn Show.ticks_of(self, task: Char) -> List<Tick> {
+  @steps.filter(step => step.task == task).map(step => step.at)
+}
+
+fn Show.chart(self) -> Text { @steps.map(step => "{step.task}{step.at}").join(" ") }
+
+fn Show.reasons(self) -> List<StartReason> { @steps.map(step => step.reason) }
+
+fn Show.faults(self) -> List<Text> {
+  @incidents.map(it => "{it.task}{it.at} {it.fault.name} {it.action.name}")
+}
+
+// The window is 0 to 3, and the partition has 'S' and 'M'.
+fn mixer_rig(ladder: [Action] = three_strikes, limit: StepLimit = 10) -> Rig {
+  var rig = Rig.new(first: 0, last: 3, ladder: ladder, memory: 8)
+  rig.plan.add_startup_task(rig.id, 'S', limit, memory: 8)
+  rig.plan.add_task(rig.id, 'M', period: 10)
+  rig
+}
+
+// Gives the rest of the frame to a second partition, whose task is 'X'.
+fn add_neighbor(edit rig: Rig) -> PartitionId {
+  id = rig.plan.add_partition(Recovery { ladder: three_strikes })
+  rig.plan.add_window(id, start: 4, length: 6)
+  rig.plan.add_task(id, 'X', period: 10, offset: 4)
+  id
+}
+
+fn done_after(steps: Int, machine: Machine) -> Progress {
+  if machine.steps_taken + 1 < steps { :busy } else { :done }
+}
+
+fn set_rate(steps: Int, edit machine: Machine) -> Progress fails Fault {
+  machine.store_int(:partition, 0, 48_000)
+  done_after(steps, machine)
+}
+
+test "a start-up that outlasts its window makes nothing late, and moves no window" {
+  var rig = mixer_rig()
+  neighbor = add_neighbor(edit rig)
+  var show = Show.new(rig)
+  for now in 0..31 {
+    expect show.kernel.state(rig.id) == if now <= 11 { PartitionState.starting } else { :running }
+    expect show.kernel.state(neighbor) == :running and not show.kernel.is_stopped(rig.id)
+    show.run_to(now + 1, (task, edit machine) => {
+      if task == 'S' { return set_rate(6, edit machine) }
+      if task == 'M' { expect machine.load_int(:partition, 0) == 48_000 }
+      :done
+    })
+  }
+
+  expect show.chart() == "S0 S1 S2 S3 X4 S10 S11 X14 M20 X24 M30"
+  expect show.reasons().all(reason => reason == :power_on) and show.incidents.is_empty()
+}
+
+test "restarting the partition sets it up again, and restarting a periodic task doesn't" {
+  var show = Show.new(mixer_rig())
+  show.run_to(60, (task, edit machine) => {
+    if task == 'S' { return set_rate(2, edit machine) }
+    expect machine.load_int(:partition, 0) == 48_000
+    if machine.now is 20 | 30 { fail :task_failed }
+    :done
+  })
+
+  expect show.chart() == "S0 S1 M10 M20 M30 S31 S32 M40 M50"
+  expect show.faults() == ["M20 task_failed restart_task", "M30 task_failed restart_partition"]
+  expect show.reasons()
+    == List.filled(4, StartReason.power_on)
+      + [:task_restart]
+      + List.filled(4, StartReason.partition_restart)
+}
+
+test "after a missed deadline it starts in the same tick, and passes over the job that was waiting" {
+  var rig = Rig.new(first: 6, last: 9, ladder: [:restart_partition])
+  rig.plan.add_startup_task(rig.id, 'S', limit: 10)
+  rig.plan.add_task(rig.id, 'M', period: 10, offset: 6)
+  rig.plan.add_task(rig.id, 'N', period: 10, offset: 7, priority: 1)
+  var show = Show.new(rig)
+  show.run_to(40, (task, edit machine) => {
+    if task == 'M' and machine.now < 26 { :busy } else { :done }
+  })
+
+  expect show.chart() == "S6 N7 M16 N17 M18 M19 S26 N27 M36 N37"
+  expect show.faults() == ["M26 deadline_missed restart_partition"]
+}
+
+test "a start-up task that fails begins again alone, and then from the first one" {
+  var rig = mixer_rig()
+  rig.plan.add_startup_task(rig.id, 'T', limit: 10)
+  var show = Show.new(rig)
+  show.run_to(21, (_, edit machine) => if machine.now is 1 | 2 { fail :task_failed } else { :done })
+  expect show.chart() == "S0 T1 T2 S3 T10 M20"
+  expect show.faults() == ["T1 task_failed restart_task", "T2 task_failed restart_partition"]
+  expect show.reasons()
+    == [StartReason.power_on, :power_on, :task_restart]
+      + List.filled(3, StartReason.partition_restart)
+}
+
+test "finishing a start-up earns a periodic task no forgiveness" {
+  var rig =
+    Rig.new(first: 0, last: 3, ladder: [:restart_partition, :stop_partition], forget_after: 5)
+  rig.plan.add_startup_task(rig.id, 'S', limit: 10)
+  rig.plan.add_task(rig.id, 'M', period: 10)
+  var show = Show.new(rig)
+  show.run_to(40, (task, edit _) => if task == 'M' { fail :task_failed } else { :done })
+  expect show.chart() == "S0 M10 S11 M20"
+  expect show.faults() == ["M10 task_failed restart_partition", "M20 task_failed stop_partition"]
+}
+
+test "while a partition starts again, its value goes stale and its message waits" {
+  var rig = mixer_rig()
+  neighbor = add_neighbor(edit rig)
+  level = rig.plan.add_sampling_port(rig.id, [neighbor], max_size: 1, max_age: 10)
+  cues = rig.plan.add_queuing_port(rig.id, neighbor, max_size: 1, capacity: 4)
+  var show = Show.new(rig), readings = List<Reading>(), received = List<(Tick, u8)>()
+  for (end, setup_steps) in [(15, 1), (45, 6)] {
+    if show.kernel.now() == 15 { show.kernel.restart(rig.id) }
+    show.run_to(end, (task, edit machine) => {
+      if task == 'S' { return done_after(setup_steps, machine) }
+      var buffer = [u8(machine.now)]
+      if task == 'M' {
+        machine.write(level, buffer)
+        expect machine.send(cues, buffer) == :sent
+        return :done
+      }
+
+      readings.push(machine.read(level, edit buffer))
+      if machine.now >= 24 and machine.receive(cues, edit buffer) is not none {
+        received.push((machine.now, buffer[0]))
+      }
+
+      :done
+    })
+  }
+
+  expect show.ticks_of('S') == [0, 20, 21, 22, 23, 30, 31] and show.ticks_of('M') == [10, 40]
+  expect readings == [:empty, :fresh(1), :stale(1), :stale(1), :fresh(1)]
+  expect received == [(24, 10), (44, 40)] and show.incidents.is_empty()
+}
+
+test "a restart in the middle of starting zeroes what it restarts, and no more" {
+  var rig = mixer_rig()
+  rig.plan.add_startup_task(rig.id, 'T', limit: 10, memory: 8)
+  var show = Show.new(rig), found = List<(Int, Int, Int)>()
+  for end in [11, 20] {
+    if show.kernel.now() == 11 { show.kernel.restart(rig.id) }
+    show.run_to(end, (task, edit machine) => {
+      (own, common) = (machine.load_int(:task, 0), machine.load_int(:partition, 0))
+      found.push((machine.steps_taken, own, common))
+      machine.store_int(:task, 0, own + 1)
+      machine.store_int(:partition, 0, common + 1)
+      if machine.now == 2 { fail :task_failed }
+      if task == 'S' { :done } else { :busy }
+    })
+  }
+
+  expect show.chart() == "S0 T1 T2 T3 T10 S11 T12 T13"
+  expect found[..5] == [(0, 0, 0), (0, 0, 1), (1, 1, 2), (0, 0, 3), (1, 1, 4)]
+  expect found[5..] == found[..3]
+}
+
+test "a partition without start-up tasks is never starting" {
+  var rig = Rig.new(first: 0, last: 3)
+  rig.plan.add_task(rig.id, 'M', period: 10)
+  var show = Show.new(rig)
+  for now in 0..21 {
+    expect show.kernel.state(rig.id) == :running
+    show.run_to(now + 1, (_, edit _) => fail :task_failed)
+  }
+
+  expect show.kernel.state(rig.id) == :stopped
+  show.kernel.restart(rig.id)
+  expect show.kernel.state(rig.id) == :running
+}
