@@ -3,7 +3,7 @@
 import ./units { Span, Tick }
 
 pub type Fault =
-  | deadline_missed  // A job wasn't done in time.
+  | deadline_missed  // A job wasn't done in time, or within a start-up task's limit of steps.
   | bad_address      // A load or a store went outside the memory area.
   | bad_port         // The partition doesn't have that end of the port.
   | bad_size         // A message was too long for its port, or a buffer was too short.

@@ -163,6 +163,8 @@ internal fn Partition.run(
 
   machine.give_back(edit channels, edit @members[i].memory, edit @memory)
   match progress {
+    :busy if is_starting and @startup.is_on_last_step() =>
+      report(@recover(i, :deadline_missed, now, resume_at: now + 1))
     :busy => if is_starting { @startup.count_step() } else { @dispatcher.count_step(i) }
     :done => {
       if is_starting { @finish_startup_job(now) } else { @dispatcher.finish_job(i) }

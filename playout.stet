@@ -78,8 +78,8 @@ pub fn Kernel.new(take plan: Plan<Task>) -> Kernel<Task> fails PlanError {
 pub fn Kernel.now(self) -> Tick { @schedule.now }
 
 // Runs one tick. If a partition owns it and has a job to do, `step` is called once, to do a tick's
-// worth of that task's work. A step that fails is a fault. `report` is told of each fault, after
-// the kernel has dealt with it.
+// worth of that task's work. A step that fails is a fault, and so is a start-up task's that's still
+// busy at its limit. `report` is told of each fault, after the kernel has dealt with it.
 pub fn Kernel.tick(
   edit self,
   step: fn(Task, edit Machine) -> Progress fails Fault,

@@ -9,13 +9,23 @@ pub type Startup {
   pub readonly steps_taken: Tick = 0,    // By the next task, in its present try.
 }
   claim @finished <= @limits.size
+  claim @finished == @limits.size or @steps_taken < @limits[@finished]
 
 pub fn Startup.new(take limits: List<StepLimit>) -> Startup { Startup { limits } }
 
 pub fn Startup.is_under_way(self) -> Bool { @finished < @limits.size }
 
+// Whether the next task's job has to end with the step that it's taking.
+pub fn Startup.is_on_last_step(self) -> Bool {
+  proved require @is_under_way()
+
+  @steps_taken + 1 == @limits[@finished]
+}
+
 // Counts a step that left its job unfinished.
 pub fn Startup.count_step(edit self) {
+  proved require @is_under_way() and not @is_on_last_step()
+
   if @steps_taken == last_tick { clock_ran_out() }
   @steps_taken += 1
 }

@@ -204,3 +204,59 @@ test "a partition without start-up tasks is never starting" {
   show.kernel.restart(rig.id)
   expect show.kernel.state(rig.id) == :running
 }
+
+test "a start-up that's busy at its limit climbs the ladder, until the host restarts it" {
+  rig = mixer_rig(limit: 3)
+  var show = Show.new(rig)
+  show.run_to(25, (_, edit _) => :busy)
+  expect show.chart() == "S0 S1 S2 S3 S10 S11 S12 S13 S20"
+  expect show.kernel.state(rig.id) == :stopped and show.kernel.is_stopped(rig.id)
+
+  show.kernel.restart(rig.id)
+  expect show.kernel.state(rig.id) == :starting and not show.kernel.is_stopped(rig.id)
+  show.run_to(41, (task, edit machine) => if task == 'S' { done_after(3, machine) } else { :done })
+  expect show.chart() == "S0 S1 S2 S3 S10 S11 S12 S13 S20 S30 S31 S32 M40"
+  expect show.reasons()[9..].all(reason => reason == :host_restart)
+  expect show.faults() == [
+    "S2 deadline_missed restart_task",
+    "S11 deadline_missed restart_partition",
+    "S20 deadline_missed stop_partition",
+  ]
+}
+
+test "a late job and the start-up that it sets off can both miss a deadline in one tick" {
+  var show = Show.new(mixer_rig(ladder: [:restart_partition], limit: 1))
+  show.run_to(31, (task, edit machine) => {
+    if task == 'S' and machine.now != 20 { :done } else { :busy }
+  })
+
+  expect show.chart() == "S0 M10 M11 M12 M13 S20 S21 M30"
+  expect show.faults()
+    == ["M20 deadline_missed restart_partition", "S20 deadline_missed restart_partition"]
+}
+
+test "a start-up task is forgiven after a quiet spell, but only if it has finished a job" {
+  var rig = Rig.new(first: 0, last: 0, ladder: [:restart_task, :stop_partition], forget_after: 5)
+  rig.plan.set_recovery(rig.id, :task_failed, Recovery { ladder: [:restart_partition] })
+  rig.plan.add_startup_task(rig.id, 'S', limit: 1)
+  rig.plan.add_task(rig.id, 'M', period: 10)
+  var show = Show.new(rig)
+  show.run_to(60, (task, edit machine) => {
+    if task == 'M' { fail :task_failed }
+    if machine.now == 10 { :done } else { :busy }
+  })
+
+  expect show.faults() == [
+    "S0 deadline_missed restart_task",
+    "M20 task_failed restart_partition",
+    "S30 deadline_missed restart_task",
+    "S40 deadline_missed stop_partition",
+  ]
+}
+
+test "a limit can be as large as any Int" {
+  var show = Show.new(mixer_rig(limit: Int.max_value()))
+  show.run_to(1_000, (_, edit _) => :busy)
+  expect show.ticks_of('S').size == 400 and show.ticks_of('M').is_empty()
+  expect show.incidents.is_empty()
+}
