@@ -7,14 +7,14 @@ import playout {
 }
 import random { Rng }
 import ./model {
-  Call, Model, PartitionSpec, QueuingSpec, RowSpec, SamplingSpec, Script, System, TaskSpec,
-  can_serve,
+  Call, Model, PartitionSpec, QueuingSpec, RowSpec, SamplingSpec, Script, StartupSpec, System,
+  TaskSpec, can_serve,
 }
 
 const partition_count = 3
 const most_memory = 7
 
-fn random_system(edit rng: Rng) -> System {
+fn random_system(edit rng: Rng, startups: Size) -> System {
   var windows = List<(Size?, Size)>()
   for partition in 0..partition_count { windows.push((partition, 1 + rng.below(4))) }
   for _ in 0..rng.below(4) {
@@ -32,6 +32,11 @@ fn random_system(edit rng: Rng) -> System {
       memory: rng.below(most_memory + 1),
     }),
     tasks: List.filled_by(3 + rng.below(6), _ => random_task(edit rng, owners)),
+    startups: List.filled_by(startups, _ => StartupSpec {
+      partition: rng.below(partition_count),
+      limit: 1 + rng.below(4),
+      memory: rng.below(most_memory + 1),
+    }),
     sampling: List.filled_by(3 + rng.below(4), _ => SamplingSpec {
       writer: rng.below(partition_count),
       // There may be no reader or several, in any order, and one may be named twice.
@@ -130,7 +135,13 @@ fn random_script(edit rng: Rng, system: System, now: Int) -> Script {
 }
 
 data Ports { sampling: List<SamplingPort>, queuing: List<QueuingPort> }
-data Real { kernel: Kernel<Size>, partitions: List<PartitionId>, ports: Ports }
+
+data Real {
+  kernel: Kernel<Size>,
+  partitions: List<PartitionId>,
+  ports: Ports,
+  periodic_tasks: Size,
+}
 
 fn Real.new(system: System, edit rng: Rng) -> Real {
   var plan = Plan<Size>.new(frame: system.windows.sum(((_, length)) => length))
@@ -155,6 +166,10 @@ fn Real.new(system: System, edit rng: Rng) -> Real {
     plan.add_task(ids[partition], i, period, offset, deadline, priority, memory)
   }
 
+  for i, StartupSpec { partition, limit, memory } in system.startups {
+    plan.add_startup_task(ids[partition], system.tasks.size + i, limit, memory)
+  }
+
   ports = Ports {
     sampling: system.sampling.map(
       p => plan.add_sampling_port(ids[p.writer], p.readers.map(i => ids[i]), p.max_size, p.max_age)
@@ -164,7 +179,7 @@ fn Real.new(system: System, edit rng: Rng) -> Real {
     ),
   }
 
-  Real { kernel: Kernel.new(plan), partitions: ids, ports }
+  Real { kernel: Kernel.new(plan), partitions: ids, ports, periodic_tasks: system.tasks.size }
 }
 
 fn recovery_of(row: RowSpec) -> Recovery {
@@ -194,14 +209,15 @@ fn Real.tick(edit self, script: Script) -> List<Text> {
 
   expect turn.task == stepped and turn.at == @kernel.now() - 1
 
-  // Missed deadlines are found before the step, and other faults end it.
-  late = incidents.partition_point(incident => incident.fault == :deadline_missed)
+  // Periodic tasks' missed deadlines are found before the step, and other faults end it.
+  late = incidents.partition_point(it => it.fault == :deadline_missed and it.task < @periodic_tasks)
   var log = incidents[..late].map(describe) + steps + incidents[late..].map(describe)
   if turn.partition is some(partition) { log.push("owner {partition.index}") }
   for id in @partitions {
     if @kernel.is_stopped(id) { log.push("{id.index} is stopped") }
   }
 
+  for id in @partitions { log.push("{id.index}'s state is {@kernel.state(id).name}") }
   log
 }
 
@@ -239,9 +255,9 @@ fn make_call(edit machine: Machine, ports: Ports, call: Call) -> Text fails Faul
 }
 
 // Returns the log that the two agreed on.
-fn compare(seed: u64) -> List<Text> {
+fn compare(seed: u64, startups: Size) -> List<Text> {
   var rng = random.new(seed), log = List<Text>()
-  system = random_system(edit rng)
+  system = random_system(edit rng, startups)
   var real = Real.new(system, edit rng), model = Model.new(system)
   for now in 0..300 {
     if rng.below(40) == 0 {
@@ -259,11 +275,17 @@ fn compare(seed: u64) -> List<Text> {
   log
 }
 
-test "the kernel does just what the model does" (seed: u64) { _ = compare(seed) }
+test "the kernel does just what the model does" (seed: u64) { _ = compare(seed, startups: 0) }
+
+type StartupCount = Int where 1 <= it <= 7
+
+test "it does so with start-up tasks too" (seed: u64, startups: StartupCount) {
+  _ = compare(seed, startups)
+}
 
 test "the random systems reach every answer, fault and action" {
   var log = List<Text>()
-  for seed in 0..20 { log.append(compare(u64(seed))) }
+  for seed in 0..20 { log.append(compare(u64(seed), startups: 0)) }
   for word in [
     "empty", "fresh", "stale", "sent", "full", "nothing", "received", "loaded", "caught",
   ] {
@@ -274,6 +296,28 @@ test "the random systems reach every answer, fault and action" {
   for fault in Fault.all {
     for action in Action.all {
       expect log.any(line => line.starts_with(fault.name) and line.ends_with(action.name))
+    }
+  }
+}
+
+test "their start-up tasks reach every reason, and every action for a failure and for a limit" {
+  var seen = List<Text>()
+  for seed in 0..20 {
+    var rng = random.new(u64(seed))
+    first = random_system(edit rng, startups: 5).tasks.size
+    log = compare(u64(seed), startups: 5)
+    for task in first..first + 5 {
+      for i, line in log {
+        if line.starts_with("task {task} at") { seen.push(log[i + 1]) }
+        if line.contains("/{task} at") { seen.push(line) }
+      }
+    }
+  }
+
+  for reason in StartReason.all { expect seen.has("told {reason.name}") }
+  for fault in [Fault.task_failed, Fault.deadline_missed] {
+    for action in Action.all {
+      expect seen.any(line => line.starts_with(fault.name) and line.ends_with(action.name))
     }
   }
 }

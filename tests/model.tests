@@ -14,6 +14,8 @@ pub data TaskSpec {
   memory: Size,
 }
 
+pub data StartupSpec { partition: Size, limit: Int, memory: Size }
+
 pub data RowSpec { ladder: List<Action>, forget_after: Int? }
 
 // The health table has a row for each fault.
@@ -26,6 +28,7 @@ pub data System {
   windows: List<(Size?, Size)>,  // The owner and the length of each part of the frame.
   partitions: List<PartitionSpec>,
   tasks: List<TaskSpec>,
+  startups: List<StartupSpec>,  // These are numbered after the periodic tasks.
   sampling: List<SamplingSpec>,
   queuing: List<QueuingSpec>,
 }
@@ -62,7 +65,9 @@ pub data Script { calls: List<Call>, catches: Bool, ending: Progress? }
 data PastFault { kind: Fault, at: Int, jobs_done: Int }
 
 data TaskState {
-  release: Int,
+  partition: Size,
+  release: Int = 0,              // This is only for a periodic task.
+  has_started_up: Bool = false,  // This is only for a start-up task.
   steps: Int = 0,
   jobs_done: Int = 0,
   reason: StartReason = :power_on,
@@ -84,7 +89,11 @@ pub type Model {
 pub fn Model.new(system: System) -> Model {
   Model {
     system,
-    tasks: system.tasks.map(task => TaskState { release: task.offset, memory: blank(task.memory) }),
+    tasks: system.tasks.map(it => TaskState {
+      partition: it.partition,
+      release: it.offset,
+      memory: blank(it.memory),
+    }) + system.startups.map(it => TaskState { partition: it.partition, memory: blank(it.memory) }),
     memories: system.partitions.map(partition => blank(partition.memory)),
     queues: system.queuing.map(_ => List<List<u8>>()),
   }
@@ -100,6 +109,10 @@ pub fn Model.tick(edit self, script: Script) -> List<Text> {
   }
 
   for partition in @stopped.keys().sorted() { @log.push("{partition} is stopped") }
+  for partition in 0..@system.partitions.size {
+    @log.push("{partition}'s state is {@state(partition)}")
+  }
+
   @now += 1
   replace(edit @log, [])
 }
@@ -108,6 +121,11 @@ pub fn Model.host_restarts(edit self, partition: Size) {
   @restart_partition(partition, @now, :host_restart)
   for task in @tasks_of(partition) { @tasks[task].faults = [] }
   _ = @stopped.swap_remove(partition)
+}
+
+fn Model.state(self, partition: Size) -> Str {
+  if @stopped.has(partition) { return "stopped" }
+  if @next_startup(partition) is none { "running" } else { "starting" }
 }
 
 fn Model.owner(self, tick: Int) -> Size? {
@@ -123,24 +141,32 @@ fn Model.previous_tick(self, partition: Size) -> Int {
 }
 
 fn Model.tasks_of(self, partition: Size) -> List<Size> {
-  List
-    .filled_by(@tasks.size, i => Size(i))
-    .filter(i => @system.tasks[i].partition == partition)
-    .sorted_by(i => -@system.tasks[i].priority)
+  List.filled_by(@tasks.size, i => Size(i)).filter(i => @tasks[i].partition == partition)
+}
+
+fn Model.is_periodic(self, task: Size) -> Bool { task < @system.tasks.size }
+
+fn Model.periodic_tasks_of(self, partition: Size) -> List<Size> {
+  @tasks_of(partition).filter(i => @is_periodic(i)).sorted_by(i => -@system.tasks[i].priority)
+}
+
+fn Model.next_startup(self, partition: Size) -> Size? {
+  @tasks_of(partition).first_where(i => not @is_periodic(i) and not @tasks[i].has_started_up)
 }
 
 fn Model.run(edit self, partition: Size, script: Script) {
-  members = @tasks_of(partition)
+  members = @periodic_tasks_of(partition)
   for task in members {
     deadline = @system.tasks[task].deadline else @system.tasks[task].period
     is_late = @now >= @tasks[task].release + deadline
-    if is_late and not @stopped.has(partition) {
+    if is_late and @state(partition) == "running" {
       @recover(task, :deadline_missed, resume_at: @previous_tick(partition) + 1)
     }
   }
 
   if @stopped.has(partition) { return }
-  task = members.first_where(each => @tasks[each].release <= @now) else return
+  waiting = members.first_where(each => @tasks[each].release <= @now)
+  task = (@next_startup(partition) else waiting) else return
   @log.push("task {task} at {@now} after {@tasks[task].steps} steps")
   @log.push("told {@tasks[task].reason.name}")
   for call in script.calls {
@@ -158,22 +184,43 @@ fn Model.run(edit self, partition: Size, script: Script) {
 
   match script.ending {
     none => @recover(task, :task_failed, @now + 1)
-    some(:busy) => @tasks[task].steps += 1
-    some(:done) => {
-      @tasks[task].steps = 0
-      @tasks[task].jobs_done += 1
-      @tasks[task].release += @system.tasks[task].period
+    some(:busy) => {
+      @tasks[task].steps += 1
+      if @is_periodic(task) { return }
+      if @tasks[task].steps >= @system.startups[task - @system.tasks.size].limit {
+        @recover(task, :deadline_missed, @now + 1)
+      }
     }
+    some(:done) => @finish_job(task)
+  }
+}
+
+fn Model.finish_job(edit self, task: Size) {
+  @tasks[task].steps = 0
+  @tasks[task].jobs_done += 1
+  if @is_periodic(task) {
+    @tasks[task].release += @system.tasks[task].period
+    return
+  }
+
+  @tasks[task].has_started_up = true
+  partition = @tasks[task].partition
+  if @state(partition) == "starting" { return }
+  for each in @periodic_tasks_of(partition) {
+    var release = Int(@system.tasks[each].offset)
+    while release <= @now { release += @system.tasks[each].period }
+    @tasks[each].release = release
   }
 }
 
 fn Model.size_of(self, task: Size, area: Area) -> Size {
-  planned = @system.tasks[task]
-  if area == :task { planned.memory } else { @system.partitions[planned.partition].memory }
+  if area == :partition { return @system.partitions[@tasks[task].partition].memory }
+  if @is_periodic(task) { return @system.tasks[task].memory }
+  @system.startups[task - @system.tasks.size].memory
 }
 
 fn Model.check_call(self, task: Size, call: Call) fails Fault {
-  partition = @system.tasks[task].partition
+  partition = @tasks[task].partition
   match call {
     :write(port, bytes) => {
       if @system.sampling[port].writer != partition { fail :bad_port }
@@ -200,7 +247,7 @@ fn Model.check_call(self, task: Size, call: Call) fails Fault {
 
 fn Model.call(edit self, task: Size, call: Call) -> Text fails Fault {
   @check_call(task, call)
-  partition = @system.tasks[task].partition
+  partition = @tasks[task].partition
   match call {
     :write(port, bytes) => {
       @values[port] = (bytes, @now)
@@ -237,7 +284,7 @@ fn Model.call(edit self, task: Size, call: Call) -> Text fails Fault {
 }
 
 fn Model.recover(edit self, task: Size, fault: Fault, resume_at: Int) {
-  partition = @system.tasks[task].partition
+  partition = @tasks[task].partition
   row = @system.partitions[partition].health[Int(fault)]
 
   // Count back through the earlier faults of this kind, as far as the last quiet spell in which the
@@ -264,11 +311,13 @@ fn Model.recover(edit self, task: Size, fault: Fault, resume_at: Int) {
 }
 
 fn Model.restart_task(edit self, task: Size, resume_at: Int, reason: StartReason) {
-  edit state = @tasks[task]
-  state.memory = blank(@system.tasks[task].memory)
-  state.steps = 0
-  state.reason = reason
-  while state.release < resume_at { state.release += @system.tasks[task].period }
+  @tasks[task].memory = blank(@size_of(task, :task))
+  @tasks[task].steps = 0
+  @tasks[task].reason = reason
+  @tasks[task].has_started_up = false
+  while @is_periodic(task) and @tasks[task].release < resume_at {
+    @tasks[task].release += @system.tasks[task].period
+  }
 }
 
 fn Model.restart_partition(edit self, partition: Size, resume_at: Int, reason: StartReason) {
