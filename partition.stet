@@ -56,7 +56,7 @@ internal type Partition<Task: Plain> {
   // follow, in the order that they run.
   members: List<Member<Task>>,
   dispatcher: Dispatcher,
-  startup: Startup,
+  pub readonly startup: Startup,
   pub readonly is_stopped: Bool = false,
   pub readonly away_since: Tick = 0,  // The tick after the last one that it had while not stopped.
 }
@@ -93,6 +93,9 @@ fn by_priority<Task: Plain>(tasks: [TaskPlan<Task>]) -> List<TaskPlan<Task>> {
 }
 
 internal fn Partition.state(self) -> PartitionState {
+  claim (result == :stopped) == @is_stopped
+  claim (result == :starting) == (not @is_stopped and not @has_started_up())
+
   if @is_stopped { :stopped } else if @startup.is_under_way() { :starting } else { :running }
 }
 
@@ -120,7 +123,8 @@ internal fn Partition.run(
   claim @keeps_tasks_apart(old self, result, had_fault: true)
   claim Partition<Task>.recover called or @keeps_tasks_apart(old self, result, had_fault: false)
 
-  // If no job is late, the most urgent one runs. If any is, that's a fault in this very tick.
+  // If no job is late, the next start-up task runs, or else the most urgent job. If any is late,
+  // that's a fault in this very tick.
   claim if not old @is_stopped and (old self).is_on_time(now) { (old self).is_next(result, now) }
   claim old @is_stopped
     or (old self).is_on_time(now)
@@ -179,6 +183,15 @@ internal fn Partition.run(
 fn Partition.finish_startup_job(edit self, now: Tick) {
   proved require @startup.is_under_way() and now < last_tick
 
+  claim @has_layout_of(old self) and @keeps_jobs_from(old self, now + 1)
+  claim identical(@members, old @members) and @memory == old @memory
+  claim @startup.finished == old @startup.finished + 1 and @startup.steps_taken == 0
+  claim if @has_started_up() {
+    @has_only_jobs_after(now)
+  } else {
+    @dispatcher.jobs == old @dispatcher.jobs
+  }
+
   @startup.finish_job()
   if @startup.is_under_way() { return }
   for i in 0..@dispatcher.jobs.size { @dispatcher.drop_job(i, resume_at: now + 1) }
@@ -186,19 +199,24 @@ fn Partition.finish_startup_job(edit self, now: Tick) {
 
 // Treats each late job as a fault, unless an earlier one has restarted or stopped the partition.
 fn Partition.recover_late_jobs(edit self, now: Tick, resume_at: Tick, report: fn(Incident<Task>)) {
-  proved require @can_resume(resume_at, now)
+  proved require @can_resume(resume_at, now) and @has_started_up()
 
   claim @keeps_jobs_from(old self, resume_at) and @away_since == old @away_since
   claim @id == old @id and @has_layout_of(old self) and @has_only_restarted_since(old self)
   claim @is_stopped or @is_on_time(now)
   claim (old self).is_on_time(now) or Partition<Task>.recover(fault: :deadline_missed) called
   claim @has_only_counted_faults_since(old self) and @has_finished_nothing_since(old self)
+  claim (old self).explains_reasons_in(self)
+  claim @startup.finished == (old self).finished_unless_restarted()
+  claim @has_started_up() or @startup.steps_taken == 0
   claim old @is_stopped
     or not @is_stopped
     or any Partition<Task>.recover returned incident { incident.action == :stop_partition }
 
   for i in 0..@dispatcher.jobs.size {
     invariant @has_only_counted_faults_since(old self) and @has_finished_nothing_since(old self)
+    invariant (old self).explains_reasons_in(self)
+    invariant @has_started_up() and @startup.finished == (old self).finished_unless_restarted()
     invariant every j in 0..i { not @is_late(j, now) }
     invariant @keeps_jobs_from(old self, resume_at) and @can_resume(resume_at, now)
     invariant @has_layout_of(old self) and @has_only_restarted_since(old self)
@@ -207,7 +225,7 @@ fn Partition.recover_late_jobs(edit self, now: Tick, resume_at: Tick, report: fn
 
     if not @dispatcher.is_late(i, now) { continue }
     report(@recover(i, :deadline_missed, now, resume_at))
-    if @is_stopped { return }
+    if @state() != :running { return }
   }
 }
 
@@ -219,7 +237,7 @@ fn Partition.recover(
   now: Tick,
   resume_at: Tick,
 ) -> Incident<Task> {
-  require i < @members.size
+  proved require @is_periodic(i) or @is_starting_with(i)
 
   spec row = old @health.row(fault)
   spec earlier = old @members[i].history.remembered(row, fault, now)
@@ -234,11 +252,21 @@ fn Partition.recover(
       and every j in 0..@members.size {
         j == i
           or (identical(@members[j], old @members[j])
-            and @dispatcher.jobs[j] == old @dispatcher.jobs[j])
+            and @steps_of(j) == (old self).steps_of(j)
+            and (not @is_periodic(j) or @dispatcher.jobs[j] == old @dispatcher.jobs[j]))
       }
   }
 
   claim if result.action == :restart_partition { @is_reset(resume_at, :partition_restart) }
+  claim result.action == :restart_partition or @startup.finished == old @startup.finished
+  claim every j, was in old @members {
+    @members[j].start_reason == match result.action {
+      :restart_partition => :partition_restart
+      :restart_task if j == i => :task_restart
+      else => was.start_reason
+    }
+  }
+
   claim result.at == now and result.partition == @id and result.fault == fault
   claim identical(result.task, @members[i].task)
 
@@ -300,28 +328,39 @@ internal spec fn Partition.is_new_from(self, plan: PartitionPlan<Task>) -> Bool 
     and identical(@health, plan.health)
     and @memory.size == plan.memory
     and (every byte in @memory { byte == 0 })
-    and @members.size == plan.tasks.size
-    and every i, planned in by_priority(plan.tasks) {
-      identical(@members[i].task, planned.task)
-        and @members[i].memory.size == planned.memory
-        and (every byte in @members[i].memory { byte == 0 })
-        and @members[i].start_reason == :power_on
-        and @members[i].history == History {}
-        and @dispatcher.jobs[i] == planned.first_job
+    and @dispatcher.jobs.size == plan.tasks.size
+    and @startup.limits.size == plan.startup_tasks.size
+    and @startup.finished == 0
+    and @startup.steps_taken == 0
+    and (every i, planned in by_priority(plan.tasks) {
+      @members[i].is_new(planned.task, planned.memory) and @dispatcher.jobs[i] == planned.first_job
+    })
+    and every i, planned in plan.startup_tasks {
+      @members[plan.tasks.size + i].is_new(planned.task, planned.memory)
+        and @startup.limits[i] == planned.limit
     }
 }
 
-// Whether it has the same tasks, periods, deadlines, sizes of memory and health table as `before`,
-// and each task's jobs keep to the same ticks.
+spec fn Member.is_new(self, task: Task, memory: Int) -> Bool {
+  identical(@task, task)
+    and @memory.size == memory
+    and (every byte in @memory { byte == 0 })
+    and @start_reason == :power_on
+    and @history == History {}
+}
+
+// Whether it has the same tasks, periods, deadlines, limits, sizes of memory and health table as
+// `before`, and each task's jobs keep to the same ticks.
 internal spec fn Partition.has_layout_of(self, before: Partition<Task>) -> Bool {
   identical(@health, before.health)
     and @memory.size == before.memory.size
     and @members.size == before.members.size
-    and every i, was in before.members {
-      identical(@members[i].task, was.task)
-        and @members[i].memory.size == was.memory.size
-        and @dispatcher.jobs[i].follows(before.dispatcher.jobs[i])
-    }
+    and @dispatcher.jobs.size == before.dispatcher.jobs.size
+    and @startup.limits == before.startup.limits
+    and (every i, was in before.members {
+      identical(@members[i].task, was.task) and @members[i].memory.size == was.memory.size
+    })
+    and every i, was in before.dispatcher.jobs { @dispatcher.jobs[i].follows(was) }
 }
 
 // Whether the machine holds what's this task's, or after a fault, what a restart makes of that.
@@ -329,8 +368,8 @@ internal spec fn Partition.has_lent(self, task: Task, machine: Machine, had_faul
   is_kept(machine.partition_memory, @memory, or_zeroed: had_fault) and any i, member in @members {
     identical(member.task, task)
       and is_kept(machine.task_memory, member.memory, or_zeroed: had_fault)
-      and (machine.steps_taken == @dispatcher.jobs[i].steps_taken
-        or (had_fault and machine.steps_taken == 0))
+      and (machine.steps_taken == @steps_of(i) or (had_fault and machine.steps_taken == 0))
+      and @explains(i, machine.start_reason)
   }
 }
 
@@ -344,8 +383,7 @@ internal spec fn Partition.has_kept(
   @memory == machine.partition_memory and any i, member in @members {
     identical(member.task, task)
       and member.memory == machine.task_memory
-      and @dispatcher.jobs[i].steps_taken
-        == if progress == :busy { machine.steps_taken + 1 } else { 0 }
+      and @steps_of(i) == if progress == :busy { machine.steps_taken + 1 } else { 0 }
   }
 }
 
@@ -354,6 +392,7 @@ internal spec fn Partition.is_as(self, before: Partition<Task>) -> Bool {
   @memory == before.memory
     and identical(@members, before.members)
     and @dispatcher.jobs == before.dispatcher.jobs
+    and identical(@startup, before.startup)
 }
 
 // Whether the jobs are as they were in `before`, except that this task has taken a step. If that
@@ -407,8 +446,8 @@ internal spec fn Partition.has_only_credited(
 }
 
 // Whether no job that's released at or after `resume_at` has been dropped since `before`.
-spec fn Partition.keeps_jobs_from(self, before: Partition<Task>, resume_at: Int) -> Bool {
-  @members.size == before.members.size
+internal spec fn Partition.keeps_jobs_from(self, before: Partition<Task>, resume_at: Int) -> Bool {
+  @dispatcher.jobs.size == before.dispatcher.jobs.size
     and every i, was in before.dispatcher.jobs { @dispatcher.jobs[i].keeps_from(was, resume_at) }
 }
 
@@ -446,7 +485,7 @@ internal spec fn Partition.has_kept_new_jobs(
   timetable: Timetable,
   now: Tick,
 ) -> Bool {
-  @members.size == before.members.size and every i, was in before.dispatcher.jobs {
+  @dispatcher.jobs.size == before.dispatcher.jobs.size and every i, was in before.dispatcher.jobs {
     job = @dispatcher.jobs[i]
     every release: Instant {
       not was.comes_at(release.tick)
@@ -463,9 +502,8 @@ spec fn Partition.has_only_restarted_since(self, before: Partition<Task>) -> Boo
   is_kept(@memory, before.memory, or_zeroed: true)
     and @members.size == before.members.size
     and every i, was in before.members {
-      steps_taken = @dispatcher.jobs[i].steps_taken
       is_kept(@members[i].memory, was.memory, or_zeroed: true)
-        and (steps_taken == before.dispatcher.jobs[i].steps_taken or steps_taken == 0)
+        and (@steps_of(i) == before.steps_of(i) or @steps_of(i) == 0)
     }
 }
 
@@ -487,19 +525,24 @@ internal spec fn Partition.keeps_tasks_apart(
   }
 }
 
+// No job is late while its partition is starting.
 internal spec fn Partition.is_late(self, i: Int, now: Int) -> Bool {
-  0 <= i < @members.size and @dispatcher.jobs[i].release + @dispatcher.jobs[i].deadline <= now
+  @has_started_up()
+    and @is_periodic(i)
+    and @dispatcher.jobs[i].release + @dispatcher.jobs[i].deadline <= now
 }
 
 internal spec fn Partition.is_on_time(self, now: Int) -> Bool {
-  every i in 0..@members.size { not @is_late(i, now) }
+  every i in 0..@dispatcher.jobs.size { not @is_late(i, now) }
 }
 
-// Whether this is the task with the highest priority of those that have a job to do, or is none
-// because no task has one.
+// Whether this is the first start-up task that hasn't finished. If they all have, whether it's the
+// task with the highest priority of those that have a job to do, or is none because none has one.
 internal spec fn Partition.is_next(self, task: Task?, now: Int) -> Bool {
   jobs = @dispatcher.jobs
-  if task is some(chosen) {
+  if not @has_started_up() {
+    identical(task, some(@members[jobs.size + @startup.finished].task))
+  } else if task is some(chosen) {
     any i in 0..jobs.size {
       identical(@members[i].task, chosen)
         and jobs[i].release <= now
@@ -510,16 +553,85 @@ internal spec fn Partition.is_next(self, task: Task?, now: Int) -> Bool {
   }
 }
 
-// Whether all the partition's memory is zero, and every task is waiting for a whole new job.
+// Whether all the partition's memory is zero, no start-up task has finished, and every task is
+// waiting for a whole new job.
 internal spec fn Partition.is_reset(self, resume_at: Int, reason: StartReason) -> Bool {
   (every byte in @memory { byte == 0 })
+    and @startup.finished == 0
     and every i in 0..@members.size { @is_task_reset(i, resume_at, reason) }
 }
 
 spec fn Partition.is_task_reset(self, i: Int, resume_at: Int, reason: StartReason) -> Bool {
-  job = @dispatcher.jobs[i]
-  job.steps_taken == 0
-    and job.release >= resume_at
+  @steps_of(i) == 0
+    and (not @is_periodic(i) or @dispatcher.jobs[i].release >= resume_at)
     and @members[i].start_reason == reason
     and every byte in @members[i].memory { byte == 0 }
+}
+
+spec fn Partition.is_periodic(self, i: Int) -> Bool { 0 <= i < @dispatcher.jobs.size }
+
+// Whether all its start-up tasks have finished since it was last restarted.
+internal spec fn Partition.has_started_up(self) -> Bool {
+  @startup.finished == @startup.limits.size
+}
+
+// Whether this is the first start-up task that hasn't finished.
+spec fn Partition.is_starting_with(self, i: Int) -> Bool {
+  not @has_started_up() and i == @dispatcher.jobs.size + @startup.finished
+}
+
+// The steps that this task's job has taken.
+spec fn Partition.steps_of(self, i: Int) -> Int {
+  if @is_periodic(i) { return @dispatcher.jobs[i].steps_taken }
+  if @is_starting_with(i) { @startup.steps_taken } else { 0 }
+}
+
+// Whether this start-up task is taking the last step of its limit.
+internal spec fn Partition.is_at_limit(self, i: Int) -> Bool {
+  @is_starting_with(i) and @steps_of(i) + 1 == @startup.limits[@startup.finished]
+}
+
+// Whether every periodic task is waiting for a whole job that's released after `now`.
+internal spec fn Partition.has_only_jobs_after(self, now: Int) -> Bool {
+  every job in @dispatcher.jobs { job.release > now and job.steps_taken == 0 }
+}
+
+// The rest are asked of a partition as it was before a call, and look at that call's faults so far.
+
+spec fn Partition.was_restarted(self) -> Bool {
+  any Partition<Task>.recover returned incident { incident.action == :restart_partition }
+}
+
+// How many of the start-up tasks that it had finished still count.
+internal spec fn Partition.finished_unless_restarted(self) -> Int {
+  if @was_restarted() { 0 } else { @startup.finished }
+}
+
+// Whether it has had start-up work to do, from the first or because of a restart.
+internal spec fn Partition.had_to_start_up(self) -> Bool {
+  @finished_unless_restarted() < @startup.limits.size
+}
+
+// Whether this task may take a step. The first start-up task that hasn't finished may, within its
+// limit, and a periodic task only if there's none.
+internal spec fn Partition.lets_step(self, task: Task, steps_taken: Int) -> Bool {
+  next = @finished_unless_restarted()
+  if next == @startup.limits.size {
+    any i in 0..@dispatcher.jobs.size { identical(@members[i].task, task) }
+  } else {
+    identical(@members[@dispatcher.jobs.size + next].task, task)
+      and steps_taken < @startup.limits[next]
+  }
+}
+
+// Whether this task had this reason for starting, or a restart has given it that one since.
+spec fn Partition.explains(self, i: Int, reason: StartReason) -> Bool {
+  reason == @members[i].start_reason
+    or (reason == :partition_restart and @was_restarted())
+    or (reason == :task_restart and Partition<Task>.recover(i: i) called)
+}
+
+internal spec fn Partition.explains_reasons_in(self, later: Partition<Task>) -> Bool {
+  later.members.size == @members.size
+    and every i, member in later.members { @explains(i, member.start_reason) }
 }

@@ -102,7 +102,7 @@ pub fn Kernel.tick(
     if before.is_stopped or not timetable.gives(old @now(), i) { identical(@partitions[i], before) }
   }
 
-  // In its own windows, a partition that's running is never passed over.
+  // In its own windows, a partition that isn't stopped is never passed over.
   claim every i, before in old @partitions {
     if timetable.gives(old @now(), i) and not before.is_stopped and before.is_on_time(old @now()) {
       before.is_next(result.task, old @now())
@@ -121,6 +121,10 @@ pub fn Kernel.tick(
 // A partition is starting until its start-up tasks have finished, and again after each restart.
 pub fn Kernel.state(self, partition: PartitionId) -> PartitionState {
   require partition.index < @partitions.size
+
+  claim (result == :stopped) == @is_stopped(partition)
+  claim (result == :running)
+    == (not @is_stopped(partition) and @partitions[partition.index].has_started_up())
 
   @partitions[partition.index].state()
 }

@@ -64,7 +64,8 @@ pub fn any_tick(
     machine.now == now and timetable.gives(machine.now, machine.partition)
   }
 
-  // A step is lent its own task's memory and its own partition's, and told its own job's count.
+  // A step is lent its own task's memory and its own partition's, and told its own job's count and
+  // its own task's reason for starting.
   claim before any_step(task, machine, _, _, _) {
     machine.partition < old kernel.partitions.size
       and (old kernel).partitions[machine.partition].has_lent(task, machine, had_fault())
@@ -85,13 +86,8 @@ pub fn any_tick(
     identical(kernel.channels, machine.channels)
   }
 
-  // A step that doesn't fail keeps what it stored, and its job goes on or ends as it said.
-  claim every any_step(task, machine, _, _, _) returned progress {
-    machine.partition < kernel.partitions.size
-      and kernel.partitions[machine.partition].has_kept(task, machine, progress)
-  }
-
-  // Without a fault, a tick that has no step changes nothing, and a step only moves its own job on.
+  // Without a fault, a tick that has no step changes nothing, and a periodic task's step only
+  // moves its own job on.
   claim every i, was in old kernel.partitions {
     had_fault() or result.task is not none or kernel.partitions[i].is_as(was)
   }
@@ -99,12 +95,44 @@ pub fn any_tick(
   claim had_fault() or every any_step(task, machine, _, _, _) returned progress {
     i = machine.partition
     i < kernel.partitions.size
-      and kernel.partitions[i].has_moved_on_from(old kernel.partitions[i], task, progress)
+      and (not (old kernel).partitions[i].has_started_up()
+        or kernel.partitions[i].has_moved_on_from(old kernel.partitions[i], task, progress))
   }
 
   // A tick has one step at most, and its turn says whether it had one.
   claim (result.task is none) == any_step never called
   claim any_step.calls.size <= 1
+
+  claim never allocates
+  claim never panics except [clock_ran_out]
+  claim terminates
+
+  kernel.tick(
+    (task, edit machine) => any_step(task, edit machine, calls, edit buffer, ending),
+    any_report,
+  )
+}
+
+// The same tick, for the laws about faults. With every law on one function, the proof never ends.
+pub fn any_tick_for_faults(
+  edit kernel: Kernel<Int>,
+  calls: [Call],
+  edit buffer: [u8],
+  ending: Ending,
+) -> Turn<Int> {
+  spec timetable = old kernel.schedule.timetable
+  spec now = old kernel.now()
+
+  // A step that doesn't fail keeps what it stored, and its job goes on or ends as it said, unless
+  // it's busy and then misses its deadline. The next laws show that only a start-up task can.
+  claim after any_step(task, machine, _, _, _) returned progress {
+    (machine.partition < kernel.partitions.size
+        and kernel.partitions[machine.partition].has_kept(task, machine, progress))
+      or (progress == :busy
+        and any Partition<Int>.recover returned incident {
+          incident.task == task and incident.fault == :deadline_missed
+        })
+  }
 
   // A step's fault is charged to its own task, and the host is told of every fault.
   claim after any_step(task, _, _, _, _) failed fault {
@@ -115,10 +143,17 @@ pub fn any_tick(
 
   claim after Partition<Int>.recover returned incident { any_report(incident) called }
 
-  // Nothing is restarted or stopped unless its own job was late or its own step failed.
+  // Nothing is restarted or stopped unless its own step failed, its own job was late or it was
+  // still busy at its limit. Once a tick's step is taken, no periodic job is found late.
   claim before Partition<Int>.recover(owner, i, fault, _, _) {
     timetable.gives(now, owner.id.index)
-      and (any_step failed fault or (fault == :deadline_missed and owner.is_late(i, now)))
+      and (any_step failed fault
+        or (fault == :deadline_missed
+          and if any_step called {
+            owner.is_at_limit(i) and any_step returned :busy
+          } else {
+            owner.is_late(i, now)
+          }))
   }
 
   // Only its health table stops a partition.
@@ -132,9 +167,12 @@ pub fn any_tick(
     kernel.partitions[i].has_only_counted_faults_since(was)
   }
 
-  // Only a failed step can cost a task a job for which its partition hasn't had a tick before.
+  // Only a failed step or a start-up can cost a task a job for which its partition hasn't had a
+  // tick before.
   claim every i, was in old kernel.partitions {
-    any_step failed _ or kernel.partitions[i].has_kept_new_jobs(was, timetable, now)
+    any_step failed _
+      or (timetable.gives(now, i) and was.had_to_start_up())
+      or kernel.partitions[i].has_kept_new_jobs(was, timetable, now)
   }
 
   // A task has finished a job, and so may be forgiven, just when its own step has said so.
@@ -146,9 +184,53 @@ pub fn any_tick(
     }
   }
 
-  claim never allocates
-  claim never panics except [clock_ran_out]
-  claim terminates
+  kernel.tick(
+    (task, edit machine) => any_step(task, edit machine, calls, edit buffer, ending),
+    any_report,
+  )
+}
+
+// The same tick, for the laws about starting.
+pub fn any_tick_for_starting(
+  edit kernel: Kernel<Int>,
+  calls: [Call],
+  edit buffer: [u8],
+  ending: Ending,
+) {
+  spec timetable = old kernel.schedule.timetable
+  spec now = old kernel.now()
+
+  // No tick costs a task a job that's still to be released.
+  claim every i, was in old kernel.partitions { kernel.partitions[i].keeps_jobs_from(was, now + 1) }
+
+  // The start-up tasks step in order, and no periodic task steps until they've all finished.
+  claim before any_step(task, machine, _, _, _) {
+    machine.partition < old kernel.partitions.size
+      and (old kernel).partitions[machine.partition].lets_step(task, machine.steps_taken)
+  }
+
+  // A start-up task has finished just when its own step has said so, and only a restart of the
+  // partition undoes that.
+  claim every i, was in old kernel.partitions {
+    kernel.partitions[i].startup.finished
+      == if not timetable.gives(now, i) {
+        was.startup.finished
+      } else if was.had_to_start_up() and any_step returned :done {
+        was.finished_unless_restarted() + 1
+      } else {
+        was.finished_unless_restarted()
+      }
+  }
+
+  // However long a start-up took, it leaves no periodic job that has lost a tick to it.
+  claim every i, was in old kernel.partitions {
+    if timetable.gives(now, i) and was.had_to_start_up() and kernel.partitions[i].has_started_up() {
+      kernel.partitions[i].has_only_jobs_after(now)
+    }
+  }
+
+  // A task's reason for starting only changes when it's restarted, alone or with its partition.
+  claim every i, was in old kernel.partitions { was.explains_reasons_in(kernel.partitions[i]) }
 
   kernel.tick(
     (task, edit machine) => any_step(task, edit machine, calls, edit buffer, ending),
