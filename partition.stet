@@ -215,7 +215,7 @@ fn Partition.recover_late_jobs(edit self, now: Tick, resume_at: Tick, report: fn
 
   for i in 0..@dispatcher.jobs.size {
     invariant @has_only_counted_faults_since(old self) and @has_finished_nothing_since(old self)
-    invariant (old self).explains_reasons_in(self)
+    invariant (old self).explains_reasons_in(self) and not @was_stopped()
     invariant @has_started_up() and @startup.finished == (old self).finished_unless_restarted()
     invariant every j in 0..i { not @is_late(j, now) }
     invariant @keeps_jobs_from(old self, resume_at) and @can_resume(resume_at, now)
@@ -602,6 +602,10 @@ spec fn Partition.was_restarted(self) -> Bool {
   any Partition<Task>.recover returned incident { incident.action == :restart_partition }
 }
 
+spec fn Partition.was_stopped(self) -> Bool {
+  any Partition<Task>.recover returned incident { incident.action == :stop_partition }
+}
+
 // How many of the start-up tasks that it had finished still count.
 internal spec fn Partition.finished_unless_restarted(self) -> Int {
   if @was_restarted() { 0 } else { @startup.finished }
@@ -624,11 +628,15 @@ internal spec fn Partition.lets_step(self, task: Task, steps_taken: Int) -> Bool
   }
 }
 
-// Whether this task had this reason for starting, or a restart has given it that one since.
+// Whether this is the reason of a restart that the task has had since, or else the one that it had.
 spec fn Partition.explains(self, i: Int, reason: StartReason) -> Bool {
-  reason == @members[i].start_reason
-    or (reason == :partition_restart and @was_restarted())
-    or (reason == :task_restart and Partition<Task>.recover(i: i) called)
+  had_fault = Partition<Task>.recover(i: i) called
+  (reason == :task_restart and had_fault)
+    or if @was_restarted() {
+      reason == :partition_restart
+    } else {
+      reason == @members[i].start_reason and (not had_fault or @was_stopped())
+    }
 }
 
 internal spec fn Partition.explains_reasons_in(self, later: Partition<Task>) -> Bool {

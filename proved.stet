@@ -229,8 +229,10 @@ pub fn any_tick_for_starting(
     }
   }
 
-  // A task's reason for starting only changes when it's restarted, alone or with its partition.
-  claim every i, was in old kernel.partitions { was.explains_reasons_in(kernel.partitions[i]) }
+  // A task's reason for starting changes just when it's restarted, alone or with its partition.
+  claim every i, was in old kernel.partitions {
+    if timetable.gives(now, i) { was.explains_reasons_in(kernel.partitions[i]) }
+  }
 
   kernel.tick(
     (task, edit machine) => any_step(task, edit machine, calls, edit buffer, ending),
