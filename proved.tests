@@ -78,13 +78,15 @@ test "no tick of README.md's example frees anything" {
   })
 }
 
-// Two partitions with two tasks each, and a tick that's nobody's. Each has its end of four ports.
-fn busy_kernel() -> Kernel<Int> {
+// Two partitions with two periodic tasks each, and a tick that's nobody's. Each has its end of four
+// ports.
+fn busy_kernel(startups: Size) -> Kernel<Int> {
   var plan = Plan<Int>.new(frame: 5)
   ids = List.filled_by(2, _ => plan.add_partition(three_strikes, memory: 16))
   for i, id in ids {
     plan.add_window(id, start: 2 * i, length: 2)
     for task in 0..2 { plan.add_task(id, task, period: 5, memory: 16) }
+    for task in 0..startups { plan.add_startup_task(id, 2 + task, limit: 2, memory: 16) }
     _ = plan.add_sampling_port(id, [ids[1 - i]], max_size: 8, max_age: 3)
     _ = plan.add_queuing_port(id, ids[1 - i], max_size: 8, capacity: 2)
   }
@@ -94,8 +96,9 @@ fn busy_kernel() -> Kernel<Int> {
 
 // The steps take turns at these. The host's restarts keep the partitions from staying stopped.
 test "no tick frees anything, whatever its step does" (steps: List<(List<Call>, Ending)>) {
+  startups = each(0, 2)
   with_counted_heap(() => {
-    var kernel = busy_kernel(), buffer = [u8(0); 8]
+    var kernel = busy_kernel(startups), buffer = [u8(0); 8]
     script = steps + [([], :returns(:busy))]
     for now in 0..100 {
       if now % 20 == 19 { kernel.restart(PartitionId.new(now / 20 % 2)) }

@@ -6,12 +6,13 @@ import runtime
 import tasks
 
 // Each case makes one of a plan's sizes large, so that it takes about 16 MB.
-table Case   | own: Size | common: Size | value: Size | message: Size | slots: Size {
-  task       | 16 << 20  | 0            | 0           | 0             | 1
-  partition  | 0         | 16 << 20     | 0           | 0             | 1
-  sampling   | 0         | 0            | 16 << 20    | 0             | 1
-  wide_queue | 0         | 0            | 0           | 1 << 20       | 16
-  long_queue | 0         | 0            | 0           | 0             | 2 << 20
+table Case   | own: Size | setup: Size | common: Size | value: Size | message: Size | slots: Size {
+  task       | 16 << 20  | 0           | 0            | 0           | 0             | 1
+  startup    | 0         | 16 << 20    | 0            | 0           | 0             | 1
+  partition  | 0         | 0           | 16 << 20     | 0           | 0             | 1
+  sampling   | 0         | 0           | 0            | 16 << 20    | 0             | 1
+  wide_queue | 0         | 0           | 0            | 0           | 1 << 20       | 16
+  long_queue | 0         | 0           | 0            | 0           | 0             | 2 << 20
 }
 
 // The runtime's own use varies a little.
@@ -28,6 +29,7 @@ fn growth_after_startup(case: Case, bytes: [u8], edit kept: List<Kernel<u8>>) ->
   id = plan.add_partition(Recovery { ladder: [:restart_partition] }, memory: case.common)
   plan.add_window(id, start: 0, length: 1)
   plan.add_task(id, 0, period: 1, memory: case.own)
+  if case == :startup { plan.add_startup_task(id, 1, limit: 1, memory: case.setup) }
   latest = plan.add_sampling_port(id, [id], max_size: case.value, max_age: 1)
   queue = plan.add_queuing_port(id, id, max_size: case.message, capacity: case.slots)
   var kernel = Kernel.new(plan), is_filled = false

@@ -12,7 +12,7 @@ const carry_on = Recovery { ladder: [:restart_task] }
 const limit = 8s
 
 // What a plan has very many of, and the order of their times or priorities.
-type Part = windows | tasks | windows_and_tasks | partitions | ports
+type Part = windows | tasks | startup_tasks | windows_and_tasks | partitions | ports
 type Order = ascending | descending | interleaved | shuffled
 
 fn numbers_in(order: Order) -> List<Size> {
@@ -31,6 +31,7 @@ fn add(edit plan: Plan<u8>, part: Part, id: PartitionId, number: Size) {
   match part {
     :windows => plan.add_window(id, start: number, length: 1)
     :tasks => plan.add_task(id, 0, period: frame, offset: number, priority: number)
+    :startup_tasks => plan.add_startup_task(id, 0, limit: number + 1)
     // Every period is different, and every gap is as long as a deadline, though no job falls in
     // one.
     :windows_and_tasks => {
@@ -67,7 +68,7 @@ fn starts_in_time(part: Part, order: Order) -> Bool {
 
 fn main() -> u8 {
   cases = Order.all.flat_map(order => [(Part.windows, order), (Part.tasks, order)])
-    + [(Part.windows_and_tasks, Order.shuffled)]
+    + [(Part.windows_and_tasks, Order.shuffled), (Part.startup_tasks, Order.ascending)]
     + [(Part.partitions, Order.shuffled), (Part.ports, Order.ascending)]
   var code = u8(0)
   for (part, order) in cases {

@@ -68,3 +68,25 @@ test "ticks stay quick among very many partitions, windows and ports" {
   // Of each five partitions, three take a step in every frame, and one takes a single step.
   expect steps == owners / 5 * (3 * rounds + 1)
 }
+
+test "ticks stay quick while a partition with very many tasks of both kinds starts up" {
+  var plan = Plan<Int>.new(frame: 1)
+  id = plan.add_partition(Recovery { ladder: [:stop_partition] })
+  plan.add_window(id, start: 0, length: 1)
+  for i in 0..size {
+    plan.add_startup_task(id, i, limit: 1)
+    plan.add_task(id, size + i, period: size)
+  }
+
+  // Each task has one step, in order.
+  in_order = tasks.isolated(limits: tasks.Limits { cpu: :total(10ms) }, () => {
+    var kernel = Kernel.new(plan), count = 0
+    for now in 0..2 * size {
+      if kernel.tick((_, edit _) => :done, _ => {}).task == now { count += 1 }
+    }
+
+    count
+  })
+
+  expect in_order == 2 * size
+}
