@@ -8,9 +8,11 @@ import playout {
 
 const frame = 20
 const line_size = 40
+const teletext_page = 333
 
 table Role | letter: Char {
   mixer    | 'S'
+  loader   | 'L'
   decoder  | 'T'
   display  | 'M'
 }
@@ -29,7 +31,7 @@ fn Station.new() -> Station {
   }
 
   sound = plan.add_partition(keep_trying)
-  subtitles = plan.add_partition(three_strikes)
+  subtitles = plan.add_partition(three_strikes, memory: 8)
   monitoring = plan.add_partition(three_strikes)
 
   plan.add_window(sound, start: 0, length: 4)
@@ -38,7 +40,8 @@ fn Station.new() -> Station {
   plan.add_window(monitoring, start: 14, length: 4)
 
   plan.add_task(sound, :mixer, period: 10, deadline: 4, memory: 8)
-  plan.add_task(subtitles, :decoder, period: frame, offset: 4)
+  plan.add_startup_task(subtitles, :loader, limit: 4)
+  plan.add_task(subtitles, :decoder, period: frame, offset: 6, deadline: 4)
   plan.add_task(monitoring, :display, period: frame, offset: 14)
 
   wiring = Wiring {
@@ -57,7 +60,19 @@ fn mix(edit machine: Machine, wiring: Wiring) -> Progress {
   if machine.steps_taken < 2 { return :busy }
   blocks = machine.load_int(:task, 0).checked_add(1) else fail Fault.task_failed
   machine.store_int(:task, 0, blocks)
-  machine.write(wiring.loudness, [u8(22 + blocks % 3)])
+
+  // The evening opens with line-up tone, which mustn't come back when a restart zeroes the count.
+  is_tone = machine.start_reason == :power_on and blocks <= 2
+  machine.write(wiring.loudness, [if is_tone { 18 } else { u8(22 + blocks % 3) }])
+  :done
+}
+
+// A restart zeroes the subtitles' memory, so this sets their page again each time that they start.
+fn load_page(edit machine: Machine) -> Progress {
+  claim never panics
+
+  if machine.steps_taken < 1 { return :busy }
+  machine.store_int(:partition, 0, teletext_page)
   :done
 }
 
@@ -79,6 +94,7 @@ const feed: List<Packet> = [
 fn decode(edit machine: Machine, wiring: Wiring) -> Progress {
   claim never panics
 
+  if machine.load_int(:partition, 0) != teletext_page { fail Fault.task_failed }
   if machine.steps_taken < 1 { return :busy }
   packet = feed.get(machine.now / frame) else fail Fault.task_failed  // The feed has run out.
   match packet {
@@ -128,6 +144,7 @@ fn Station.play_frame(edit self) {
     turn = @kernel.tick(
       (role, edit machine) => match role {
         :mixer => mix(edit machine, @wiring)
+        :loader => load_page(edit machine)
         :decoder => decode(edit machine, @wiring)
         :display => display(edit machine, @wiring, edit screen)
       },
@@ -144,7 +161,7 @@ fn Station.play_frame(edit self) {
 fn main() {
   var station = Station.new()
   Console.print(
-    "Each row is a frame. S is sound, T subtitles, M monitoring, and a dot an unused tick."
+    "A row is a frame. S is sound, T subtitles, L their start-up, M monitoring, and a dot unused."
   )
   for number in 0..feed.size {
     if number == 7 {

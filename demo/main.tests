@@ -5,19 +5,19 @@ test "the sound plays on, and the last subtitles arrive after their sender is st
   code = with Console = edit stdout, Log = FakeLog.new() { main() }
   expect code == 0
   expect stdout.out.utf8_lossy().lines()[1..] == [
-    "|SSS.TT....SSS.M...  |  -24 LUFS  text ok  Hyvää iltaa.",
-    "|SSS.TT....SSS.M...  |  -23 LUFS  text ok  Tässä ovat uutiset.",
-    "  ! tick 25: decoder task_failed, so restart_task",
-    "|SSS.TTTTTTSSS.M...  |  -22 LUFS  NO TEXT",
-    "|SSS.TT....SSS.M...  |  -24 LUFS  NO TEXT",
+    "|SSS.LLTT..SSS.M...  |  -18 LUFS  text ok  Hyvää iltaa.",
+    "|SSS...TT..SSS.M...  |  -23 LUFS  text ok  Tässä ovat uutiset.",
+    "  ! tick 27: decoder task_failed, so restart_task",
+    "|SSS...TTTTSSS.M...  |  -22 LUFS  NO TEXT",
+    "|SSS...TTLLSSS.M...  |  -24 LUFS  NO TEXT",
     "  ! tick 64: decoder deadline_missed, so restart_task",
-    "  ! tick 65: decoder task_failed, so restart_partition",
-    "|SSS.TT....SSS.M...  |  -23 LUFS  NO TEXT  Sää kylmenee.",
-    "  ! tick 85: decoder task_failed, so stop_partition",
+    "  ! tick 67: decoder task_failed, so restart_partition",
+    "|SSS...TT..SSS.M...  |  -23 LUFS  NO TEXT  Sää kylmenee.",
+    "  ! tick 87: decoder task_failed, so stop_partition",
     "|SSS.......SSS.M...  |  -22 LUFS  NO TEXT  Lapissa sataa lunta.",
     "|SSS.......SSS.M...  |  -24 LUFS  NO TEXT",
     "  > the operator restarts the subtitles",
-    "|SSS.TT....SSS.M...  |  -23 LUFS  text ok  Pahoittelemme häiriötä.",
-    "|SSS.TT....SSS.M...  |  -22 LUFS  text ok  Hyvää yötä.",
+    "|SSS.LLTT..SSS.M...  |  -23 LUFS  text ok  Pahoittelemme häiriötä.",
+    "|SSS...TT..SSS.M...  |  -22 LUFS  text ok  Hyvää yötä.",
   ]
 }
