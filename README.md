@@ -48,21 +48,22 @@ tick 20: restart_partition
 no sound
 ```
 
-demo/main.stet is a fuller broadcast, with a queue, task memory, a hang and an operator's restart. Build it with `stet build demo/main.stet -o tmp/demo`, and run `tmp/demo`.
+demo/main.stet is a fuller broadcast, with a queue, task memory, a hang, an operator's restart and a start-up after each restart of a partition. Build it with `stet build demo/main.stet -o tmp/demo`, and run `tmp/demo`.
 
 **Don't use one plan's partitions or ports with another plan or its kernel.** They're known only by number, so each is silently taken for the other plan's one with that number, if there is one.
 
 ### Time
-A task has a *job* to do at the tick `offset`, and every `period` ticks after that. In each tick of a partition's windows, its waiting job with the highest `priority` takes one *step*, which is one call of your closure. The step answers `:busy` if the job needs another, or `:done`. A tick that a partition doesn't use is never given to another.
+A *periodic task*, which `add_task` adds, has a *job* to do at the tick `offset`, and every `period` ticks after that. In each tick of a partition's windows, its waiting job with the highest `priority` takes one *step*, which is one call of your closure. The step answers `:busy` if the job needs another, or `:done`. A tick that a partition doesn't use is never given to another.
 
 A job that isn't done within its `deadline`, which is the period unless you give a shorter one, is a fault. Deadlines run on outside the partition's windows, so line a task's `offset` and `period` up with them.
 
-`Kernel.new` refuses a plan in which any job, however far ahead, has no tick of its partition's windows from its release up to, but not including, the tick at which it's late. The error is `:unserved_job(partition, task)`, which reads "task 1 of partition 0 has a job that no window can serve". A partition's tasks are counted from 0 in the order that you added them. **One tick is enough,** since the kernel can't know how many steps a job needs. So a plan that's accepted can still miss deadlines, if a job needs more steps or another task takes its ticks.
+`Kernel.new` refuses a plan in which any job, however far ahead, has no tick of its partition's windows from its release up to, but not including, the tick at which it's late. The error is `:unserved_job(partition, task)`, which reads "task 1 of partition 0 has a job that no window can serve". A partition's periodic tasks are counted from 0 in the order that you added them. **One tick is enough,** since the kernel can't know how many steps a job needs. So a plan that's accepted can still miss deadlines, if a job needs more steps or another task takes its ticks.
 
 ### What a step can do
 | On the `Machine` | |
 |-|-|
 | `now`, `steps_taken` | The tick, and how many steps this job has already taken |
+| `start_reason` | Why this task last started (see Starting up) |
 | `write(port, value)` | Replaces a sampling port's value |
 | `read(port, edit buffer)` | Answers `:empty`, `:fresh(size)` or `:stale(size)`. A value is stale once it's more than `max_age` ticks old |
 | `send(port, message)` | Adds to a queuing port, and answers `:sent` or `:full`. A message is delivered once it's `:sent` |
@@ -82,7 +83,61 @@ A `Recovery` is a ladder of actions. A task climbs one rung each time it has the
 
 None of them touches a port.
 
-After a missed deadline, each restarted task resumes with its first job that was released after the partition's previous tick of its own. That job may take a step in the same tick, and keeps its usual deadline. After a failed step, or the host's restart, a task resumes with the next job whose start is still to come.
+After a missed deadline, each restarted task resumes with its first job that was released after the partition's previous tick of its own. That job may take a step in the same tick, and keeps its usual deadline. After a failed step, or the host's restart, a task resumes with the next job whose start is still to come. A start-up passes over more jobs, as the next section says.
+
+### Starting up
+A restart zeroes a partition's memory, so put the work that sets it up in *start-up tasks*. A partition may have any number. Each has a name, memory of its own and a `limit` of at least 1, which is the most steps that its job may take. It has no period, offset or priority, and it isn't checked or counted for `:unserved_job`, but its partition needs a window.
+
+```stet
+import local/playout { Kernel, Plan, Recovery }
+
+type Role = setup | mixer
+
+fn main() {
+  var plan = Plan<Role>.new(frame: 10)
+  sound = plan.add_partition(Recovery { ladder: [:restart_partition] }, memory: 8)
+  plan.add_window(sound, start: 0, length: 4)
+  plan.add_startup_task(sound, :setup, limit: 5)
+  plan.add_task(sound, :mixer, period: 10)
+
+  var kernel = Kernel.new(plan)
+  for _ in 0..40 {
+    kernel.tick((role, edit machine) => {
+      match role {
+        :setup => machine.store_int(:partition, 0, 48_000)
+        :mixer => {
+          if machine.now == 20 { fail :task_failed }
+          rate = machine.load_int(:partition, 0)
+          Console.print("tick {machine.now}: {rate} Hz after {machine.start_reason.name}")
+        }
+      }
+
+      :done
+    }, incident => Console.print("tick {incident.at}: {incident.action.name}"))
+  }
+}
+```
+```text
+tick 10: 48000 Hz after power_on
+tick 20: restart_partition
+tick 30: 48000 Hz after partition_restart
+```
+
+Such a partition is *starting* at tick 0, and again after every restart of the partition by its health table or the host, even one in the middle of starting. Its start-up tasks then do one job each, in the order that you added them, with one step in each of the partition's own ticks. They use memory and ports as any step does, and `tick`'s result names them. If a periodic task's missed deadline caused the restart, the first step is in that same tick. Restarting one periodic task runs no start-up task.
+
+Meanwhile the periodic tasks take no step and are never late. Once the last start-up job is done, the partition is *running*, and each periodic task resumes with its first job that's released after that tick, on its usual beat. That's why the mixer above has no step until tick 10. The jobs passed over aren't faults. This is the one exception to keeping new jobs after a missed deadline, since a job that has lost ticks to a start-up could be late again.
+
+A start-up step that fails is a fault as usual. One that answers `:busy` on the last step of its limit has missed its deadline, in that same tick. Each start-up task has its own count of faults, and climbs and is forgiven by the usual rules. Finishing its job counts for that task alone. From the partition's next own tick:
+
+| Action | What it does to a start-up |
+|-|-|
+| `:restart_task` | That task begins again, with its memory zeroed and its whole limit. Earlier ones stay done, and the partition's memory is kept |
+| `:restart_partition` | It begins again from the first start-up task, with all the memory zeroed |
+| `:stop_partition` | The windows are idle, as usual |
+
+Any step, in any partition, can read `machine.start_reason`, which is `:power_on`, `:task_restart`, `:partition_restart` or `:host_restart`. It holds until that task is next restarted, alone or with its partition. The demo's mixer uses it to play line-up tone only at power-on.
+
+The host can ask `kernel.state(partition)`, which is `:starting`, `:running` or `:stopped`. A partition without start-up tasks is never starting, and `is_stopped` is false for one that's starting.
 
 ### What the kernel can't do for you
 A step is ordinary code in your program, and takes one simulated tick however long it really runs.
@@ -106,36 +161,39 @@ Put work that you can't prove, or that may never end, like decoding an outside f
 
 ## What's proved
 These hold for any timetable, any health table, and steps that make any calls of the machine with any arguments (proved.stet). They're checked with `Int` as the type of task names.
-- Each call of a `Plan` adds just what you asked for, and is refused exactly when it names an unknown partition, or its window or deadline doesn't fit. A kernel starts with the plan's windows, ports, health tables, jobs and sizes of memory, and is refused exactly when a partition has tasks but no window, or some job has no tick before it's late.
+- Each call of a `Plan` adds just what you asked for, and is refused exactly when it names an unknown partition, or its window or deadline doesn't fit. A kernel starts with the plan's windows, ports, health tables, jobs, start-up tasks, limits and sizes of memory, and is refused exactly when a partition has tasks but no window, or some periodic job has no tick before it's late.
 - Who owns a tick depends only on the clock and the windows in the plan. A tick changes no other partition's memory, tasks or health, and a stopped partition stays stopped.
-- If a running partition has no late job, its tick goes to the waiting job with the highest priority. Until there's a fault, a task's jobs come just one period apart.
+- If a running partition has no late job, its tick goes to the waiting job with the highest priority. While it runs without a fault, a task's jobs come just one period apart.
+- A periodic task never takes a step unless all its partition's start-up tasks have finished since the partition's last restart, or since tick 0. Until then each of its ticks goes to the first one that hasn't, and only that task's own `:done` finishes it. The host is told `:starting` just when there's such a task and the partition isn't stopped.
+- No periodic job is late while its partition is starting. When the start-up ends, each periodic task is waiting for its first job that's released after that tick.
+- A task's reason for starting is `:power_on` at first, each restart sets it as Starting up says, and nothing else changes it. A step is told its own task's.
 - A read gives the port's last value, and marks it stale exactly when it's older than the port's limit, by the kernel's clock. Only the writer's `write` changes the value or its age, and stamps it with that tick.
 - Messages come out whole, once and in order. Only the sender can add one, and only the receiver's own calls remove one. No restart or stop changes any port, even after a step that sent and then failed.
 - A port call is refused exactly when the partition lacks that end of the port, or a size is wrong. A refused call puts nothing in the task's buffer. A full queue isn't a fault for the sender, and a port's ends and limits never change.
-- A step gets its own task's memory and its partition's, and what it stores is kept unless it fails. It can't write to another task's, and nothing is zeroed in a tick without a fault. A load or a store is refused exactly when it leaves its area, and otherwise touches just those bytes.
-- A failed step is a fault of that task, and a partition with a late job has a fault in its next tick. Nothing else is a fault, and each fault that the kernel acts on is reported to the host.
+- A step gets its own task's memory and its partition's, and what it stores is kept unless it fails or is busy at its limit. It can't write to another task's, and nothing is zeroed in a tick without a fault. A load or a store is refused exactly when it leaves its area, and otherwise touches just those bytes.
+- A failed step is a fault of that task, and so is a start-up task's `:busy` on the last step of its limit. A partition with a late job has a fault in its next tick. Nothing else is a fault, and each fault that the kernel acts on is reported to the host.
 - Recovering from a fault takes the ladder's action for the task's count of such faults, and a restart leaves zeroed memory. Only the health table stops a partition.
-- Recovering from a missed deadline never throws away a job that was released since the partition's previous tick, and a partition that's still running afterward has no late job.
+- Recovering from a missed deadline never throws away a job that was released since the partition's previous tick, unless it sets off a start-up or happens in one. A partition that's still running afterward has no late job.
 - A task goes back down its ladder only after `forget_after` whole ticks without that fault and a job that it has finished since, or when the host restarts its partition. Only its own step's `:done` finishes a job.
 - In a tick or a restart, no area changes size, and the kernel allocates nothing and doesn't panic, short of 2^62 ticks. No call of the machine, recovery or restart frees anything.
 
-The demo's three steps are proved never to panic, so long as the log that one of them writes to doesn't.
+The demo's four steps are proved never to panic, so long as the log that one of them writes to doesn't.
 
 ### Where the proofs stop
 They only cover a step's calls of the machine. That it can do nothing else with one, such as copy it or swap it for another kernel's, is up to the compiler's rules for `unique` and `check` types. test/misuse.sh tries those tricks, and expects each to be refused.
 
 In a tick that has a fault, what each recovery does is proved, but that nothing more is zeroed or abandoned is only tested.
 
-That a whole tick frees nothing is only tested, because the compiler counts dropping a step's emptied `Machine` as a free. proved.tests counts the heap around each tick of the example above, and of a system with generated calls and faults. Whatever your own closures allocate, or however long they take, isn't covered either.
+That a whole tick frees nothing is only tested, because the compiler counts dropping a step's emptied `Machine` as a free. proved.tests counts the heap around each tick of the first example above, and of a system with generated calls and faults, with and without start-up tasks. Whatever your own closures allocate, or however long they take, isn't covered either.
 
 ## What's only tested
-Random systems with random faults are compared with a plain model (tests/model.tests). That's what checks which task wins a tie of priorities, which job runs in a tick that began with a late one, which of several late jobs are reported, and just which job a restarted task resumes with. Random plans check which partition and task a refusal names. A plain test checks an Int's byte order, and others that `tasks.isolated` contains a panic or an endless loop.
+Random systems with random faults, with and without start-up tasks, are compared with a plain model (tests/model.tests). That's what checks which task wins a tie of priorities, which job runs in a tick that began with a late one (even if it's a start-up's first), which of several late jobs are reported, just which job a restarted task resumes with, and which reason a task is left with when one tick restarts both it and its partition. Random plans check which partition and task a refusal names. A plain test checks an Int's byte order, and others that `tasks.isolated` contains a panic or an endless loop.
 
-A window switch takes constant time: moving the clock on and finding the tick's owner have no loop. tests/large.tests counts the work of whole ticks among thousands of partitions, windows and ports, and test/slowest_tick.stet times each tick of a far larger system. Finding the next job or a late one, and zeroing memory, take longer in a larger partition, and are done in that partition's own ticks.
+A window switch takes constant time: moving the clock on and finding the tick's owner have no loop. tests/large.tests counts the work of whole ticks among thousands of partitions, windows and ports, and test/slowest_tick.stet times each tick of a far larger system. Finding the next job or a late one, ending a start-up and zeroing memory take longer in a larger partition, and are done in that partition's own ticks.
 
-Numbers outside their types' ranges, such as a period of 0, and an empty ladder are the caller's mistakes, and panic at run time while the plan is being built. So does asking a kernel about a partition number that it doesn't have.
+Numbers outside their types' ranges, such as a period or a limit of 0, and an empty ladder are the caller's mistakes, and panic at run time while the plan is being built. So does asking a kernel about a partition number that it doesn't have.
 
-Startup writes to all the memory that the plan asks for, so a plan that needs more than there is ends the program then, and not on air. test/fixed_memory.stet checks that using it takes no more. The operating system can still swap it out. test/large_plan.stet checks that plans with 600,000 windows, tasks, partitions or ports start within seconds, as does one with that many windows and different periods in one partition. Checking the jobs takes a pass over a partition's gaps for each different greatest common divisor of a period and the frame, and skips the gaps that are shorter than those tasks' deadlines. The slowest plan that was tried took 9 s. It had 600,000 windows, thousands of such divisors, and deadlines no longer than its gaps.
+Making a kernel writes to all the memory that the plan asks for, so a plan that needs more than there is ends the program then, and not on air. test/fixed_memory.stet checks that using it takes no more. The operating system can still swap it out. test/large_plan.stet checks that plans with 600,000 windows, tasks, start-up tasks, partitions or ports start within seconds, as does one with that many windows and different periods in one partition. Checking the jobs takes a pass over a partition's gaps for each different greatest common divisor of a period and the frame, and skips the gaps that are shorter than those tasks' deadlines. The slowest plan that was tried took 9 s. It had 600,000 windows, thousands of such divisors, and deadlines no longer than its gaps.
 
 ## Speed
-bench/main.stet measured about 14 ns for a tick that switches windows and runs a job, with 3 windows or 3 million, and 25 ns if it also moves a 64-byte message. With 100,000 partitions, which no longer fit in the cache, it was 27 ns, though an earlier run took 70 ns.
+bench/main.stet measured about 14 ns for a tick that switches windows and runs a job, with 3 windows or 3 million, and 25 ns if it also moves a 64-byte message. With 100,000 partitions, which no longer fit in the cache, it was 27 ns, though an earlier run took 70 ns. Checking for a start-up has since added about 1 ns to a tick, and up to 5 ns with that many partitions.
