@@ -113,7 +113,7 @@ pub fn any_tick(
   )
 }
 
-// The same tick, for the laws about faults. With every law on one function, the proof never ends.
+// The same tick, for the laws about faults. With them all on one function, the prover gives up.
 pub fn any_tick_for_faults(
   edit kernel: Kernel<Int>,
   calls: [Call],

@@ -102,7 +102,7 @@ test "restarting the partition sets it up again, and restarting a periodic task 
       + List.filled(4, StartReason.partition_restart)
 }
 
-test "after a missed deadline it starts in the same tick, and passes over the job that was waiting" {
+test "after a missed deadline it starts in the same tick, and passes over a waiting job" {
   var rig = Rig.new(first: 6, last: 9, ladder: [:restart_partition])
   rig.plan.add_startup_task(rig.id, 'S', limit: 10)
   rig.plan.add_task(rig.id, 'M', period: 10, offset: 6)
