@@ -1,10 +1,10 @@
 # Notes
 ## Open questions
-There are none.
+- Should a value that's passed on keep its age? The ticket for `pass_on` doesn't say, and its cases fit either answer. It does keep it, because of rule 2: with a new age, a changeover that went on passing on a dead studio's last block would keep it fresh for ever. So a target's limit has to allow for the whole way from the first writer.
 
 ## Rules that must always hold
 1. My partition's windows begin and end on the same ticks, whatever the others do.
-2. A value older than its port's limit is always marked stale.
+2. A value older than its port's limit is always marked stale. Its age counts from the `write` that made it, however often it has been passed on since.
 3. Restarting a partition never removes a message that it had delivered. Each one arrives once, whole and in order.
 4. Another partition can't touch my memory, write in my name, take my messages or get me restarted by its own fault.
 5. A fault gets the action that the health table gives it, and a stopped partition stays stopped until the host restarts it.
@@ -14,10 +14,12 @@ There are none.
 9. Recovering from a missed deadline never throws away a job that was released since the partition's previous tick. The one exception is a job that's passed over for a start-up, which could otherwise be late again.
 10. A periodic task never takes a step unless all its partition's start-up tasks have finished since that partition's last restart, or since tick 0 if there was none.
 11. However long a start-up takes, no window moves, and it makes no periodic job late.
+12. A partition can pass on only what it may read, and only to a port that it may write.
+13. When a value is passed on, the target gets the source's bytes exactly, and no other port changes.
 
 ## Other rules that a user would notice
 - A periodic task's missed deadline is noticed in the partition's next own tick, and dealing with it costs no simulated time. A start-up task's is noticed just after the last step of its limit, so a tick can have one of each.
-- A start-up task's limit counts its own steps, and not the ticks in which its partition is away. What it wrote or sent in the step that used up its limit stays done.
+- A start-up task's limit counts its own steps, and not the ticks in which its partition is away. What it wrote, sent or passed on in the step that used up its limit stays done.
 - A start-up task's fault that restarts the partition at power-on is a restart like any other, so even the periodic tasks' first steps are told `:partition_restart`. A host's restart before tick 0 is likewise told as `:host_restart`.
 - A partition that's stopped in the middle of starting is `:stopped`, and the host's restart begins again from its first start-up task.
 - The jobs that a restarted task passes over aren't reported as faults.
@@ -27,7 +29,9 @@ There are none.
 - A panic or an endless loop in a step isn't a fault. It ends or hangs the whole program, and is the task's own job to prevent.
 - A message is delivered once `send` answers `:sent`, even if the receiver hasn't run since. A restart touches no port, so a partition's own unread messages survive it too.
 - Partitions and ports are known by number. One from another plan is taken for this plan's one with that number, if there is one. A task still only gets its own partition's ends of a port.
-- What a step wrote or sent before its fault stays done.
+- What a step wrote, sent or passed on before its fault stays done.
+- A value that was passed on is judged by the target's limit alone, so it can be stale in one port and fresh in the other. A stale value is passed on like any other, and replaces even a newer one.
+- A partition that both reads and writes a port may pass it on to itself. That answers as usual, and changes nothing, not even the value's age.
 - A task may catch a refused call and carry on. The call changed nothing, and there's no fault.
 - A step can run a kernel of its own, but that kernel's steps can't edit the outer machine. The compiler refuses it.
 - A stopped partition's queues fill up, and then their senders get `:full`. Nothing is dropped.
