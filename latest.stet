@@ -4,7 +4,7 @@ import ./storage { zeros }
 import ./units { Tick }
 
 // What a read found. The value is the first `size` bytes of the reader's buffer, and there's no way
-// to learn its size without also learning whether it's stale.
+// to read it without also learning whether it's stale.
 pub type Reading = empty | fresh(Size) | stale(Size)
 
 pub type Latest {
@@ -23,6 +23,11 @@ pub fn Latest.new(max_size: Size, max_age: Size) -> Latest {
 
 pub fn Latest.max_size(self) -> Size { @bytes.size }
 
+// This is none if there has never been a value.
+pub fn Latest.value_size(self) -> Size? {
+  if @written_at is none { none } else { @size }
+}
+
 pub fn Latest.write(edit self, value: [u8], now: Tick) {
   require value.size <= @max_size()
 
@@ -33,6 +38,18 @@ pub fn Latest.write(edit self, value: [u8], now: Tick) {
   @bytes[..value.size].copy_from(value)
   @size = value.size
   @written_at = now
+}
+
+// Takes on the value of `source`, if it has one. The time stamp comes with it, or a dead writer's
+// last value would stay fresh for as long as it was being passed on.
+pub fn Latest.copy_from(edit self, source: Latest) {
+  require source.max_size() <= @max_size()
+
+  claim if source.written_at is none { identical(self, old self) } else { @is_copy_of(source) }
+  claim @max_age == old @max_age and @max_size() == (old self).max_size()
+  claim never panics
+
+  if source.written_at is some(at) { @write(source.bytes[..source.size], at) }
 }
 
 // Copies the value to the start of `buffer`. Its age is worked out here and never stored, so it
@@ -49,6 +66,11 @@ pub fn Latest.read(self, edit buffer: [u8], now: Tick) -> Reading {
 }
 
 pub spec fn Latest.value(self) -> [u8] { @bytes[..@size] }
+
+// Whether `source` has a value, and this has the same one, of the same age.
+pub spec fn Latest.is_copy_of(self, source: Latest) -> Bool {
+  source.written_at is not none and @written_at == source.written_at and @value() == source.value()
+}
 
 // Whether a reading and its buffer tell the truth about this port at the time `now`.
 pub spec fn Latest.is_reported_by(self, reading: Reading, buffer: [u8], now: Int) -> Bool {

@@ -158,6 +158,25 @@ pub fn Machine.read(self, port: SamplingPort, edit buffer: [u8]) -> Reading fail
   channel.latest.read(edit buffer, @now)
 }
 
+// Copies one sampling port's value to another, and returns its size. If `source` has never had a
+// value, this returns none and leaves `target` alone. The value keeps its age. As with `read`, the
+// target has to fit the source's longest value.
+pub fn Machine.pass_on(edit self, source: SamplingPort, target: SamplingPort) -> Size? fails Fault {
+  from = @channels.sampling.get(source.index) else fail :bad_port
+  to = @channels.sampling.get(target.index) else fail :bad_port
+  if not from.readers.has(@partition) or to.writer != @partition { fail :bad_port }
+  if to.latest.max_size() < from.latest.max_size() { fail :bad_size }
+
+  // A port that's passed on to itself already has the value.
+  if source.index != target.index {
+    @channels.sampling.edit_two(source.index, target.index, (edit giver, edit taker) => {
+      taker.latest.copy_from(giver.latest)
+    })
+  }
+
+  @channels.sampling[source.index].latest.value_size()
+}
+
 // Adds a message to a queuing port. Once it's `:sent`, only the receiver can remove it.
 pub fn Machine.send(edit self, port: QueuingPort, message: [u8]) -> Delivery fails Fault {
   spec before = old @channels.queuing

@@ -89,6 +89,15 @@ test "a port that doesn't exist is a fault" {
   expect machine.receive(QueuingPort { index: 1 }, edit buffer) fails :bad_port
 }
 
+test "passing on from or to a port that doesn't exist is a fault" {
+  var machine = machine_with_ports()
+  expect machine.pass_on(SamplingPort { index: 1 }, level) fails :bad_port
+  expect machine.pass_on(SamplingPort { index: 1 }, SamplingPort { index: 1 }) fails :bad_port
+
+  machine.enter(1, now: 0)
+  expect machine.pass_on(level, SamplingPort { index: 1 }) fails :bad_port
+}
+
 test "an Int is stored with its lowest byte first" {
   var machine = machine_with_memory(task: 8, partition: 0)
   machine.store_int(:task, 0, -2 - (1 << 8))

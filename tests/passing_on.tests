@@ -1,0 +1,219 @@
+// How a step passes a value on from one sampling port to another.
+
+import codec
+import playout { Fault, Kernel, Machine, Plan, Recovery, SamplingPort, Tick }
+
+table Role    | start: Size | length: Size {
+  studio      | 0           | 3
+  changeover  | 3           | 3
+  transmitter | 6           | 4
+}
+
+type Port = main | reserve | out | air
+
+// What the tests vary in the ports.
+data Wiring {
+  reserve_readers: List<Role> = [:changeover, :transmitter],
+  out_readers: List<Role> = [:transmitter],
+  out_size: Size = 4,
+  main_age: Size = 100,
+  out_age: Size = 100,
+}
+
+// Each role is a partition with one task, whose step comes at the start of its window.
+type Station { kernel: Kernel<Role>, ports: List<SamplingPort>, incidents: List<Text> = [] }
+
+fn Station.new(wiring: Wiring = Wiring {}) -> Station {
+  var plan = Plan<Role>.new(frame: 10)
+  ids = Role.all.map(_ => plan.add_partition(Recovery { ladder: [:restart_partition] }))
+  for i, role in Role.all {
+    plan.add_window(ids[i], role.start, role.length)
+    plan.add_task(ids[i], role, period: 10, offset: role.start)
+  }
+
+  // These are in the order of Port's cases.
+  planned: List<(Role, List<Role>, Size, Size)> = [
+    (:studio, [:changeover, :transmitter], 4, wiring.main_age),
+    (:studio, wiring.reserve_readers, 4, 100),
+    (:changeover, wiring.out_readers, wiring.out_size, wiring.out_age),
+    (:transmitter, [:studio], 8, 100),
+  ]
+  ports = planned.map(((writer, readers, max_size, max_age)) => {
+    plan.add_sampling_port(ids[Int(writer)], readers.map(it => ids[Int(it)]), max_size, max_age)
+  })
+
+  Station { kernel: Kernel.new(plan), ports }
+}
+
+// A refused `pass_on` is a fault, and a refused `try_passing_on` is caught.
+type Call =
+  | write(Port, List<u8>)
+  | read(Port)
+  | pass_on(Port, Port)
+  | try_passing_on(Port, Port)
+  | give_up
+
+// Has the step at `tick` make these calls, and returns their answers. Earlier steps do nothing.
+fn Station.at(edit self, tick: Tick, calls: [Call]) -> ignorable List<Text> {
+  var answers = List<Text>()
+  while @kernel.now() <= tick {
+    turn = @kernel.tick(
+      (_, edit machine) => {
+        if machine.now < tick { return :done }
+        for call in calls { answers.push(make_call(edit machine, @ports, call)) }
+        :done
+      },
+      it => @incidents.push("{it.task.name} at {it.at}: {it.action.name} for {it.fault.name}"),
+    )
+
+    expect turn.at < tick or turn.task is not none
+  }
+
+  answers
+}
+
+fn make_call(edit machine: Machine, ports: [SamplingPort], call: Call) -> Text fails Fault {
+  var buffer = [u8(0); 8]
+  match call {
+    :write(port, value) => {
+      machine.write(ports[Int(port)], value)
+      "written"
+    }
+    :read(port) => match machine.read(ports[Int(port)], edit buffer) {
+      :empty => "empty"
+      :fresh(size) => "fresh [{codec.hex(buffer[..size])}]"
+      :stale(size) => "stale [{codec.hex(buffer[..size])}]"
+    }
+    :pass_on(source, target) => pass_on(edit machine, ports[Int(source)], ports[Int(target)])
+    :try_passing_on(source, target) => pass_on(
+      edit machine,
+      ports[Int(source)],
+      ports[Int(target)],
+    ) catch fault {
+      "{fault.name}"
+    }
+    :give_up => fail :task_failed
+  }
+}
+
+fn pass_on(edit machine: Machine, source: SamplingPort, target: SamplingPort) -> Text fails Fault {
+  size = machine.pass_on(source, target) else return "none"
+  "{size}"
+}
+
+test "the target gets a copy, which later writes to the source don't reach" {
+  var station = Station.new()
+  station.at(0, [:write(:main, [1, 2, 3])])
+  expect station.at(3, [:pass_on(:main, :out)]) == ["3"]
+  expect station.at(6, [:read(:out), :read(:main)]) == ["fresh [010203]", "fresh [010203]"]
+
+  station.at(10, [:write(:main, [9])])
+  expect station.at(16, [:read(:out)]) == ["fresh [010203]"]
+  expect station.at(23, [:pass_on(:main, :out)]) == ["1"]
+  expect station.at(26, [:read(:out)]) == ["fresh [09]"]
+  expect station.incidents.is_empty()
+}
+
+test "a changeover gives the main sound, and then the reserve" {
+  var station = Station.new()
+  station.at(0, [:write(:main, [1]), :write(:reserve, [2, 2])])
+  station.at(3, [:pass_on(:main, :out)])
+  expect station.at(6, [:read(:out)]) == ["fresh [01]"]
+  station.at(13, [:pass_on(:reserve, :out)])
+  expect station.at(16, [:read(:out)]) == ["fresh [0202]"]
+  expect station.incidents.is_empty()
+}
+
+test "a source with no value leaves the target alone, and one with no bytes doesn't" {
+  var station = Station.new()
+  expect station.at(3, [:pass_on(:main, :out)]) == ["none"]
+  expect station.at(6, [:read(:out)]) == ["empty"]
+  expect station.at(13, [:write(:out, [7]), :pass_on(:main, :out)]) == ["written", "none"]
+  expect station.at(16, [:read(:out)]) == ["fresh [07]"]
+
+  station.at(20, [:write(:main, [])])
+  expect station.at(23, [:pass_on(:main, :out)]) == ["0"]
+  expect station.at(26, [:read(:out)]) == ["fresh []"]
+  expect station.incidents.is_empty()
+}
+
+test "a partition has to be a reader of the source and the writer of the target" {
+  var station = Station.new(Wiring { reserve_readers: [:transmitter] })
+  station.at(0, [:write(:main, [1]), :write(:reserve, [2])])
+  expect station.at(3, [:try_passing_on(:reserve, :out)]) == ["bad_port"]
+  expect station.at(6, [:try_passing_on(:main, :out), :read(:out)]) == ["bad_port", "empty"]
+
+  // Writing a port gives no right to read it.
+  expect station.at(10, [:try_passing_on(:main, :reserve), :try_passing_on(:main, :main)])
+    == ["bad_port", "bad_port"]
+  expect station.incidents.is_empty()
+}
+
+test "the target has to fit the source's longest value, whatever the present one is" {
+  var station = Station.new(Wiring { out_size: 2 })
+  expect station.at(3, [:try_passing_on(:main, :out)]) == ["bad_size"]
+  station.at(10, [:write(:main, [1])])
+  station.at(13, [:pass_on(:main, :out)])
+  expect station.at(16, [:read(:out), :try_passing_on(:main, :out)]) == ["empty", "bad_port"]
+  expect station.incidents == ["changeover at 13: restart_partition for bad_size"]
+}
+
+test "what was passed on stays if the step then fails" {
+  var station = Station.new()
+  station.at(0, [:write(:main, [5, 6])])
+  station.at(3, [:pass_on(:main, :out), :give_up])
+  expect station.at(6, [:read(:out)]) == ["fresh [0506]"]
+  expect station.incidents == ["changeover at 3: restart_partition for task_failed"]
+}
+
+test "a value can be passed on again" {
+  var station = Station.new()
+  station.at(0, [:write(:main, [1, 2, 3, 4])])
+  expect station.at(3, [:pass_on(:main, :out)]) == ["4"]
+  expect station.at(6, [:pass_on(:out, :air)]) == ["4"]
+  expect station.at(10, [:read(:air)]) == ["fresh [01020304]"]
+  expect station.incidents.is_empty()
+}
+
+test "a silent studio's last value goes stale, however often it's passed on" {
+  var station = Station.new()
+  station.at(0, [:write(:main, [1])])
+  for frame in 1..=12 {
+    expect station.at(10 * frame - 7, [:pass_on(:main, :out)]) == ["1"]
+    expect station.at(10 * frame - 4, [:pass_on(:out, :air)]) == ["1"]
+    expect station.at(10 * frame, [:read(:air)])
+      == [if frame <= 10 { "fresh [01]" } else { "stale [01]" }]
+  }
+}
+
+test "a value that was passed on is judged by the target's limit" {
+  (main_age, out_age, in_main, in_out) =
+    each((5, 6, "stale", "fresh"), (6, 5, "fresh", "stale"), (0, 6, "stale", "fresh"))
+  var station = Station.new(Wiring { main_age, out_age })
+  station.at(0, [:write(:main, [1])])
+  station.at(3, [:pass_on(:main, :out)])
+  expect station.at(6, [:read(:main), :read(:out)]) == ["{in_main} [01]", "{in_out} [01]"]
+}
+
+test "an old value replaces a newer one, and doesn't take on its age" {
+  var station = Station.new(Wiring { out_age: 10 })
+  station.at(0, [:write(:reserve, [2])])
+  station.at(13, [:write(:out, [7]), :pass_on(:reserve, :out)])
+  expect station.at(16, [:read(:out)]) == ["stale [02]"]
+}
+
+test "a source with no value doesn't make the target's any younger" {
+  var station = Station.new(Wiring { out_age: 10 })
+  station.at(3, [:write(:out, [7])])
+  station.at(13, [:pass_on(:main, :out)])
+  expect station.at(16, [:read(:out)]) == ["stale [07]"]
+}
+
+test "passing a port on to itself changes nothing, not even the age" {
+  var station = Station.new(Wiring { out_readers: [:changeover, :transmitter], out_age: 10 })
+  expect station.at(3, [:pass_on(:out, :out), :read(:out)]) == ["none", "empty"]
+  station.at(13, [:write(:out, [7, 8])])
+  expect station.at(23, [:pass_on(:out, :out), :read(:out)]) == ["2", "fresh [0708]"]
+  expect station.at(26, [:read(:out)]) == ["stale [0708]"]
+  expect station.incidents.is_empty()
+}
