@@ -52,6 +52,7 @@ pub fn can_serve(owners: [Size?], task: TaskSpec) -> Bool {
 pub type Call =
   | write(Size, List<u8>)
   | read(Size, Size)
+  | pass_on(Size, Size)
   | send(Size, List<u8>)
   | receive(Size, Size)
   | store(Area, Int, List<u8>)
@@ -230,6 +231,11 @@ fn Model.check_call(self, task: Size, call: Call) fails Fault {
       if not @system.sampling[port].readers.has(partition) { fail :bad_port }
       if room < @system.sampling[port].max_size { fail :bad_size }
     }
+    :pass_on(source, target) => {
+      if not @system.sampling[source].readers.has(partition) { fail :bad_port }
+      if @system.sampling[target].writer != partition { fail :bad_port }
+      if @system.sampling[target].max_size < @system.sampling[source].max_size { fail :bad_size }
+    }
     :send(port, bytes) => {
       if @system.queuing[port].sender != partition { fail :bad_port }
       if bytes.size > @system.queuing[port].max_size { fail :bad_size }
@@ -260,6 +266,11 @@ fn Model.call(edit self, task: Size, call: Call) -> Text fails Fault {
       } else {
         "fresh {codec.hex(bytes)}"
       }
+    }
+    :pass_on(source, target) => {
+      if not @values.has(source) { return "passed nothing on" }
+      @values[target] = @values[source]  // That's the bytes, and the tick of their write.
+      "passed {@values[source].0.size} bytes on"
     }
     :send(port, bytes) => {
       if @queues[port].size == @system.queuing[port].capacity { return "full" }
