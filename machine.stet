@@ -59,8 +59,12 @@ pub unique type Machine {
   claim every pub method except [store, store_int] {
     @task_memory == old @task_memory and @partition_memory == old @partition_memory
   }
-  // Only a write changes a value or its age, and only a send or a receive changes a queue.
-  claim every pub method except [write] { identical(@channels.sampling, old @channels.sampling) }
+  // Only a write makes a new value, only that or passing one on changes a port's value or its age,
+  // and only a send or a receive changes a queue.
+  claim every pub method except [write] { @channels.have_no_new_value(old @channels, @partition) }
+  claim every pub method except [write, pass_on] {
+    identical(@channels.sampling, old @channels.sampling)
+  }
   claim every pub method except [send, receive] {
     identical(@channels.queuing, old @channels.queuing)
   }
@@ -162,6 +166,40 @@ pub fn Machine.read(self, port: SamplingPort, edit buffer: [u8]) -> Reading fail
 // value, this returns none and leaves `target` alone. The value keeps its age. As with `read`, the
 // target has to fit the source's longest value.
 pub fn Machine.pass_on(edit self, source: SamplingPort, target: SamplingPort) -> Size? fails Fault {
+  spec before = old @channels.sampling
+  spec has_both_ends = source.index < before.size
+    and target.index < before.size
+    and before[source.index].readers.has(old @partition)
+    and before[target.index].writer == old @partition
+
+  claim if not has_both_ends {
+    fails :bad_port
+  } else if before[target.index].latest.max_size() < before[source.index].latest.max_size() {
+    fails :bad_size
+  } else {
+    succeeds
+  }
+
+  claim if succeeds {
+    (result is none) == (before[source.index].latest.written_at is none)
+  }
+
+  claim if succeeds and result is some(size) {
+    given = before[source.index].latest
+    latest = @channels.sampling[target.index].latest
+    latest.value() == given.value()
+      and latest.written_at == given.written_at
+      and size == given.value().size
+  } else {
+    identical(@channels, old @channels)
+  }
+
+  claim every i in 0..before.size {
+    i == target.index or identical(@channels.sampling[i], before[i])
+  }
+
+  claim never panics
+
   from = @channels.sampling.get(source.index) else fail :bad_port
   to = @channels.sampling.get(target.index) else fail :bad_port
   if not from.readers.has(@partition) or to.writer != @partition { fail :bad_port }
@@ -323,11 +361,12 @@ spec fn Machine.differs_only_in(
 
 // Whether the ports could have come from `before` by the work of this partition alone, at the tick
 // `now`. It can't rewire a port or change its limits, write in another's name or at another time,
-// or remove or alter a message that waits for another.
+// pass on what it may not read, or remove or alter a message that waits for another.
 internal spec fn Channels.respect_others(self, before: Channels, partition: Int, now: Int) -> Bool {
   @have_layout_of(before)
     and (every i in 0..@sampling.size {
-      @sampling[i].respects_others(before.sampling[i], partition, now)
+      @sampling[i].is_kept_or_passed_on(before, i, partition)
+        or @sampling[i].is_written_by(partition, now)
     })
     and every i in 0..@queuing.size { @queuing[i].respects_others(before.queuing[i], partition) }
 }
@@ -350,14 +389,31 @@ internal spec fn Channels.have_layout_of(self, before: Channels) -> Bool {
     }
 }
 
-spec fn SamplingChannel.respects_others(
+// Whether each value, and its age, is as it was in `before` or was passed on by this partition.
+internal spec fn Channels.have_no_new_value(self, before: Channels, partition: Int) -> Bool {
+  @sampling.size == before.sampling.size
+    and every i in 0..@sampling.size { @sampling[i].is_kept_or_passed_on(before, i, partition) }
+}
+
+spec fn SamplingChannel.is_kept_or_passed_on(
   self,
-  before: SamplingChannel,
+  before: Channels,
+  i: Int,
   partition: Int,
-  now: Int,
 ) -> Bool {
-  identical(@latest, before.latest)
-    or (@writer == partition and @latest.written_at is some(at) and at == now)
+  (0 <= i < before.sampling.size and identical(@latest, before.sampling[i].latest))
+    or (@writer == partition and before.have_source_of(@latest, partition))
+}
+
+spec fn SamplingChannel.is_written_by(self, partition: Int, now: Int) -> Bool {
+  @writer == partition and @latest.written_at is some(at) and at == now
+}
+
+// Whether some port that this partition may read has the same value as `latest`, of the same age.
+internal spec fn Channels.have_source_of(self, latest: Latest, partition: Int) -> Bool {
+  any source in @sampling {
+    (any reader in source.readers { reader == partition }) and latest.is_copy_of(source.latest)
+  }
 }
 
 spec fn QueuingChannel.respects_others(self, before: QueuingChannel, partition: Int) -> Bool {

@@ -11,6 +11,7 @@ import ./schedule { clock_ran_out }
 pub type Call =
   | write(SamplingPort, List<u8>)
   | read(SamplingPort)
+  | pass_on(SamplingPort, SamplingPort)
   | send(QueuingPort, List<u8>)
   | receive(QueuingPort)
   | store(Area, Int, List<u8>)
@@ -32,6 +33,7 @@ pub fn any_tick(
   spec timetable = old kernel.schedule.timetable
   spec now = old kernel.now()
   spec receives = calls.any(call => call is :receive(_))
+  spec writes = calls.any(call => call is :write(_, _))
 
   // A message that has been delivered stays, unless the receiver asks for it in its own tick.
   claim every i, channel in before.queuing {
@@ -46,11 +48,14 @@ pub fn any_tick(
   }
 
   // A value and its time stamp stay, unless the writer replaces them in its own tick. Even the
-  // writer can't date a value later than that, to keep it fresh.
+  // writer can't date a value later than that, to keep it fresh, and only a `write` can date one
+  // anew. Otherwise both come from a port that the writer may read.
   claim every i, channel in before.sampling {
     latest = kernel.channels.sampling[i].latest
     identical(latest, channel.latest)
-      or (timetable.gives(now, channel.writer) and latest.written_at == some(now))
+      or (timetable.gives(now, channel.writer)
+        and ((writes and latest.written_at == some(now))
+          or before.have_source_of(latest, channel.writer)))
   }
 
   // The ends and the limits decide which port calls are refused, and nobody can change them.
@@ -77,7 +82,8 @@ pub fn any_tick(
     kernel.partitions[i].keeps_tasks_apart(was, result.task, had_fault())
   }
 
-  // What a step wrote or sent stays, even if it then fails and its partition is restarted.
+  // What a step wrote, sent or passed on stays, even if it then fails and its partition is
+  // restarted.
   claim every any_step(_, machine, _, _, _) returned _ {
     identical(kernel.channels, machine.channels)
   }
@@ -256,6 +262,8 @@ fn any_step(
   spec entered = machine
   for call in calls {
     invariant machine.channels.respect_others(entered.channels, entered.partition, entered.now)
+    invariant calls.any(each => each is :write(_, _))
+      or machine.channels.have_no_new_value(entered.channels, entered.partition)
 
     make_call(edit machine, call, edit buffer)
   }
@@ -274,6 +282,7 @@ fn make_call(edit machine: Machine, call: Call, edit buffer: [u8]) fails Fault {
   match call {
     :write(port, value) => machine.write(port, value)
     :read(port) => _ = machine.read(port, edit buffer)
+    :pass_on(source, target) => _ = machine.pass_on(source, target)
     :send(port, message) => _ = machine.send(port, message)
     :receive(port) => _ = machine.receive(port, edit buffer)
     :store(area, address, bytes) => machine.store(area, address, bytes)
