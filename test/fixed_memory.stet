@@ -5,7 +5,7 @@ import playout { Kernel, Plan, Recovery }
 import runtime
 import tasks
 
-// Each case makes one of a plan's sizes large, so that it takes about 16 MB.
+// Each case makes one of a plan's sizes large, so that an area or a port takes about 16 MB.
 table Case   | own: Size | setup: Size | common: Size | value: Size | message: Size | slots: Size {
   task       | 16 << 20  | 0           | 0            | 0           | 0             | 1
   startup    | 0         | 16 << 20    | 0            | 0           | 0             | 1
@@ -31,6 +31,7 @@ fn growth_after_startup(case: Case, bytes: [u8], edit kept: List<Kernel<u8>>) ->
   plan.add_task(id, 0, period: 1, memory: case.own)
   if case == :startup { plan.add_startup_task(id, 1, limit: 1, memory: case.setup) }
   latest = plan.add_sampling_port(id, [id], max_size: case.value, max_age: 1)
+  passed_on = plan.add_sampling_port(id, [id], max_size: case.value, max_age: 1)
   queue = plan.add_queuing_port(id, id, max_size: case.message, capacity: case.slots)
   var kernel = Kernel.new(plan), is_filled = false
 
@@ -38,6 +39,7 @@ fn growth_after_startup(case: Case, bytes: [u8], edit kept: List<Kernel<u8>>) ->
   kernel.tick(
     (_, edit machine) => {
       machine.write(latest, bytes[..case.value])
+      _ = machine.pass_on(latest, passed_on)
       while machine.send(queue, bytes[..case.message]) == :sent {}
       is_filled = true
       fail :task_failed
