@@ -66,11 +66,28 @@ A job that isn't done within its `deadline`, which is the period unless you give
 | `start_reason` | Why this task last started (see Starting up) |
 | `write(port, value)` | Replaces a sampling port's value |
 | `read(port, edit buffer)` | Answers `:empty`, `:fresh(size)` or `:stale(size)`. A value is stale once it's more than `max_age` ticks old |
+| `pass_on(source, target)` | Copies one sampling port's value to another, and returns its size, or none (see Passing a value on) |
 | `send(port, message)` | Adds to a queuing port, and answers `:sent` or `:full`. A message is delivered once it's `:sent` |
 | `receive(port, edit buffer)` | Takes the oldest message, and returns its size, or none |
 | `load`, `store`, `load_int`, `store_int` | Use the `:task` memory or the shared `:partition` memory, whose sizes are in the plan |
 
 A call that isn't allowed fails with `:bad_port`, `:bad_size` or `:bad_address`. A buffer has to fit the port's `max_size`. A step that lets a failure out, or says `fail :task_failed`, has a fault.
+
+### Passing a value on
+A step that never looks at a value can give it to another sampling port with one copy, and no buffer.
+
+```stet
+fn relay(edit machine: Machine, chosen: SamplingPort, out: SamplingPort) -> Progress fails Fault {
+  _ = machine.pass_on(chosen, out)
+  :done
+}
+```
+
+If the source has a value, even one of no bytes, the target now holds it in place of its own, and the call returns its size. If the source has never had one, the call returns none and leaves the target as it was. It's a copy and not a link, so what's later written to the source only reaches the target when it's passed on too. The copy can be passed on again, and stays even if the step then fails.
+
+The partition has to be a reader of the source and the writer of the target, or the call fails with `:bad_port`. Then the target's `max_size` has to be at least the source's, however short the present value is, or it fails with `:bad_size`. Both are checked even if the source is empty.
+
+**The value keeps its age,** which counts from the `write` that made it, and a reader of the target judges it by the target's `max_age`. So a dead studio's last block goes stale at the transmitter, however often it's passed on. Give the target a `max_age` that allows for the whole way. This differs from a `read` and then a `write`, which makes a new value.
 
 ### Recovery
 A `Recovery` is a ladder of actions. A task climbs one rung each time it has the same kind of fault, and the last rung repeats. It starts again at the bottom only if `forget_after` whole ticks lie between two such faults, and it has also finished a job between them. So a task that never works is never forgiven, except by the host's restart. `add_partition` gives every kind the same ladder, and `set_recovery` changes one.
@@ -167,7 +184,8 @@ These hold for any timetable, any health table, and steps that make any calls of
 - A periodic task never takes a step unless all its partition's start-up tasks have finished since the partition's last restart, or since tick 0. Until then each of its ticks goes to the first one that hasn't, and only that task's own `:done` finishes it. The host is told `:starting` just when there's such a task and the partition isn't stopped.
 - No periodic job is late while its partition is starting. When the start-up ends, each periodic task is waiting for its first job that's released after that tick.
 - A task's reason for starting is `:power_on` at first, each restart sets it as Starting up says, and nothing else changes it. A step is told its own task's.
-- A read gives the port's last value, and marks it stale exactly when it's older than the port's limit, by the kernel's clock. Only the writer's `write` changes the value or its age, and stamps it with that tick.
+- A read gives the port's last value, and marks it stale exactly when it's older than the port's limit, by the kernel's clock. Only the writer's `write` or `pass_on` changes the value or its age, and a `write` stamps it with that tick.
+- A partition can pass on only what it may read, and only to a port that it may write. The target gets the source's bytes and their age exactly, the call returns their size, and no other port changes. It returns none just when the source has never had a value, and then changes nothing, as when it's refused. If both the ends and the sizes are wrong, the fault is `:bad_port`.
 - Messages come out whole, once and in order. Only the sender can add one, and only the receiver's own calls remove one. No restart or stop changes any port, even after a step that sent and then failed.
 - A port call is refused exactly when the partition lacks that end of the port, or a size is wrong. A refused call puts nothing in the task's buffer. A full queue isn't a fault for the sender, and a port's ends and limits never change.
 - A step gets its own task's memory and its partition's, and what it stores is kept unless it fails or is busy at its limit. It can't write to another task's, and nothing is zeroed in a tick without a fault. A load or a store is refused exactly when it leaves its area, and otherwise touches just those bytes.
