@@ -177,30 +177,53 @@ fn count_block(edit machine: Machine) -> Progress fails Fault {
 Put work that you can't prove, or that may never end, like decoding an outside feed, in `tasks.isolated` with a CPU limit, and turn its failure into `:task_failed`, as test/endless_loop.stet does. That call allocates, and the whole kernel waits in real time until it returns or is stopped.
 
 ## What's proved
-These hold for any timetable, any health table, and steps that make any calls of the machine with any arguments (proved.stet). They're checked with `Int` as the type of task names.
-- Each call of a `Plan` adds just what you asked for, and is refused exactly when it names an unknown partition, or its window or deadline doesn't fit. A kernel starts with the plan's windows, ports, health tables, jobs, start-up tasks, limits and sizes of memory, and is refused exactly when a partition has tasks but no window, or some periodic job has no tick before it's late.
-- Who owns a tick depends only on the clock and the windows in the plan. A tick changes no other partition's memory, tasks or health, and a stopped partition stays stopped.
-- If a running partition has no late job, its tick goes to the waiting job with the highest priority. While it runs without a fault, a task's jobs come just one period apart.
-- A periodic task never takes a step unless all its partition's start-up tasks have finished since the partition's last restart, or since tick 0. Until then each of its ticks goes to the first one that hasn't, and only that task's own `:done` finishes it. The host is told `:starting` just when there's such a task and the partition isn't stopped.
+These hold for any windows, any health table, and steps that make any calls of the machine with any arguments (proved.stet). The proofs use `Int` as the type of task names. "Where the proofs stop", below, says which parts are only tested.
+
+**Plans**
+- Each call of a `Plan` adds just what you asked for. It's refused exactly when it names an unknown partition, or its window or deadline doesn't fit.
+- A kernel starts with the plan's windows, ports, health tables, tasks, limits and sizes of memory. It's refused exactly when a partition has tasks but no window, or some periodic job has no tick before it's late.
+
+**Time**
+- Who owns a tick depends only on the clock and the windows in the plan. A tick changes no other partition's memory, tasks or counts of faults.
+- If a running partition has no late job, its tick goes to the waiting job with the highest priority. Until there's a fault or a restart, a task's jobs come just one period apart.
+
+**Starting up**
+- A periodic task never takes a step until all its partition's start-up tasks have finished since the partition's last restart, or since tick 0. Until then, each of the partition's ticks goes to the first unfinished start-up task, and only that task's own `:done` finishes it.
+- The host is told `:starting` exactly when a start-up task is unfinished and the partition isn't stopped.
 - No periodic job is late while its partition is starting. When the start-up ends, each periodic task is waiting for its first job that's released after that tick.
-- A task's reason for starting is `:power_on` at first, each restart sets it as Starting up says, and nothing else changes it. A step is told its own task's.
+- A step is told its own task's `start_reason`. That's `:power_on` at first, each restart sets it as Starting up says, and nothing else changes it.
+
+**Ports**
 - A read gives the port's last value, and marks it stale exactly when it's older than the port's limit, by the kernel's clock. Only the writer's `write` or `pass_on` changes the value or its age, and a `write` stamps it with that tick.
-- A partition can pass on only what it may read, and only to a port that it may write. The target gets the source's bytes and their age exactly, the call returns their size, and no other port changes. It returns none just when the source has never had a value, and then changes nothing, as when it's refused. If both the ends and the sizes are wrong, the fault is `:bad_port`.
-- Messages come out whole, once and in order. Only the sender can add one, and only the receiver's own calls remove one. No restart or stop changes any port, even after a step that sent and then failed.
-- A port call is refused exactly when the partition lacks that end of the port, or a size is wrong. A refused call puts nothing in the task's buffer. A full queue isn't a fault for the sender, and a port's ends and limits never change.
-- A step gets its own task's memory and its partition's, and what it stores is kept unless it fails or is busy at its limit. It can't write to another task's, and nothing is zeroed in a tick without a fault. A load or a store is refused exactly when it leaves its area, and otherwise touches just those bytes.
-- A failed step is a fault of that task, and so is a start-up task's `:busy` on the last step of its limit. A partition with a late job has a fault in its next tick. Nothing else is a fault, and each fault that the kernel acts on is reported to the host.
-- Recovering from a fault takes the ladder's action for the task's count of such faults, and a restart leaves zeroed memory. Only the health table stops a partition.
-- Recovering from a missed deadline never throws away a job that was released since the partition's previous tick, unless it sets off a start-up or happens in one. A partition that's still running afterward has no late job.
-- A task goes back down its ladder only after `forget_after` whole ticks without that fault and a job that it has finished since, or when the host restarts its partition. Only its own step's `:done` finishes a job.
-- In a tick or a restart, no area changes size, and the kernel allocates nothing and doesn't panic, short of 2^62 ticks. No call of the machine, recovery or restart frees anything.
+- A partition can pass on only what it may read, and only to a port that it may write. Otherwise the fault is `:bad_port`, even if the target is also too small.
+- When a value is passed on, the target gets the source's bytes and their age exactly, the call returns their size, and no other port changes. It returns none exactly when the source has never had a value. Then, or if it's refused, nothing changes.
+- Messages come out whole, once and in order. Only the sender can add one, and only the receiver's own calls remove one. A full queue isn't a fault for the sender.
+- No restart or stop changes any port, even after a step that sent and then failed. Nothing changes a port's limits, or who may use it.
+- A port call is refused exactly when the partition may not use the port in that way, or a size is wrong. A refused call puts nothing in the task's buffer.
+
+**Memory**
+- A step gets its own task's memory and its partition's, and can't write to another task's. What it stores is kept, unless it fails or is a start-up task that's still busy at its limit. Nothing is zeroed in a tick without a fault.
+- A load or a store is refused exactly when it goes outside the memory that it names, and otherwise touches just those bytes.
+- In a tick or a restart, no task's or partition's memory changes size, and the kernel allocates nothing. Nor does it panic, except to say that its clock has run out, at 2^62 ticks. No call of the machine, recovery or restart frees anything.
+
+**Faults**
+- A failed step is a fault of that task, and so is a start-up task's `:busy` on the last step of its limit. A partition with a late job has a fault in its next tick. Nothing else causes a fault, and each fault that the kernel acts on is reported to the host.
+- Each recovery takes the ladder's action for the task's count of such faults, and a restart zeroes the memory of what it restarts.
+- Only the health table stops a partition, and it then stays stopped until the host restarts it.
+- Recovering from a missed deadline never throws away a job that was released since the partition's previous tick, unless the partition then has a start-up to do. A partition that's still running afterward has no late job.
+- A task goes back down its ladder only when the host restarts its partition, or when `forget_after` whole ticks have passed since it last had that fault and it has finished a job since. Only its own step's `:done` finishes a job.
 
 The demo's four steps are proved never to panic, so long as the log that one of them writes to doesn't.
 
 ### Where the proofs stop
-They only cover a step's calls of the machine. That it can do nothing else with one, such as copy it or swap it for another kernel's, is up to the compiler's rules for `unique` and `check` types. test/misuse.sh tries those tricks, and expects each to be refused.
+The proofs only cover a step's calls of the machine. It's the compiler's rules for `unique` and `check` types that stop a step from doing anything else with it, such as copying it or swapping it for another kernel's. test/misuse.sh tries those tricks, and expects each to be refused.
 
-In a tick that has a fault, what each recovery does is proved, but that nothing more is zeroed or abandoned is only tested.
+What each recovery does is proved, but not all of how it fits into its tick. These are only tested:
+- The memory that a fault's restart zeroed is still zero at the task's next step, and nothing more was zeroed or abandoned.
+- A fault is counted and reported just once, and a failed step is held against no other task.
+- A fault is recorded with the right tick. That's the one that the host is told, and that `forget_after` counts from.
+
+Which fault a refused call gives, and so which ladder it climbs, is proved only for `pass_on`, and tested for the other calls.
 
 That a whole tick frees nothing is only tested, because the compiler counts dropping a step's emptied `Machine` as a free. proved.tests counts the heap around each tick of the first example above, and of a system with generated calls and faults, with and without start-up tasks. Whatever your own closures allocate, or however long they take, isn't covered either.
 
@@ -211,7 +234,7 @@ A window switch takes constant time: moving the clock on and finding the tick's 
 
 Numbers outside their types' ranges, such as a period or a limit of 0, and an empty ladder are the caller's mistakes, and panic at run time while the plan is being built. So does asking a kernel about a partition number that it doesn't have.
 
-Making a kernel writes to all the memory that the plan asks for, so a plan that needs more than there is ends the program then, and not on air. test/fixed_memory.stet checks that using it takes no more. The operating system can still swap it out. test/large_plan.stet checks that plans with 600,000 windows, tasks, start-up tasks, partitions or ports start within seconds, as does one with that many windows and different periods in one partition. Checking the jobs takes a pass over a partition's gaps for each different greatest common divisor of a period and the frame, and skips the gaps that are shorter than those tasks' deadlines. The slowest plan that was tried took 9 s. It had 600,000 windows, thousands of such divisors, and deadlines no longer than its gaps.
+Making a kernel writes to all the memory that the plan asks for, so a plan that needs more than there is ends the program then, and not on air. test/fixed_memory.stet checks that using it takes no more. The operating system can still swap it out. test/large_plan.stet checks that plans with 600,000 windows, tasks, start-up tasks, partitions or ports start within seconds, as does one with that many windows and different periods in one partition. Checking the jobs takes a pass over a partition's gaps for each different greatest common divisor of a period and the frame, and skips the gaps that are shorter than those tasks' deadlines. A plan with 600,000 windows, thousands of such divisors, and deadlines no longer than its gaps took 9 s. With 61,440 divisors, one was still being checked after about 7 minutes.
 
 ## Speed
 bench/main.stet measured about 14 ns for a tick that switches windows and runs a job, with 3 windows or 3 million, and 25 ns if it also moves a 64-byte message. With 100,000 partitions, which no longer fit in the cache, it was 27 ns, though an earlier run took 70 ns. Checking for a start-up has since added about 1 ns to a tick, and up to 5 ns with that many partitions.
