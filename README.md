@@ -174,7 +174,57 @@ fn count_block(edit machine: Machine) -> Progress fails Fault {
 }
 ```
 
-Put work that you can't prove, or that may never end, like decoding an outside feed, in `tasks.isolated` with a CPU limit, and turn its failure into `:task_failed`, as test/endless_loop.stet does. That call allocates, and the whole kernel waits in real time until it returns or is stopped.
+### Work that may never end
+Put work that you can't prove, or that may never end, like decoding an outside feed, in `tasks.isolated` with a CPU limit, and turn its failure into `:task_failed`. That call allocates, and the whole kernel waits in real time until it returns or is stopped.
+
+```stet
+import io
+import local/playout { Fault, Kernel, Plan, Recovery }
+import tasks
+
+type Role = sound | decoder
+
+fn decode() -> Text {
+  line = io.read_stdin_line(max_line_bytes: 80) else fail Fault.task_failed
+  line.utf8_lossy()
+}
+
+fn decode_within_limits() -> Text fails Fault {
+  limits = tasks.Limits { cpu: :total(100ms) }
+  tasks.isolated(limits, decode) catch _ { fail :task_failed }
+}
+
+fn main() {
+  var plan = Plan<Role>.new(frame: 2)
+  for i, role in Role.all {
+    partition = plan.add_partition(Recovery { ladder: [:restart_task] })
+    plan.add_window(partition, start: i, length: 1)
+    plan.add_task(partition, role, period: 2, offset: i)
+  }
+
+  var kernel = Kernel.new(plan)
+  for _ in 0..6 {
+    kernel.tick((role, edit machine) => {
+      output = match role {
+        :sound => "sound"
+        :decoder => decode_within_limits()
+      }
+
+      Console.print("tick {machine.now}: {output}")
+      :done
+    }, incident => Console.print("tick {incident.at}: {incident.fault.name}"))
+  }
+}
+```
+With a feed that stays open and sends nothing, as in `sleep 1 | ./program`, it prints this.
+```text
+tick 0: sound
+tick 1: task_failed
+tick 2: sound
+tick 3: task_failed
+tick 4: sound
+tick 5: task_failed
+```
 
 ## What's proved
 These hold for any windows, any health table, and steps that make any calls of the machine with any arguments (proved.stet). The proofs use `Int` as the type of task names. "Where the proofs stop", below, says which parts are only tested.
