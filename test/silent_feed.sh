@@ -35,3 +35,31 @@ stet build "$program" -o "$work/example"
 printf 'one\ntwo\nthree\n' >&3
 prints "$(printf 'tick %s: sound\ntick %s: %s\n' 0 1 one 2 3 two 4 5 three)" "$work/example"
 prints "$three_faults" "$work/example"
+
+# The same program, with a decoder that goes wrong in the way that its argument names.
+readme_block stet | sed 's/^fn decode()/fn read_feed()/' > "$program"
+cat >> "$program" <<END
+
+fn decode() -> Text {
+  match "{Env.args()[0]}" {
+    "loops" => loop {}
+    "panics" => panic("the feed is corrupt")
+    "sleeps" => "{tasks.sleep(forever).name}"
+    "opens_the_feed" => io.read("$work/feed").utf8_lossy()
+    "skips_lines" => loop { _ = read_feed() }
+    "retries" => loop { return read_feed() catch _ { continue } }
+    "settles_for_less" => read_feed() catch _ { "half a line" }
+    else => "no such decoder"
+  }
+}
+END
+stet build "$program" -o "$work/faulty"
+
+for decoder in loops panics sleeps opens_the_feed retries settles_for_less; do
+  prints "$three_faults" "$work/faulty" $decoder
+done
+
+# No single wait is long here, but together they outlast the run.
+for _ in $(seq 50); do echo filler; sleep 0.05; done >&3 &
+prints "$three_faults" "$work/faulty" skips_lines
+wait
