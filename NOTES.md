@@ -26,7 +26,7 @@
 - Faults are counted for each task, so an overrun that makes several tasks late takes each up one rung. Once one of them restarts or stops the partition, the rest aren't reported.
 - A quiet spell is the ticks between two faults, and includes neither's own. With `forget_after: 10`, faults at ticks 0 and 10 climb the ladder, and faults at 0 and 11 don't, if the task finished a job between them.
 - A job that's finished in the tick in which a missed deadline was noticed counts as coming after that fault.
-- A panic or an endless loop in a step isn't a fault. It ends or hangs the whole program, and is the task's own job to prevent.
+- A panic, an endless loop or an endless wait in a step isn't a fault. It ends or hangs the whole program, and is the task's own job to prevent.
 - A message is delivered once `send` answers `:sent`, even if the receiver hasn't run since. A restart touches no port, so a partition's own unread messages survive it too.
 - Partitions and ports are known by number. One from another plan is taken for this plan's one with that number, if there is one. A task still only gets its own partition's ends of a port.
 - What a step wrote, sent or passed on before its fault stays done.

@@ -159,7 +159,7 @@ The host can ask `kernel.state(partition)`, which is `:starting`, `:running` or 
 ### What the kernel can't do for you
 A step is ordinary code in your program, and takes one simulated tick however long it really runs.
 - The kernel can't reset or protect a variable that your closure captures, so keep a task's state in its memory.
-- A panic or an endless loop in a step stops your whole program, so it's the task's own job to prevent them.
+- A panic, an endless loop or an endless wait in a step stops your whole program, so it's the task's own job to prevent them.
 
 Against panics, the first choice is to begin the step with `claim never panics`, as the demo's steps do. `stet prove` then shows that nothing in it can panic, or says what could. That allocates nothing, since a claim never runs.
 
@@ -175,7 +175,7 @@ fn count_block(edit machine: Machine) -> Progress fails Fault {
 ```
 
 ### Work that may never end
-Put work that you can't prove, or that may never end, like decoding an outside feed, in `tasks.isolated` with a CPU limit, and turn its failure into `:task_failed`. That call allocates, and the whole kernel waits in real time until it returns or is stopped.
+Work that you can't prove, like decoding an outside feed, may panic, loop or wait for ever. It's the task's own job to guard against all three, and to turn each into `:task_failed`. `tasks.isolated` contains a panic, and its CPU limit ends a loop. **Waiting uses no CPU, so the work also needs a deadline,** which `tasks.within` gives it.
 
 ```stet
 import io
@@ -191,7 +191,11 @@ fn decode() -> Text {
 
 fn decode_within_limits() -> Text fails Fault {
   limits = tasks.Limits { cpu: :total(100ms) }
-  tasks.isolated(limits, decode) catch _ { fail :task_failed }
+  outcome = tasks.isolated(limits, () => tasks.within(100ms, decode)) catch _ { fail :task_failed }
+
+  // A decoder that ran out of time may still have returned part of its work.
+  :whole(line) = outcome else fail :task_failed
+  line
 }
 
 fn main() {
@@ -225,6 +229,13 @@ tick 3: task_failed
 tick 4: sound
 tick 5: task_failed
 ```
+
+The remedy has limits.
+- **The whole kernel waits in real time** until the work returns or is stopped. No tick is lost, but here each of the decoder's steps can delay the sound by about 200 ms, if it waits out its deadline and then loops. CPU time is sampled, so allow at least 50 ms of it, and a busy computer takes longer to supply that.
+- **Some waits ignore the deadline,** and still stop the sound: a print or a log line that nobody is reading, a file on a disk that has stopped answering, and a wait inside `tasks.uncanceled` or a cleanup. See `stet doc TASKS.limits`.
+- **Work that's stopped isn't undone.** What it had read is gone, such as the first half of a line.
+- **The work can't edit the machine,** or anything else that it captures. Have it return its result, and then write or send that. The call allocates.
+- **Some hosts can't use it,** and the compiler refuses them. One is a host that calls `tick` where nothing may wait: in a shared type's method, an `atomic` block or a port's operation that has no `within`. Call `tick` from an ordinary function instead. The others are a JavaScript or Wasm build, and a library that's built for another language, since only a native program can limit CPU time. Such a host has to decode in another process, and give its steps only what has already arrived.
 
 ## What's proved
 These hold for any windows, any health table, and steps that make any calls of the machine with any arguments (proved.stet). The proofs use `Int` as the type of task names. "Where the proofs stop", below, says which parts are only tested.
@@ -278,7 +289,7 @@ Which fault a refused call gives, and so which ladder it climbs, is proved only 
 That a whole tick frees nothing is only tested, because the compiler counts dropping a step's emptied `Machine` as a free. proved.tests counts the heap around each tick of the first example above, and of a system with generated calls and faults, with and without start-up tasks. Whatever your own closures allocate, or however long they take, isn't covered either.
 
 ## What's only tested
-Random systems with random faults, with and without start-up tasks, are compared with a plain model (tests/model.tests). That's what checks which task wins a tie of priorities, which job runs in a tick that began with a late one (even if it's a start-up's first), which of several late jobs are reported, just which job a restarted task resumes with, and which reason a task is left with when one tick restarts both it and its partition. Random plans check which partition and task a refusal names. A plain test checks an Int's byte order, and others that `tasks.isolated` contains a panic or an endless loop.
+Random systems with random faults, with and without start-up tasks, are compared with a plain model (tests/model.tests). That's what checks which task wins a tie of priorities, which job runs in a tick that began with a late one (even if it's a start-up's first), which of several late jobs are reported, just which job a restarted task resumes with, and which reason a task is left with when one tick restarts both it and its partition. Random plans check which partition and task a refusal names. A plain test checks an Int's byte order. test/silent_feed.sh builds the example under "Work that may never end" from this page, and runs it with decoders that wait, loop and panic.
 
 A window switch takes constant time: moving the clock on and finding the tick's owner have no loop. tests/large.tests counts the work of whole ticks among thousands of partitions, windows and ports, and test/slowest_tick.stet times each tick of a far larger system. Finding the next job or a late one, ending a start-up and zeroing memory take longer in a larger partition, and are done in that partition's own ticks.
 
