@@ -66,3 +66,16 @@ test "a receiver that was stopped for a long time puts no old line on air" {
 
   expect shown == [10_002]
 }
+
+test "a receiver that fails while it works on a line still shows it" {
+  var link = Link.new(), shown = List<Int>()
+  link.run_to(6, (edit machine, port) => {
+    now = machine.now
+    show_lines(edit machine, port, line => {
+      if now == 1 { fail :task_failed }
+      shown.push(number_in(line))
+    })
+  })
+
+  expect shown == [0, 2, 4]
+}
