@@ -79,3 +79,39 @@ test "a receiver that fails while it works on a line still shows it" {
 
   expect shown == [0, 2, 4]
 }
+
+// What happens in one frame. A receiver that fails has first shown this many lines.
+type Lines = Int where 0 <= it <= 3
+data Frame { restarted: End?, fails_after: Lines? }
+
+test "whatever fails or is restarted, just the lines that are young enough go on air" (
+  first: Action,
+  later: List<Action>,
+  frames: List<Frame>,
+) {
+  var link = Link.new([first] + later), shown = List<Int>()
+  for frame in frames + [Frame { restarted: :receiver, fails_after: none }] {
+    if frame.restarted is some(end) {
+      link.kernel.restart(if end == :sender { link.sender } else { link.receiver })
+    }
+
+    now = link.kernel.now() + 1
+    earlier = shown.size
+    var has_finished = false
+    link.run_to(now + 1, (edit machine, port) => {
+      show_lines(edit machine, port, line => {
+        if frame.fails_after == shown.size - earlier { fail :task_failed }
+        shown.push(number_in(line))
+      })
+
+      has_finished = true
+    })
+
+    expect shown[earlier..].all(sent_at => now - sent_at <= max_age)
+    expect not has_finished or link.sends.all(((sent_at, delivery)) => {
+      delivery == :full or now - sent_at > max_age or shown.has(sent_at)
+    })
+  }
+
+  expect shown.is_sorted() and Set.of(shown).size == shown.size
+}
