@@ -16,6 +16,8 @@
 11. However long a start-up takes, no window moves, and it makes no periodic job late.
 12. A partition can pass on only what it may read, and only to a port that it may write.
 13. When a value is passed on, the target gets the source's bytes exactly, and no other port changes.
+14. Only a port's receiver can look at its messages, and looking changes no port. So a receiver that looks, works and only then receives loses nothing to a fault or a restart.
+15. A message's age is always the ticks since it was sent, whatever has been restarted since.
 
 ## Other rules that a user would notice
 - A periodic task's missed deadline is noticed in the partition's next own tick, and dealing with it costs no simulated time. A start-up task's is noticed just after the last step of its limit, so a tick can have one of each.

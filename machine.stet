@@ -3,7 +3,7 @@
 
 import ./health { Fault }
 import ./latest { Latest, Reading }
-import ./queue { Queue }
+import ./queue { Message, Queue }
 import ./units { Tick }
 
 // A task has memory of its own, and memory that it shares with the rest of its partition.
@@ -215,7 +215,8 @@ pub fn Machine.pass_on(edit self, source: SamplingPort, target: SamplingPort) ->
   @channels.sampling[source.index].latest.value_size()
 }
 
-// Adds a message to a queuing port. Once it's `:sent`, only the receiver can remove it.
+// Adds a message to a queuing port, and stamps it with the present tick. Once it's `:sent`, only
+// the receiver can remove it.
 pub fn Machine.send(edit self, port: QueuingPort, message: [u8]) -> Delivery fails Fault {
   spec before = old @channels.queuing
 
@@ -244,7 +245,14 @@ pub fn Machine.send(edit self, port: QueuingPort, message: [u8]) -> Delivery fai
   edit channel = @channels.queuing.get(port.index) else fail :bad_port
   if channel.sender != @partition { fail :bad_port }
   if message.size > channel.queue.max_size { fail :bad_size }
-  if channel.queue.push(message) { :sent } else { :full }
+  if channel.queue.push(message, @now) { :sent } else { :full }
+}
+
+// Copies a queuing port's oldest message to the start of `buffer`, and leaves it queued. Returns
+// its size and its age, or none if the queue is empty. It's refused just as `receive` would be.
+pub fn Machine.look(self, port: QueuingPort, edit buffer: [u8]) -> Message? fails Fault {
+  @check_receiving(port, buffer.size)
+  @channels.queuing[port.index].queue.look(edit buffer, @now)
 }
 
 // Moves a queuing port's oldest message to the start of `buffer`, and returns its size, or none if
@@ -279,10 +287,14 @@ pub fn Machine.receive(edit self, port: QueuingPort, edit buffer: [u8]) -> Size?
 
   claim never panics
 
-  edit channel = @channels.queuing.get(port.index) else fail :bad_port
+  @check_receiving(port, buffer.size)
+  @channels.queuing[port.index].queue.pop(edit buffer)
+}
+
+fn Machine.check_receiving(self, port: QueuingPort, buffer_size: Size) fails Fault {
+  channel = @channels.queuing.get(port.index) else fail :bad_port
   if channel.receiver != @partition { fail :bad_port }
-  if buffer.size < channel.queue.max_size { fail :bad_size }
-  channel.queue.pop(edit buffer)
+  if buffer_size < channel.queue.max_size { fail :bad_size }
 }
 
 // Fills `buffer` with the bytes that start at `address`.

@@ -86,6 +86,7 @@ test "a port that doesn't exist is a fault" {
   expect machine.write(SamplingPort { index: 1 }, "") fails :bad_port
   expect machine.read(SamplingPort { index: 1 }, edit buffer) fails :bad_port
   expect machine.send(QueuingPort { index: 1 }, "") fails :bad_port
+  expect machine.look(QueuingPort { index: 1 }, edit buffer) fails :bad_port
   expect machine.receive(QueuingPort { index: 1 }, edit buffer) fails :bad_port
 }
 

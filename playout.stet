@@ -10,6 +10,7 @@ import ./latest
 import ./machine { Channels }
 import ./partition { Partition }
 import ./plan
+import ./queue
 import ./schedule { Schedule }
 import ./units
 
@@ -32,6 +33,7 @@ pub type Machine = machine.Machine
 pub type StartReason = machine.StartReason
 pub type Area = machine.Area
 pub type Delivery = machine.Delivery
+pub type Message = queue.Message
 pub type Reading = latest.Reading
 pub type Progress = partition.Progress
 pub type Fault = health.Fault

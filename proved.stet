@@ -6,13 +6,14 @@ import ./partition { Partition }
 import ./playout { Fault, Kernel, Incident, PartitionId, Progress, Turn }
 import ./schedule { clock_ran_out }
 
-// Everything that a task can ask of the machine, with any arguments. `read`, `load` and `load_int`
-// can't edit it.
+// Everything that a task can ask of the machine, with any arguments. `read`, `look`, `load` and
+// `load_int` can't edit it.
 pub type Call =
   | write(SamplingPort, List<u8>)
   | read(SamplingPort)
   | pass_on(SamplingPort, SamplingPort)
   | send(QueuingPort, List<u8>)
+  | look(QueuingPort)
   | receive(QueuingPort)
   | store(Area, Int, List<u8>)
   | load(Area, Int)
@@ -284,6 +285,7 @@ fn make_call(edit machine: Machine, call: Call, edit buffer: [u8]) fails Fault {
     :read(port) => _ = machine.read(port, edit buffer)
     :pass_on(source, target) => _ = machine.pass_on(source, target)
     :send(port, message) => _ = machine.send(port, message)
+    :look(port) => _ = machine.look(port, edit buffer)
     :receive(port) => _ = machine.receive(port, edit buffer)
     :store(area, address, bytes) => machine.store(area, address, bytes)
     :load(area, address) => machine.load(area, address, edit buffer)

@@ -1,16 +1,22 @@
 // The storage of a queuing port: a ring of slots, each large enough for the longest message.
 
 import ./storage { zeros }
+import ./units { Tick }
+
+// What a look found. The message is the first `size` bytes of the receiver's buffer, and was sent
+// `age` ticks ago.
+pub data Message { size: Size, age: Int }
 
 pub type Queue {
   pub readonly max_size: Size,
   bytes: List<u8>,
-  sizes: List<Size>,  // The size of the message in each slot.
-  first: Size,        // The slot of the oldest message.
+  sizes: List<Size>,   // The size of the message in each slot.
+  stamps: List<Tick>,  // The tick in which it was sent.
+  first: Size,         // The slot of the oldest message.
   pub readonly count: Size,
 }
   claim @first < @sizes.size and @count <= @sizes.size
-  claim @bytes.size == @sizes.size * @max_size
+  claim @bytes.size == @sizes.size * @max_size and @stamps.size == @sizes.size
   claim every size in @sizes { size <= @max_size }
 
 pub fn Queue.new(capacity: Size, max_size: Size) -> Queue {
@@ -22,6 +28,7 @@ pub fn Queue.new(capacity: Size, max_size: Size) -> Queue {
     max_size,
     bytes: zeros(capacity * max_size, u8(0)),
     sizes: zeros(capacity, Size(0)),
+    stamps: zeros(capacity, Tick(0)),
     first: 0,
     count: 0,
   }
@@ -30,7 +37,7 @@ pub fn Queue.new(capacity: Size, max_size: Size) -> Queue {
 pub fn Queue.capacity(self) -> Size { @sizes.size }
 
 // Adds a message at the back. Returns false if the queue is full.
-pub fn Queue.push(edit self, message: [u8]) -> Bool {
+pub fn Queue.push(edit self, message: [u8], now: Tick) -> Bool {
   require message.size <= @max_size
 
   claim result == (old @count < @capacity())
@@ -45,8 +52,17 @@ pub fn Queue.push(edit self, message: [u8]) -> Bool {
   start = slot * @max_size
   @bytes[start..start + message.size].copy_from(message)
   @sizes[slot] = message.size
+  @stamps[slot] = now
   @count += 1
   true
+}
+
+// Copies the oldest message to the start of `buffer`, and leaves it queued.
+pub fn Queue.look(self, edit buffer: [u8], now: Tick) -> Message? {
+  require buffer.size >= @max_size
+
+  if @count == 0 { return none }
+  Message { size: @copy_oldest(edit buffer), age: now - @stamps[@first] }
 }
 
 // Moves the oldest message to the start of `buffer`, and returns its size.
@@ -65,11 +81,16 @@ pub fn Queue.pop(edit self, edit buffer: [u8]) -> Size? {
   claim never panics
 
   if @count == 0 { return none }
+  size = @copy_oldest(edit buffer)
+  @first = @slot(1)
+  @count -= 1
+  size
+}
+
+fn Queue.copy_oldest(self, edit buffer: [u8]) -> Size {
   size = @sizes[@first]
   start = @first * @max_size
   buffer[..size].copy_from(@bytes[start..start + size])
-  @first = @slot(1)
-  @count -= 1
   size
 }
 

@@ -1,9 +1,10 @@
 // How a receiver tells old messages from new ones, and loses none to a fault.
 
 import playout {
-  Action, Delivery, Fault, Kernel, Machine, PartitionId, Plan, Progress, QueuingPort, Recovery,
-  Tick,
+  Action, Delivery, Fault, Kernel, Machine, Message, PartitionId, Plan, Progress, QueuingPort,
+  Recovery, Tick,
 }
+import ./rig { Rig }
 
 type End = sender | receiver
 
@@ -48,12 +49,129 @@ fn Link.run_to(edit self, end: Tick, step: fn(edit Machine, QueuingPort) fails F
 
 fn number_in(message: [u8]) -> Int { message.le_i64(0) else panic("a message is one Int") }
 
+// The tick of a look, and the number and the age of the message that it found.
+type Sighting = (Int, Int, Int)
+
+// Returns whether there was a message.
+fn look(machine: Machine, port: QueuingPort, edit seen: List<Sighting>) -> Bool fails Fault {
+  var buffer = [u8(0); 8]
+  message = machine.look(port, edit buffer) else return false
+  seen.push((machine.now, number_in(buffer[..message.size]), message.age))
+  true
+}
+
+fn receive(edit machine: Machine, port: QueuingPort) -> Int? fails Fault {
+  var buffer = [u8(0); 8]
+  size = try machine.receive(port, edit buffer)
+  number_in(buffer[..size])
+}
+
+test "messages age while their receiver is stopped, and none is dropped" {
+  var link = Link.new([:stop_partition]), seen = List<Sighting>()
+  link.run_to(10_000, (edit _, _) => fail :task_failed)
+  link.kernel.restart(link.receiver)
+  link.run_to(10_004, (edit machine, port) => {
+    while look(machine, port, edit seen) { _ = receive(edit machine, port) }
+  })
+
+  expect link.sends.filter(((_, delivery)) => delivery == :sent).map(((at, _)) => at)
+    == [0, 2, 4, 6, 10_002]
+  expect link.sends.size == 5_002
+  expect seen == [
+    (10_001, 0, 10_001),
+    (10_001, 2, 9_999),
+    (10_001, 4, 9_997),
+    (10_001, 6, 9_995),
+    (10_003, 10_002, 1),
+  ]
+}
+
+test "a message that was only looked at outlasts a fault, and its sender's restart" {
+  var link = Link.new(), seen = List<Sighting>(), received = List<Int?>()
+  for end in [2, 6] {
+    link.run_to(end, (edit machine, port) => {
+      expect look(machine, port, edit seen)
+      if machine.now == 1 { fail :task_failed }
+      received.push(receive(edit machine, port))
+    })
+
+    link.kernel.restart(link.sender)
+  }
+
+  expect seen == [(1, 0, 1), (3, 0, 3), (5, 2, 3)] and received == [0, 2]
+}
+
+test "a message that always makes its receiver fail stays queued, and goes on aging" {
+  var link = Link.new([:restart_task, :restart_partition, :stop_partition]), seen = List<Sighting>()
+  for end in [8, 10] {
+    link.run_to(end, (edit machine, port) => {
+      expect look(machine, port, edit seen)
+      fail :task_failed
+    })
+
+    expect link.kernel.is_stopped(link.receiver) == (end == 8)
+    link.kernel.restart(link.receiver)
+  }
+
+  expect seen == [(1, 0, 1), (3, 0, 3), (5, 0, 5), (9, 0, 9)]
+}
+
+test "a look is refused as a receive is, and one that finds no bytes leaves the buffer alone" {
+  var link = Link.new(), buffer = [u8(9); 8], answers = List<Message?>()
+  port = link.port
+  for _ in 0..4 {
+    link.kernel.tick(
+      (task, edit machine) => {
+        match task {
+          :sender => {
+            expect machine.look(port, edit buffer) fails :bad_port
+            expect machine.look(port, edit buffer[..7]) fails :bad_port
+            if machine.now == 2 { expect machine.send(port, "") == :sent }
+          }
+          :receiver => {
+            expect machine.look(port, edit buffer[..7]) fails :bad_size
+            for _ in 0..2 { answers.push(machine.look(port, edit buffer)) }
+          }
+        }
+
+        :done
+      },
+      _ => panic("no step should fail"),
+    )
+  }
+
+  blank = Message { size: 0, age: 1 }
+  expect answers == [none, none, blank, blank] and buffer == [9; 8]
+}
+
+test "a message that's looked at in the step that sent it has age 0" {
+  var rig = Rig.new(first: 3, last: 3), buffer = [u8(0); 8], answer: Message? = none
+  rig.plan.add_task(rig.id, 'a', period: 10)
+  port = rig.plan.add_queuing_port(rig.id, rig.id, max_size: 8, capacity: 4)
+  var kernel = Kernel.new(rig.plan)
+  for _ in 0..4 {
+    kernel.tick(
+      (_, edit machine) => {
+        expect machine.send(port, "Moi") == :sent
+        answer = machine.look(port, edit buffer)
+        :done
+      },
+      _ => {},
+    )
+  }
+
+  expect answer == Message { size: 3, age: 0 } and buffer[..3] == "Moi".bytes
+}
+
 const max_age = 6
 
-// A receiver that puts subtitles on air.
+// README.md's receiver, which puts subtitles on air.
 fn show_lines(edit machine: Machine, port: QueuingPort, show: fn([u8]) fails Fault) fails Fault {
   var buffer = [u8(0); 8]
-  while machine.receive(port, edit buffer) is some(size) { show(buffer[..size]) }
+  while machine.look(port, edit buffer) is some(message) {
+    if message.age <= max_age { show(buffer[..message.size]) }
+    _ = machine.receive(port, edit buffer)
+  }
 }
 
 test "a receiver that was stopped for a long time puts no old line on air" {
