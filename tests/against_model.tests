@@ -94,7 +94,7 @@ fn random_call(edit rng: Rng, system: System, partition: Size) -> Call {
   area = Area.all[rng.below(2)]
   address = if any_size { rng.below(most_memory + 3) - 1 } else { rng.below(2) }
   System { sampling, queuing, .. } = system
-  match rng.below(7) {
+  match rng.below(8) {
     0 => {
       port = random_port(edit rng, sampling, it => any_end or it.writer == partition)
       :write(port, random_bytes(edit rng, if any_size { 4 } else { sampling[port].max_size }))
@@ -107,6 +107,7 @@ fn random_call(edit rng: Rng, system: System, partition: Size) -> Call {
     3 => :receive(random_port(edit rng, queuing, it => any_end or it.receiver == partition), room)
     4 => :store(area, address, random_bytes(edit rng, 3))
     5 => :load(area, address, rng.below(4))
+    6 => :look(random_port(edit rng, queuing, it => any_end or it.receiver == partition), room)
     else => {
       source = random_port(edit rng, sampling, it => any_end or it.readers.has(partition))
       target = random_port(edit rng, sampling, it => {
@@ -252,6 +253,10 @@ fn make_call(edit machine: Machine, ports: Ports, call: Call) -> Text fails Faul
       if answer is some(size) { "passed {size} bytes on" } else { "passed nothing on" }
     }
     :send(port, bytes) => machine.send(ports.queuing[port], bytes).name
+    :look(port, room) => {
+      message = machine.look(ports.queuing[port], edit buffer[..room]) else return "saw nothing"
+      "saw an age of {message.age} for {codec.hex(buffer[..message.size])}"
+    }
     :receive(port, room) => {
       size = machine.receive(ports.queuing[port], edit buffer[..room]) else return "nothing"
       "received {codec.hex(buffer[..size])}"
@@ -301,7 +306,8 @@ test "the random systems reach every answer, fault and action" {
   for seed in 0..20 { log.append(compare(u64(seed), startups: 0)) }
   for word in [
     "empty", "fresh", "stale", "sent", "full", "nothing", "received", "loaded", "caught",
-    "passed nothing", "passed 0 bytes", "passed 3 bytes",
+    "passed nothing", "passed 0 bytes", "passed 3 bytes", "saw nothing", "saw an age of 0 ",
+    "saw an age of 20 ",
   ] {
     expect log.any(line => line.starts_with(word))
   }

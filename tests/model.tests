@@ -48,12 +48,13 @@ pub fn can_serve(owners: [Size?], task: TaskSpec) -> Bool {
   true
 }
 
-// A call that a task makes. The last Size of a `read`, `receive` or `load` is its buffer's.
+// A call that a task makes. The last Size of a `read`, `look`, `receive` or `load` is its buffer's.
 pub type Call =
   | write(Size, List<u8>)
   | read(Size, Size)
   | pass_on(Size, Size)
   | send(Size, List<u8>)
+  | look(Size, Size)
   | receive(Size, Size)
   | store(Area, Int, List<u8>)
   | load(Area, Int, Size)
@@ -82,7 +83,7 @@ pub type Model {
   memories: List<List<u8>>,
   stopped: Set<Size> = Set(),
   values: Map<Size, (List<u8>, Int)> = Map(),
-  queues: List<List<List<u8>>>,
+  queues: List<List<(List<u8>, Int)>>,
   now: Int = 0,
   log: List<Text> = [],
 }
@@ -96,7 +97,7 @@ pub fn Model.new(system: System) -> Model {
       memory: blank(it.memory),
     }) + system.startups.map(it => TaskState { partition: it.partition, memory: blank(it.memory) }),
     memories: system.partitions.map(partition => blank(partition.memory)),
-    queues: system.queuing.map(_ => List<List<u8>>()),
+    queues: system.queuing.map(_ => List<(List<u8>, Int)>()),
   }
 }
 
@@ -240,7 +241,7 @@ fn Model.check_call(self, task: Size, call: Call) fails Fault {
       if @system.queuing[port].sender != partition { fail :bad_port }
       if bytes.size > @system.queuing[port].max_size { fail :bad_size }
     }
-    :receive(port, room) => {
+    :look(port, room) | :receive(port, room) => {
       if @system.queuing[port].receiver != partition { fail :bad_port }
       if room < @system.queuing[port].max_size { fail :bad_size }
     }
@@ -274,13 +275,17 @@ fn Model.call(edit self, task: Size, call: Call) -> Text fails Fault {
     }
     :send(port, bytes) => {
       if @queues[port].size == @system.queuing[port].capacity { return "full" }
-      @queues[port].push(bytes)
+      @queues[port].push((bytes, @now))
       "sent"
+    }
+    :look(port, _) => {
+      (bytes, at) = @queues[port].first() else return "saw nothing"
+      "saw an age of {@now - at} for {codec.hex(bytes)}"
     }
     :receive(port, _) => if @queues[port].is_empty() {
       "nothing"
     } else {
-      "received {codec.hex(@queues[port].remove(0))}"
+      "received {codec.hex(@queues[port].remove(0).0)}"
     }
     :store(area, at, bytes) => {
       edit memory = if area == :task { @tasks[task].memory } else { @memories[partition] }
