@@ -68,6 +68,7 @@ A job that isn't done within its `deadline`, which is the period unless you give
 | `read(port, edit buffer)` | Answers `:empty`, `:fresh(size)` or `:stale(size)`. A value is stale once it's more than `max_age` ticks old |
 | `pass_on(source, target)` | Copies one sampling port's value to another, and returns its size, or none (see Passing a value on) |
 | `send(port, message)` | Adds to a queuing port, and answers `:sent` or `:full`. A message is delivered once it's `:sent` |
+| `look(port, edit buffer)` | Copies the oldest message and leaves it queued. Returns its `size` and `age`, or none (see Looking before receiving) |
 | `receive(port, edit buffer)` | Takes the oldest message, and returns its size, or none |
 | `load`, `store`, `load_int`, `store_int` | Use the `:task` memory or the shared `:partition` memory, whose sizes are in the plan |
 
@@ -88,6 +89,29 @@ If the source has a value, even one of no bytes, the target now holds it in plac
 The partition has to be a reader of the source and the writer of the target, or the call fails with `:bad_port`. Then the target's `max_size` has to be at least the source's, however short the present value is, or it fails with `:bad_size`. Both are checked even if the source is empty.
 
 **The value keeps its age,** which counts from the `write` that made it, and a reader of the target judges it by the target's `max_age`. So a dead studio's last block goes stale at the transmitter, however often it's passed on. Give the target a `max_age` that allows for the whole way. This differs from a `read` and then a `write`, which makes a new value.
+
+### Looking before receiving
+A message that you've received is gone, even if the step then fails. And one that has waited for a stopped receiver may be very old. So look at a message, do your work, and only then receive it.
+
+```stet
+const max_age = 6
+
+fn show_lines(edit machine: Machine, port: QueuingPort, show: fn([u8]) fails Fault) fails Fault {
+  var buffer = [u8(0); 8]
+  while machine.look(port, edit buffer) is some(message) {
+    if message.age <= max_age { show(buffer[..message.size]) }
+    _ = machine.receive(port, edit buffer)
+  }
+}
+```
+
+A message's `age` is the present tick less the tick in which it was sent, whatever has been restarted since. The kernel drops nothing, so the receiver decides what's too old, and throws that away by receiving it, as above. If the queue is empty, `look` returns none and leaves the buffer alone. It's refused exactly when `receive` would be, with the same fault.
+
+In that order, no fault or restart loses a message. But take care:
+- **A message that always makes its receiver fail stays queued,** in front of all the others, and can take the receiver to the top of its ladder. The example only gets past one when it has grown too old.
+- **A message may be worked on twice,** if a fault or a restart comes between the work and the `receive`.
+- The work has to outlast a restart, as a `send` or a `write` does. What it only stored in memory may be zeroed.
+- If the work takes several steps, have just one task receive from the port. Another could take the message meanwhile, and your `receive` would then remove the next.
 
 ### Recovery
 A `Recovery` is a ladder of actions. A task climbs one rung each time it has the same kind of fault, and the last rung repeats. It starts again at the bottom only if `forget_after` whole ticks lie between two such faults, and it has also finished a job between them. So a task that never works is never forgiven, except by the host's restart. `add_partition` gives every kind the same ladder, and `set_recovery` changes one.

@@ -8,6 +8,7 @@ import playout {
 
 const frame = 20
 const line_size = 40
+const max_line_age = 2 * frame
 const teletext_page = 333
 
 table Role | letter: Char {
@@ -131,8 +132,12 @@ fn display(edit machine: Machine, wiring: Wiring, edit screen: Text) -> Progress
     :stale(_) | :empty => "  NO TEXT"
   })
 
-  if machine.receive(wiring.lines, edit buffer) is some(size) {
-    screen.add("  {buffer[..size].utf8_lossy()}")
+  // A line stays queued until it has been shown, or is too old to show.
+  while machine.look(wiring.lines, edit buffer) is some(line) {
+    is_recent = line.age <= max_line_age
+    if is_recent { screen.add("  {buffer[..line.size].utf8_lossy()}") }
+    _ = machine.receive(wiring.lines, edit buffer)
+    if is_recent { break }
   }
 
   :done

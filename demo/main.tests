@@ -21,3 +21,21 @@ test "the sound plays on, and the last subtitles arrive after their sender is st
     "|SSS...TT..SSS.M...  |  -22 LUFS  text ok  Hyvää yötä.",
   ]
 }
+
+test "a display that has been away passes over the lines that are too old" {
+  var station = Station.new(), screen = ""
+  for now in 0..3 * frame {
+    station.kernel.tick(
+      (role, edit machine) => match role {
+        :mixer => mix(edit machine, station.wiring)
+        :loader => load_page(edit machine)
+        :decoder => decode(edit machine, station.wiring)
+        :display if now < 2 * frame => :done
+        :display => display(edit machine, station.wiring, edit screen)
+      },
+      _ => {},
+    )
+  }
+
+  expect screen == "-22 LUFS  NO TEXT  Tässä ovat uutiset."
+}
