@@ -28,6 +28,7 @@ pub data Incident<Task: Plain> {
   task: Task,
   fault: Fault,
   action: Action,
+  held_up_by: Task? = none,
 }
 
 internal data TaskPlan<Task: Plain> { task: Task, priority: Int, first_job: Job, memory: Size }

@@ -232,7 +232,7 @@ fn Real.tick(edit self, script: Script) -> List<Text> {
 }
 
 fn describe(incident: Incident<Size>) -> Text {
-  Incident { at, partition, task, fault, action } = incident
+  Incident { at, partition, task, fault, action, .. } = incident
   "{fault.name} in {partition.index}/{task} at {at}: {action.name}"
 }
 
