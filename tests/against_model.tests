@@ -150,7 +150,7 @@ data Real {
   kernel: Kernel<Size>,
   partitions: List<PartitionId>,
   ports: Ports,
-  periodic_tasks: Size,
+  periodic_tasks: List<TaskSpec>,
 }
 
 fn Real.new(system: System, edit rng: Rng) -> Real {
@@ -189,7 +189,7 @@ fn Real.new(system: System, edit rng: Rng) -> Real {
     ),
   }
 
-  Real { kernel: Kernel.new(plan), partitions: ids, ports, periodic_tasks: system.tasks.size }
+  Real { kernel: Kernel.new(plan), partitions: ids, ports, periodic_tasks: system.tasks }
 }
 
 fn recovery_of(row: RowSpec) -> Recovery {
@@ -219,8 +219,17 @@ fn Real.tick(edit self, script: Script) -> List<Text> {
 
   expect turn.task == stepped and turn.at == @kernel.now() - 1
 
+  // The operator is never sent to a task that couldn't have taken the late one's tick.
+  for incident in incidents {
+    holder = incident.held_up_by else continue
+    expect holder != incident.task
+    expect @periodic_tasks[holder].partition == incident.partition.index
+    expect @periodic_tasks[holder].priority >= @periodic_tasks[incident.task].priority
+  }
+
   // Periodic tasks' missed deadlines are found before the step, and other faults end it.
-  late = incidents.partition_point(it => it.fault == :deadline_missed and it.task < @periodic_tasks)
+  late =
+    incidents.partition_point(it => it.fault == :deadline_missed and it.task < @periodic_tasks.size)
   var log = incidents[..late].map(describe) + steps + incidents[late..].map(describe)
   if turn.partition is some(partition) { log.push("owner {partition.index}") }
   for id in @partitions {
@@ -232,8 +241,9 @@ fn Real.tick(edit self, script: Script) -> List<Text> {
 }
 
 fn describe(incident: Incident<Size>) -> Text {
-  Incident { at, partition, task, fault, action, .. } = incident
-  "{fault.name} in {partition.index}/{task} at {at}: {action.name}"
+  Incident { at, partition, task, fault, action, held_up_by } = incident
+  hint = if held_up_by is some(holder) { ", held up by {holder}" } else { "" }
+  "{fault.name} in {partition.index}/{task} at {at}{hint}: {action.name}"
 }
 
 fn make_call(edit machine: Machine, ports: Ports, call: Call) -> Text fails Fault {
@@ -313,6 +323,10 @@ test "the random systems reach every answer, fault and action" {
   }
 
   for reason in StartReason.all { expect log.has("told {reason.name}") }
+  for action in Action.all {
+    expect log.any(line => line.contains("held up by") and line.ends_with(action.name))
+  }
+
   for fault in Fault.all {
     for action in Action.all {
       expect log.any(line => line.starts_with(fault.name) and line.ends_with(action.name))

@@ -85,6 +85,7 @@ pub type Model {
   values: Map<Size, (List<u8>, Int)> = Map(),
   queues: List<List<(List<u8>, Int)>>,
   now: Int = 0,
+  stepped: Map<Int, Size> = Map(),  // The task that took each tick's step.
   log: List<Text> = [],
 }
 
@@ -162,13 +163,16 @@ fn Model.run(edit self, partition: Size, script: Script) {
     deadline = @system.tasks[task].deadline else @system.tasks[task].period
     is_late = @now >= @tasks[task].release + deadline
     if is_late and @state(partition) == "running" {
-      @recover(task, :deadline_missed, resume_at: @previous_tick(partition) + 1)
+      previous = @previous_tick(partition)
+      holder = if @stepped.get(previous) == task { none } else { @stepped.get(previous) }
+      @recover(task, :deadline_missed, resume_at: previous + 1, held_up_by: holder)
     }
   }
 
   if @stopped.has(partition) { return }
   waiting = members.first_where(each => @tasks[each].release <= @now)
   task = (@next_startup(partition) else waiting) else return
+  @stepped[@now] = task
   @log.push("task {task} at {@now} after {@tasks[task].steps} steps")
   @log.push("told {@tasks[task].reason.name}")
   for call in script.calls {
@@ -299,7 +303,7 @@ fn Model.call(edit self, task: Size, call: Call) -> Text fails Fault {
   }
 }
 
-fn Model.recover(edit self, task: Size, fault: Fault, resume_at: Int) {
+fn Model.recover(edit self, task: Size, fault: Fault, resume_at: Int, held_up_by: Size? = none) {
   partition = @tasks[task].partition
   row = @system.partitions[partition].health[Int(fault)]
 
@@ -318,7 +322,8 @@ fn Model.recover(edit self, task: Size, fault: Fault, resume_at: Int) {
 
   action = row.ladder[min(earlier, row.ladder.size - 1)]
   @tasks[task].faults.push(present)
-  @log.push("{fault.name} in {partition}/{task} at {@now}: {action.name}")
+  hint = if held_up_by is some(holder) { ", held up by {holder}" } else { "" }
+  @log.push("{fault.name} in {partition}/{task} at {@now}{hint}: {action.name}")
   match action {
     :restart_task => @restart_task(task, resume_at, :task_restart)
     :restart_partition => @restart_partition(partition, resume_at, :partition_restart)
