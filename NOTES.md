@@ -18,6 +18,7 @@
 13. When a value is passed on, the target gets the source's bytes exactly, and no other port changes.
 14. Only a port's receiver can look at its messages, and looking changes no port. So a receiver that looks, works and only then receives loses nothing to a fault or a restart.
 15. A message's age is always the ticks since it was sent, whatever has been restarted since.
+16. Saying which task held a job up changes no step, action or count of faults.
 
 ## Other rules that a user would notice
 - A periodic task's missed deadline is noticed in the partition's next own tick, and dealing with it costs no simulated time. A start-up task's is noticed just after the last step of its limit, so a tick can have one of each.
@@ -26,6 +27,7 @@
 - A partition that's stopped in the middle of starting is `:stopped`, and the host's restart begins again from its first start-up task.
 - The jobs that a restarted task passes over aren't reported as faults.
 - Faults are counted for each task, so an overrun that makes several tasks late takes each up one rung. Once one of them restarts or stops the partition, the rest aren't reported.
+- Tasks that share a name are still different tasks, so an incident's `held_up_by` can be the late task's own name.
 - A quiet spell is the ticks between two faults, and includes neither's own. With `forget_after: 10`, faults at ticks 0 and 10 climb the ladder, and faults at 0 and 11 don't, if the task finished a job between them.
 - A job that's finished in the tick in which a missed deadline was noticed counts as coming after that fault.
 - A panic, an endless loop or an endless wait in a step isn't a fault. It ends or hangs the whole program, and is the task's own job to prevent.

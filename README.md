@@ -124,6 +124,8 @@ A `Recovery` is a ladder of actions. A task climbs one rung each time it has the
 
 None of them touches a port.
 
+The host is given an `Incident` for each fault, which has its tick (`at`), `partition`, `task`, `fault` and `action`. A healthy task can be late because another hangs, so for a periodic job that's found late, `held_up_by` names the task that took the step in the partition's previous tick of its own. It's none if that was the late task itself. It's also none in every other incident, including a start-up task's missed deadline and a step that fails with `:deadline_missed`. **It's only a hint, since it goes by one tick:** the task that it names may have taken just that one step. The fault is still the late task's, and so is the ladder that's climbed.
+
 After a missed deadline, each restarted task resumes with its first job that was released after the partition's previous tick of its own. That job may take a step in the same tick, and keeps its usual deadline. After a failed step, or the host's restart, a task resumes with the next job whose start is still to come. A start-up passes over more jobs, as the next section says.
 
 ### Starting up

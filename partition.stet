@@ -28,6 +28,8 @@ pub data Incident<Task: Plain> {
   task: Task,
   fault: Fault,
   action: Action,
+  // For a periodic job that was found late, the task that took the step in the partition's previous
+  // tick, unless that was the late task itself. It's only a hint, and the fault is still `task`'s.
   held_up_by: Task? = none,
 }
 
@@ -60,6 +62,7 @@ internal type Partition<Task: Plain> {
   pub readonly startup: Startup,
   pub readonly is_stopped: Bool = false,
   pub readonly away_since: Tick = 0,  // The tick after the last one that it had while not stopped.
+  stepped: Size? = none,              // The member that took a step in that last one, if any did.
 }
   claim @members.size == @dispatcher.jobs.size + @startup.limits.size
 
@@ -137,8 +140,9 @@ internal fn Partition.run(
   // A job that was released while the partition was away has lost nothing, so it's no part of a
   // missed deadline. Nor can it be late already, in a plan that was accepted.
   away_since = replace(edit @away_since, now + 1)
+  stepped = @stepped.take()
   if not @startup.is_under_way() and @dispatcher.has_late_job(now) {
-    @recover_late_jobs(now, resume_at: away_since, report)
+    @recover_late_jobs(now, resume_at: away_since, stepped, report)
     if @is_stopped { return none }
   }
 
@@ -150,6 +154,7 @@ internal fn Partition.run(
     try @dispatcher.pick(now)
   }
 
+  @stepped = i
   var machine = Machine.lend(
     @id.index,
     now,
@@ -199,7 +204,14 @@ fn Partition.finish_startup_job(edit self, now: Tick) {
 }
 
 // Treats each late job as a fault, unless an earlier one has restarted or stopped the partition.
-fn Partition.recover_late_jobs(edit self, now: Tick, resume_at: Tick, report: fn(Incident<Task>)) {
+// `stepped` is the member that took a step in the partition's previous tick.
+fn Partition.recover_late_jobs(
+  edit self,
+  now: Tick,
+  resume_at: Tick,
+  stepped: Size?,
+  report: fn(Incident<Task>),
+) {
   proved require @can_resume(resume_at, now) and @has_started_up()
 
   claim @keeps_jobs_from(old self, resume_at) and @away_since == old @away_since
@@ -225,7 +237,13 @@ fn Partition.recover_late_jobs(edit self, now: Tick, resume_at: Tick, report: fn
       or Partition<Task>.recover(fault: :deadline_missed) called
 
     if not @dispatcher.is_late(i, now) { continue }
-    report(@recover(i, :deadline_missed, now, resume_at))
+    held_up_by = if stepped is some(other) and other != i {
+      some(@members[other].task)
+    } else {
+      none
+    }
+
+    report(@recover(i, :deadline_missed, now, resume_at, held_up_by))
     if @state() != :running { return }
   }
 }
@@ -237,6 +255,7 @@ fn Partition.recover(
   fault: Fault,
   now: Tick,
   resume_at: Tick,
+  held_up_by: Task? = none,
 ) -> Incident<Task> {
   proved require @is_periodic(i) or @is_starting_with(i)
 
@@ -292,7 +311,7 @@ fn Partition.recover(
     :stop_partition => @is_stopped = true
   }
 
-  Incident { at: now, partition: @id, task: @members[i].task, fault, action }
+  Incident { at: now, partition: @id, task: @members[i].task, fault, action, held_up_by }
 }
 
 fn Partition.restart_task(edit self, i: Size, resume_at: Tick, reason: StartReason) {

@@ -152,7 +152,7 @@ pub fn any_tick_for_faults(
 
   // Nothing is restarted or stopped unless its own step failed, its own job was late or it was
   // still busy at its limit. Once a tick's step is taken, no periodic job is found late.
-  claim before Partition<Int>.recover(owner, i, fault, _, _) {
+  claim before Partition<Int>.recover(owner, i, fault, _, _, _) {
     timetable.gives(now, owner.id.index)
       and (any_step failed fault
         or (fault == :deadline_missed

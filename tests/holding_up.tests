@@ -1,6 +1,6 @@
 // Which task an incident names as having held a late job up.
 
-import playout { Tick }
+import playout { Kernel, Plan, Recovery, Tick }
 import ./rig { Rig, Run }
 
 // The tick of each incident, its task, and the task that held that one up.
@@ -16,4 +16,52 @@ test "a healthy task's incidents name the task that hangs" {
   expect run.actions() == [(10, :restart_task), (20, :restart_partition), (110, :stop_partition)]
   expect run.incidents.all(it => it.fault == :deadline_missed)
   expect blame(run) == [(10, 'b', 'a'), (20, 'b', 'a'), (110, 'b', 'a')]
+}
+
+// Both tasks have a period of 10, and 'a' has the higher priority.
+fn two_tasks(offset_of_a: Size = 0) -> Rig {
+  var rig = Rig.new(first: 0, last: 3, ladder: [:restart_task])
+  rig.plan.add_task(rig.id, 'a', period: 10, offset: offset_of_a, priority: 1)
+  rig.plan.add_task(rig.id, 'b', period: 10)
+  rig
+}
+
+test "a task that hangs isn't held up by itself, and is still named once it has been restarted" {
+  run = two_tasks().run(11, (task, _) => if task == 'a' { :busy } else { :done })
+  expect blame(run) == [(10, 'a', none), (10, 'b', 'a')]
+}
+
+test "only the step in the partition's own previous tick counts" {
+  (offset, holder) = each((0, none), (3, some('a')))
+  var rig = two_tasks(offset_of_a: offset)
+  other = rig.plan.add_partition(Recovery { ladder: [:restart_task] })
+  rig.plan.add_window(other, start: 9, length: 1)
+  rig.plan.add_task(other, 'c', period: 10)
+  run = rig.run(11, (task, _) => if task == 'b' { :busy } else { :done })
+  expect run.steps.has(('c', 9)) and blame(run) == [(10, 'b', holder)]
+}
+
+test "a step that fails was held up by none, even if it says that it missed its deadline" {
+  run = two_tasks().run(2, (task, _) => if task == 'b' { fail :deadline_missed } else { :done })
+  expect run.faults() == [(1, 'b', :deadline_missed)] and blame(run) == [(1, 'b', none)]
+}
+
+test "a start-up task that misses its deadline was held up by none" {
+  var rig = Rig.new(first: 0, last: 3)
+  for task in ['a', 'b'] { rig.plan.add_startup_task(rig.id, task, limit: 1) }
+  run = rig.run(2, (task, _) => if task == 'b' { :busy } else { :done })
+  expect run.faults() == [(1, 'b', :deadline_missed)] and blame(run) == [(1, 'b', none)]
+}
+
+test "a task can be held up by another of the same name, even if that name is none" {
+  var plan = Plan<Int?>.new(frame: 1)
+  id = plan.add_partition(Recovery { ladder: [:restart_task] })
+  plan.add_window(id, start: 0, length: 1)
+  for _ in 0..2 { plan.add_task(id, none, period: 1) }
+  var kernel = Kernel.new(plan), was_held_up = List<Bool>()
+  for _ in 0..2 {
+    kernel.tick((_, edit _) => :busy, it => was_held_up.push(it.held_up_by is not none))
+  }
+
+  expect was_held_up == [false, true]
 }
