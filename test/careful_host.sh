@@ -11,9 +11,70 @@ stet new "$work/host" tool empty > /dev/null
 cd "$work/host"
 stet add "$package" local/playout > /dev/null
 
+# Knowing only its arguments' types has to be enough for any call of the package.
+cat > src/every_call.stet <<'END'
+import local/playout {
+  Area, Capacity, Fault, Kernel, Machine, PartitionId, Plan, QueuingPort, Recovery, SamplingPort,
+  Span, StepLimit,
+}
+
+pub data Arguments {
+  partition: PartitionId,
+  sampling: SamplingPort,
+  queuing: QueuingPort,
+  recovery: Recovery,
+  fault: Fault,
+  area: Area,
+  span: Span,
+  size: Size,
+  capacity: Capacity,
+  limit: StepLimit,
+  int: Int,
+}
+
+pub fn of_plan(edit plan: Plan<u8>, it: Arguments) -> Kernel<u8> {
+  _ = Plan<u8>.new(it.span)
+  _ = plan.add_partition(it.recovery, it.size)
+  plan.set_recovery(it.partition, it.fault, it.recovery)
+  plan.add_window(it.partition, it.size, it.span)
+  plan.add_task(it.partition, 0, it.span, it.size, it.span, it.int, it.size)
+  plan.add_startup_task(it.partition, 0, it.limit, it.size)
+  _ = plan.add_sampling_port(it.partition, [it.partition], it.size, it.size)
+  _ = plan.add_queuing_port(it.partition, it.partition, it.size, it.capacity)
+  Kernel.new(plan)
+}
+
+pub fn of_kernel(edit kernel: Kernel<u8>, it: Arguments) {
+  _ = kernel.now()
+  _ = kernel.state(it.partition)
+  _ = kernel.is_stopped(it.partition)
+  kernel.restart(it.partition)
+  kernel.tick((_, edit _) => :done, _ => {})
+}
+
+pub fn of_machine(edit machine: Machine, it: Arguments, edit buffer: [u8]) {
+  machine.write(it.sampling, buffer)
+  _ = machine.read(it.sampling, edit buffer)
+  _ = machine.pass_on(it.sampling, it.sampling)
+  _ = machine.send(it.queuing, buffer)
+  _ = machine.look(it.queuing, edit buffer)
+  _ = machine.receive(it.queuing, edit buffer)
+  machine.load(it.area, it.int, edit buffer)
+  machine.store(it.area, it.int, buffer)
+  _ = machine.load_int(it.area, it.int)
+  machine.store_int(it.area, it.int, it.int)
+}
+END
+
+# A function that's added later has to be added there too.
+for name in $(sed -nE 's/^pub fn (Plan|Kernel|Machine)\.([a-z0-9_]+).*/\2/p' "$package"/*.stet); do
+  grep -q "\.$name(" src/every_call.stet || { echo "every_call.stet leaves out $name"; exit 1; }
+done
+
 cat > src/main.stet <<'END'
 must only panic explicitly
 
+import ./every_call  // The line above covers this too, although nothing calls it.
 import local/playout { Kernel, PartitionId, Plan, Recovery }
 
 data Station { kernel: Kernel<u8>, subtitles: PartitionId }
