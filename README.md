@@ -319,7 +319,7 @@ Random systems with random faults, with and without start-up tasks, are compared
 
 A window switch takes constant time: moving the clock on and finding the tick's owner have no loop. tests/large.tests counts the work of whole ticks among thousands of partitions, windows and ports, and test/slowest_tick.stet times each tick of a far larger system. Finding the next job or a late one, ending a start-up and zeroing memory take longer in a larger partition, and are done in that partition's own ticks.
 
-Numbers outside their types' ranges, such as a period or a limit of 0, and an empty ladder are the caller's mistakes, and panic at run time while the plan is being built. So does asking a kernel about a partition number that it doesn't have.
+Numbers outside their types' ranges, such as a period or a limit of 0, and an empty ladder are the caller's mistakes, and panic at run time while the plan is being built. Giving `state`, `is_stopped` or `restart` a partition number that the kernel doesn't have also ends the program, with "the kernel has no such partition". A host under `must only panic explicitly` has nothing to prove about that, and test/careful_host.sh releases one that makes every call of the package.
 
 Making a kernel writes to all the memory that the plan asks for, so a plan that needs more than there is ends the program then, and not on air. test/fixed_memory.stet checks that using it takes no more. The operating system can still swap it out. test/large_plan.stet checks that plans with 600,000 windows, tasks, start-up tasks, partitions or ports start within seconds, as does one with that many windows and different periods in one partition. Checking the jobs takes a pass over a partition's gaps for each different greatest common divisor of a period and the frame, and skips the gaps that are shorter than those tasks' deadlines. A plan with 600,000 windows, thousands of such divisors, and deadlines no longer than its gaps took 9 s. With 61,440 divisors, one was still being checked after about 7 minutes.
 

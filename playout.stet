@@ -122,26 +122,20 @@ pub fn Kernel.tick(
 
 // A partition is starting until its start-up tasks have finished, and again after each restart.
 pub fn Kernel.state(self, partition: PartitionId) -> PartitionState {
-  require partition.index < @partitions.size
-
   claim (result == :stopped) == @is_stopped(partition)
   claim (result == :running)
     == (not @is_stopped(partition) and @partitions[partition.index].has_started_up())
 
-  @partitions[partition.index].state()
+  @partitions[@index_of(partition)].state()
 }
 
 pub fn Kernel.is_stopped(self, partition: PartitionId) -> Bool {
-  require partition.index < @partitions.size
-
-  @partitions[partition.index].is_stopped
+  @partitions[@index_of(partition)].is_stopped
 }
 
 // Restarts a partition, even a stopped one, and forgets its faults. This is for an operator who has
 // mended what was wrong.
 pub fn Kernel.restart(edit self, partition: PartitionId) {
-  require partition.index < @partitions.size
-
   claim identical(@schedule, old @schedule) and identical(@channels, old @channels)
   claim every i, before in old @partitions {
     i == partition.index or identical(@partitions[i], before)
@@ -149,5 +143,11 @@ pub fn Kernel.restart(edit self, partition: PartitionId) {
 
   claim @partitions[partition.index].is_reset(@now(), :host_restart) and not @is_stopped(partition)
 
-  @partitions[partition.index].start_afresh(@schedule.now)
+  @partitions[@index_of(partition)].start_afresh(@schedule.now)
+}
+
+// This isn't a `require` on the callers, since a host can't see the partitions to prove it.
+fn Kernel.index_of(self, partition: PartitionId) -> Size {
+  if partition.index >= @partitions.size { panic("the kernel has no such partition") }
+  partition.index
 }
