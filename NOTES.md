@@ -1,7 +1,4 @@
 # Notes
-## Open questions
-- Should a value that's passed on keep its age? The ticket for `pass_on` doesn't say, and its cases fit either answer. It does keep it, because of rule 2: with a new age, a changeover that went on passing on a dead studio's last block would keep it fresh for ever. So a target's limit has to allow for the whole way from the first writer.
-
 ## Rules that must always hold
 1. My partition's windows begin and end on the same ticks, whatever the others do.
 2. A value older than its port's limit is always marked stale. Its age counts from the `write` that made it, however often it has been passed on since.
