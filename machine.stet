@@ -230,7 +230,9 @@ pub fn Machine.send(edit self, port: QueuingPort, message: [u8]) -> Delivery fai
 
   claim if succeeds and result == :sent {
     queue = @channels.queuing[port.index].queue
-    queue.count == before[port.index].queue.count + 1 and queue.message(queue.count - 1) == message
+    queue.count == before[port.index].queue.count + 1
+      and queue.message(queue.count - 1) == message
+      and queue.sent_at(queue.count - 1) == @now
   } else {
     identical(@channels, old @channels)
   }
@@ -251,6 +253,25 @@ pub fn Machine.send(edit self, port: QueuingPort, message: [u8]) -> Delivery fai
 // Copies a queuing port's oldest message to the start of `buffer`, and leaves it queued. Returns
 // its size and its age, or none if the queue is empty. It's refused just as `receive` would be.
 pub fn Machine.look(self, port: QueuingPort, edit buffer: [u8]) -> Message? fails Fault {
+  spec ports = @channels.queuing
+
+  claim if not @is_receiver_of(port) {
+    fails :bad_port
+  } else if buffer.size < ports[port.index].queue.max_size {
+    fails :bad_size
+  } else {
+    succeeds
+  }
+
+  claim if succeeds { ports[port.index].queue.is_reported_by(result, buffer, @now) }
+
+  // The task learns nothing but the message, and nothing at all if it's refused.
+  claim every i, byte in old buffer {
+    buffer[i] == byte or (succeeds and result is some(found) and i < found.size)
+  }
+
+  claim never panics
+
   @check_receiving(port, buffer.size)
   @channels.queuing[port.index].queue.look(edit buffer, @now)
 }
@@ -260,10 +281,14 @@ pub fn Machine.look(self, port: QueuingPort, edit buffer: [u8]) -> Message? fail
 pub fn Machine.receive(edit self, port: QueuingPort, edit buffer: [u8]) -> Size? fails Fault {
   spec before = old @channels.queuing
 
-  claim succeeds
-    == (port.index < before.size
-      and before[port.index].receiver == @partition
-      and buffer.size >= before[port.index].queue.max_size)
+  claim if not (old self).is_receiver_of(port) {
+    fails :bad_port
+  } else if buffer.size < before[port.index].queue.max_size {
+    fails :bad_size
+  } else {
+    succeeds
+  }
+
   claim if succeeds { (result is none) == (before[port.index].queue.count == 0) }
   claim if succeeds and result is some(size) {
     was = before[port.index].queue
@@ -271,7 +296,7 @@ pub fn Machine.receive(edit self, port: QueuingPort, edit buffer: [u8]) -> Size?
     size <= buffer.size
       and buffer[..size] == was.message(0)
       and queue.count == was.count - 1
-      and every i in 0..queue.count { queue.message(i) == was.message(i + 1) }
+      and every i in 0..queue.count { queue.has_same(i, was, i + 1) }
   } else {
     identical(@channels, old @channels)
   }
@@ -352,6 +377,10 @@ fn check_range(memory: [u8], address: Int, size: Size) fails Fault {
   if not 0 <= address <= memory.size - size { fail :bad_address }
 }
 
+spec fn Machine.is_receiver_of(self, port: QueuingPort) -> Bool {
+  port.index < @channels.queuing.size and @channels.queuing[port.index].receiver == @partition
+}
+
 spec fn Machine.bytes_of(self, area: Area) -> [u8] {
   if area == :task { @task_memory } else { @partition_memory }
 }
@@ -373,7 +402,7 @@ spec fn Machine.differs_only_in(
 
 // Whether the ports could have come from `before` by the work of this partition alone, at the tick
 // `now`. It can't rewire a port or change its limits, write in another's name or at another time,
-// pass on what it may not read, or remove or alter a message that waits for another.
+// pass on what it may not read, or remove, alter or redate a message that waits for another.
 internal spec fn Channels.respect_others(self, before: Channels, partition: Int, now: Int) -> Bool {
   @have_layout_of(before)
     and (every i in 0..@sampling.size {

@@ -65,6 +65,7 @@ internal type Partition<Task: Plain> {
   stepped: Size? = none,              // The member that took a step in that last one, if any did.
 }
   claim @members.size == @dispatcher.jobs.size + @startup.limits.size
+  claim if @stepped is some(i) { i < @members.size }
 
 internal fn Partition.new(id: PartitionId, plan: PartitionPlan<Task>) -> Partition<Task> {
   claim result.id == id and result.is_new_from(plan)
@@ -213,6 +214,7 @@ fn Partition.recover_late_jobs(
   report: fn(Incident<Task>),
 ) {
   proved require @can_resume(resume_at, now) and @has_started_up()
+  proved require if stepped is some(i) { i < @members.size }
 
   claim @keeps_jobs_from(old self, resume_at) and @away_since == old @away_since
   claim @id == old @id and @has_layout_of(old self) and @has_only_restarted_since(old self)
@@ -288,7 +290,7 @@ fn Partition.recover(
   }
 
   claim result.at == now and result.partition == @id and result.fault == fault
-  claim identical(result.task, @members[i].task)
+  claim identical(result.task, @members[i].task) and identical(result.held_up_by, held_up_by)
 
   // The fault is counted against this task alone, and no restart forgets it or any other.
   claim every j, was in old @members {
@@ -333,7 +335,7 @@ fn Partition.restart(edit self, resume_at: Tick, reason: StartReason) {
 // Restarts the partition at the host's request, even if it's stopped, and forgets its faults.
 internal fn Partition.start_afresh(edit self, now: Tick) {
   claim @is_reset(now, :host_restart) and not @is_stopped and @id == old @id
-  claim @has_layout_of(old self)
+  claim @has_layout_of(old self) and @stepped == old @stepped
   claim every member in @members { member.history == History {} }
 
   @restart(resume_at: now, reason: :host_restart)
@@ -345,6 +347,7 @@ internal fn Partition.start_afresh(edit self, now: Tick) {
 internal spec fn Partition.is_new_from(self, plan: PartitionPlan<Task>) -> Bool {
   not @is_stopped
     and @away_since == 0
+    and @stepped is none
     and identical(@health, plan.health)
     and @memory.size == plan.memory
     and (every byte in @memory { byte == 0 })
@@ -614,6 +617,17 @@ internal spec fn Partition.is_at_limit(self, i: Int) -> Bool {
 // Whether every periodic task is waiting for a whole job that's released after `now`.
 internal spec fn Partition.has_only_jobs_after(self, now: Int) -> Bool {
   every job in @dispatcher.jobs { job.release > now and job.steps_taken == 0 }
+}
+
+// Whether this is the task that it has on record for its latest tick, or there's none of either.
+internal spec fn Partition.last_stepped(self, task: Task?) -> Bool {
+  i = @stepped else return task is none
+  i < @members.size and identical(task, some(@members[i].task))
+}
+
+// Whether this is the task that stepped in its latest tick, or is none if that was member `late`.
+internal spec fn Partition.was_held_up_by(self, late: Size, holder: Task?) -> Bool {
+  if @stepped == some(late) { holder is none } else { @last_stepped(holder) }
 }
 
 // The rest are asked of a partition as it was before a call, and look at that call's faults so far.

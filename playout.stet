@@ -122,14 +122,16 @@ pub fn Kernel.tick(
 
 // A partition is starting until its start-up tasks have finished, and again after each restart.
 pub fn Kernel.state(self, partition: PartitionId) -> PartitionState {
-  claim (result == :stopped) == @is_stopped(partition)
+  claim (result == :stopped) == @partitions[partition.index].is_stopped
   claim (result == :running)
-    == (not @is_stopped(partition) and @partitions[partition.index].has_started_up())
+    == (result != :stopped and @partitions[partition.index].has_started_up())
 
   @partitions[@index_of(partition)].state()
 }
 
 pub fn Kernel.is_stopped(self, partition: PartitionId) -> Bool {
+  claim result == @partitions[partition.index].is_stopped
+
   @partitions[@index_of(partition)].is_stopped
 }
 
@@ -141,13 +143,16 @@ pub fn Kernel.restart(edit self, partition: PartitionId) {
     i == partition.index or identical(@partitions[i], before)
   }
 
-  claim @partitions[partition.index].is_reset(@now(), :host_restart) and not @is_stopped(partition)
+  claim @partitions[partition.index].is_reset(@now(), :host_restart)
+  claim not @partitions[partition.index].is_stopped
 
   @partitions[@index_of(partition)].start_afresh(@schedule.now)
 }
 
 // This isn't a `require` on the callers, since a host can't see the partitions to prove it.
 fn Kernel.index_of(self, partition: PartitionId) -> Size {
+  claim result == partition.index and result < @partitions.size
+
   if partition.index >= @partitions.size { panic("the kernel has no such partition") }
   partition.index
 }

@@ -247,6 +247,40 @@ pub fn any_tick_for_starting(
   )
 }
 
+// The same tick, for the laws about which task held a job up.
+pub fn any_tick_for_holding_up(
+  edit kernel: Kernel<Int>,
+  calls: [Call],
+  edit buffer: [u8],
+  ending: Ending,
+) -> Turn<Int> {
+  spec timetable = old kernel.schedule.timetable
+  spec now = old kernel.now()
+
+  // A partition remembers which task stepped in its own tick, however that step ended.
+  claim every i, was in old kernel.partitions {
+    if timetable.gives(now, i) and not was.is_stopped {
+      kernel.partitions[i].last_stepped(result.task)
+    }
+  }
+
+  // A job that's found late, which is before the step, was held up by the task that was remembered,
+  // unless that's its own. No other fault was held up by any.
+  claim before Partition<Int>.recover(owner, i, _, _, _, holder) {
+    if any_step called {
+      holder is none
+    } else {
+      owner.id.index < old kernel.partitions.size
+        and (old kernel).partitions[owner.id.index].was_held_up_by(i, holder)
+    }
+  }
+
+  kernel.tick(
+    (task, edit machine) => any_step(task, edit machine, calls, edit buffer, ending),
+    any_report,
+  )
+}
+
 spec fn had_fault() -> Bool { Partition<Int>.recover called }
 
 spec fn was_told_to_stop() -> Bool {

@@ -41,9 +41,12 @@ pub fn Queue.push(edit self, message: [u8], now: Tick) -> Bool {
   require message.size <= @max_size
 
   claim result == (old @count < @capacity())
-  claim if result { @count == old @count + 1 and @message(old @count) == message }
+  claim if result {
+    @count == old @count + 1 and @message(old @count) == message and @sent_at(old @count) == now
+  }
+
   claim if not result { identical(self, old self) }
-  claim every i in 0..old @count { @message(i) == (old self).message(i) }
+  claim every i in 0..old @count { @has_same(i, old self, i) }
   claim @max_size == old @max_size and @capacity() == (old self).capacity()
   claim never panics
 
@@ -61,6 +64,9 @@ pub fn Queue.push(edit self, message: [u8], now: Tick) -> Bool {
 pub fn Queue.look(self, edit buffer: [u8], now: Tick) -> Message? {
   require buffer.size >= @max_size
 
+  claim @is_reported_by(result, buffer, now)
+  claim never panics
+
   if @count == 0 { return none }
   Message { size: @copy_oldest(edit buffer), age: now - @stamps[@first] }
 }
@@ -76,7 +82,7 @@ pub fn Queue.pop(edit self, edit buffer: [u8]) -> Size? {
     identical(self, old self)
   }
 
-  claim every i in 0..@count { @message(i) == (old self).message(i + 1) }
+  claim every i in 0..@count { @has_same(i, old self, i + 1) }
   claim @max_size == old @max_size and @capacity() == (old self).capacity()
   claim never panics
 
@@ -103,22 +109,40 @@ fn Queue.slot(self, position: Int) -> Int {
 // The message that has `position` older ones in front of it.
 pub spec fn Queue.message(self, position: Int) -> [u8] {
   if not 0 <= position < @count { return [] }
-  slot = if @first + position < @sizes.size {
-    @first + position
-  } else {
-    @first + position - @sizes.size
-  }
-
+  slot = @slot_of(position)
   @bytes[slot * @max_size..slot * @max_size + @sizes[slot]]
+}
+
+// The tick in which that message was sent.
+pub spec fn Queue.sent_at(self, position: Int) -> Int {
+  if 0 <= position < @count { @stamps[@slot_of(position)] } else { 0 }
+}
+
+spec fn Queue.slot_of(self, position: Int) -> Int {
+  if @first + position < @sizes.size { @first + position } else { @first + position - @sizes.size }
+}
+
+// Whether the message at `position` has the bytes and the age of the one at `earlier` in `before`.
+pub spec fn Queue.has_same(self, position: Int, before: Queue, earlier: Int) -> Bool {
+  @message(position) == before.message(earlier) and @sent_at(position) == before.sent_at(earlier)
+}
+
+// Whether a look's answer and its buffer tell the truth about this queue at the time `now`.
+pub spec fn Queue.is_reported_by(self, answer: Message?, buffer: [u8], now: Int) -> Bool {
+  found = answer else return @count == 0
+  @count > 0
+    and found.size <= buffer.size
+    and buffer[..found.size] == @message(0)
+    and found.age == now - @sent_at(0)
 }
 
 // Whether every message of `before` is still here, unchanged and in the same place in line.
 pub spec fn Queue.extends(self, before: Queue) -> Bool {
-  @count >= before.count and every i in 0..before.count { @message(i) == before.message(i) }
+  @count >= before.count and every i in 0..before.count { @has_same(i, before, i) }
 }
 
 // Whether this is `before` with some of its oldest messages gone, and none added or changed.
 pub spec fn Queue.is_rest_of(self, before: Queue) -> Bool {
   gone = before.count - @count
-  gone >= 0 and every i in 0..@count { @message(i) == before.message(gone + i) }
+  gone >= 0 and every i in 0..@count { @has_same(i, before, gone + i) }
 }
