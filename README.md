@@ -285,17 +285,20 @@ These hold for any windows, any health table, and steps that make any calls of t
 - A partition can pass on only what it may read, and only to a port that it may write. Otherwise the fault is `:bad_port`, even if the target is also too small.
 - When a value is passed on, the target gets the source's bytes and their age exactly, the call returns their size, and no other port changes. It returns none exactly when the source has never had a value. Then, or if it's refused, nothing changes.
 - Messages come out whole, once and in order. Only the sender can add one, and only the receiver's own calls remove one. A full queue isn't a fault for the sender.
+- Only a port's receiver can look at its messages, and looking changes no port. A look gives the oldest message, or none exactly when the queue is empty, and it's refused just as a receive is, with the same fault.
+- A message's age is the ticks since its `send`, by the kernel's clock, whatever has been restarted since.
 - No restart or stop changes any port, even after a step that sent and then failed. Nothing changes a port's limits, or who may use it.
 - A port call is refused exactly when the partition may not use the port in that way, or a size is wrong. A refused call puts nothing in the task's buffer.
 
 **Memory**
 - A step gets its own task's memory and its partition's, and can't write to another task's. What it stores is kept, unless it fails or is a start-up task that's still busy at its limit. Nothing is zeroed in a tick without a fault.
 - A load or a store is refused exactly when it goes outside the memory that it names, and otherwise touches just those bytes.
-- In a tick or a restart, no task's or partition's memory changes size, and the kernel allocates nothing. Nor does it panic, except to say that its clock has run out, at 2^62 ticks. No call of the machine, recovery or restart frees anything.
+- In a tick or a restart, no task's or partition's memory changes size, and the kernel allocates nothing. Nor does it panic, except to say that its clock has run out, at 2^62 ticks, or that it has no such partition as the host asked it to restart. No call of the machine, recovery or restart frees anything.
 
 **Faults**
 - A failed step is a fault of that task, and so is a start-up task's `:busy` on the last step of its limit. A partition with a late job has a fault in its next tick. Nothing else causes a fault, and each fault that the kernel acts on is reported to the host.
 - Each recovery takes the ladder's action for the task's count of such faults, and a restart zeroes the memory of what it restarts.
+- A periodic job that's found late was held up by the task that stepped in the last tick that its partition had while it wasn't stopped, unless that was the late task itself. Every other fault was held up by none.
 - Only the health table stops a partition, and it then stays stopped until the host restarts it.
 - Recovering from a missed deadline never throws away a job that was released since the partition's previous tick, unless the partition then has a start-up to do. A partition that's still running afterward has no late job.
 - A task goes back down its ladder only when the host restarts its partition, or when `forget_after` whole ticks have passed since it last had that fault and it has finished a job since. Only its own step's `:done` finishes a job.
@@ -309,13 +312,15 @@ What each recovery does is proved, but not all of how it fits into its tick. The
 - The memory that a fault's restart zeroed is still zero at the task's next step, and nothing more was zeroed or abandoned.
 - A fault is counted and reported just once, and a failed step is held against no other task.
 - A fault is recorded with the right tick. That's the one that the host is told, and that `forget_after` counts from.
+- `held_up_by` tells apart two tasks that share a name, and is never about a step from before a stop.
+- Saying which task held a job up changes no step, action or count of faults.
 
-Which fault a refused call gives, and so which ladder it climbs, is proved only for `pass_on`, and tested for the other calls.
+Which fault a refused call gives, and so which ladder it climbs, is proved only for `pass_on`, `look` and `receive`, and tested for the other calls.
 
 That a whole tick frees nothing is only tested, because the compiler counts dropping a step's emptied `Machine` as a free. proved.tests counts the heap around each tick of the first example above, and of a system with generated calls and faults, with and without start-up tasks. Whatever your own closures allocate, or however long they take, isn't covered either.
 
 ## What's only tested
-Random systems with random faults, with and without start-up tasks, are compared with a plain model (tests/model.tests). That's what checks which task wins a tie of priorities, which job runs in a tick that began with a late one (even if it's a start-up's first), which of several late jobs are reported, just which job a restarted task resumes with, and which reason a task is left with when one tick restarts both it and its partition. Random plans check which partition and task a refusal names. A plain test checks an Int's byte order. test/silent_feed.sh builds the example under "Work that may never end" from this page, and runs it with decoders that wait, loop and panic.
+Random systems with random faults, with and without start-up tasks, are compared with a plain model (tests/model.tests). That's what checks which task wins a tie of priorities, which job runs in a tick that began with a late one (even if it's a start-up's first), which of several late jobs are reported, just which job a restarted task resumes with, and which reason a task is left with when one tick restarts both it and its partition. Random plans check which partition and task a refusal names. tests/looking.tests runs the receiver from "Looking before receiving" through generated faults and restarts, and checks that it loses no line and shows none that's too old. A plain test checks an Int's byte order. test/silent_feed.sh builds the example under "Work that may never end" from this page, and runs it with decoders that wait, loop and panic.
 
 A window switch takes constant time: moving the clock on and finding the tick's owner have no loop. tests/large.tests counts the work of whole ticks among thousands of partitions, windows and ports, and test/slowest_tick.stet times each tick of a far larger system. Finding the next job or a late one, ending a start-up and zeroing memory take longer in a larger partition, and are done in that partition's own ticks.
 
