@@ -1,13 +1,11 @@
-// Builds and runs systems that have one partition with one window, in a frame of ten ticks.
+// Plans systems that have one partition with one window, in a frame of ten ticks.
 
-import playout {
-  Action, Fault, Incident, Kernel, PartitionId, Plan, Progress, Recovery, Span, Tick,
-}
+import playout { Action, Fault, Machine, PartitionId, Plan, Progress, Recovery, Span, Tick }
+import ./run { Run }
 
 pub const three_strikes: List<Action> = [:restart_task, :restart_partition, :stop_partition]
 
 pub data Rig { plan: Plan<Char>, id: PartitionId }
-pub data Run { steps: List<(Char, Tick)> = [], incidents: List<Incident<Char>> = [] }
 
 // The window includes both `first` and `last`.
 pub fn Rig.new(
@@ -23,22 +21,12 @@ pub fn Rig.new(
   Rig { plan, id }
 }
 
-pub fn Rig.run(self, ticks: Int, step: fn(Char, Tick) -> Progress fails Fault) -> Run {
-  var kernel = Kernel.new(@plan), run = Run {}
-  for _ in 0..ticks {
-    turn = kernel.tick(
-      (task, edit machine) => step(task, machine.now),
-      incident => run.incidents.push(incident),
-    )
-
-    if turn.task is some(task) { run.steps.push((task, turn.at)) }
-  }
-
+pub fn Rig.run_until(
+  self,
+  end: Tick,
+  step: fn(Char, edit Machine) -> Progress fails Fault,
+) -> Run<Char> {
+  var run = Run.new(@plan)
+  run.until(end, step)
   run
-}
-
-pub fn Run.actions(self) -> List<(Tick, Action)> { @incidents.map(it => (it.at, it.action)) }
-
-pub fn Run.faults(self) -> List<(Tick, Char, Fault)> {
-  @incidents.map(it => (it.at, it.task, it.fault))
 }

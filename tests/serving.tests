@@ -23,8 +23,8 @@ test "a job has to have a tick before the one at which it's late" {
   expect verdict(hopeless.plan) == "task 0 of partition 0 has a job that no window can serve"
 
   tight.plan.add_task(tight.id, 'a', period: 10, deadline: 7)
-  run = tight.run(20, (_, _) => :done)
-  expect run.steps == [('a', 6), ('a', 16)] and run.incidents.is_empty()
+  run = tight.run_until(20, (_, edit _) => :done)
+  expect run.chart() == "a6 a16" and run.incidents.is_empty()
 }
 
 test "a later job counts too, and tasks are numbered in the order they were added" {
@@ -35,8 +35,7 @@ test "a later job counts too, and tasks are numbered in the order they were adde
   if deadline == 5 {
     expect verdict(rig.plan) == refusal(task: 1, partition: 0)
   } else {
-    steps = rig.run(40, (_, _) => :done).steps
-    expect steps.filter(((task, _)) => task == 'b') == [('b', 0), ('b', 20), ('b', 30)]
+    expect rig.run_until(40, (_, edit _) => :done).ticks_of('b') == [0, 20, 30]
   }
 }
 

@@ -1,46 +1,11 @@
 // How a partition starts up. 'S' and 'T' are start-up tasks, and the other letters are periodic.
 
 import playout {
-  Action, Fault, Incident, Kernel, Machine, PartitionId, PartitionState, Progress, Reading,
-  Recovery, StartReason, StepLimit, Tick,
+  Action, Fault, Machine, PartitionId, PartitionState, Progress, Reading, Recovery, StartReason,
+  StepLimit, Tick,
 }
 import ./rig { Rig, three_strikes }
-
-data Step { task: Char, at: Tick, reason: StartReason }
-
-// A kernel that can be run a stretch at a time, and all that it has done.
-type Show { kernel: Kernel<Char>, steps: List<Step> = [], incidents: List<Incident<Char>> = [] }
-
-fn Show.new(rig: Rig) -> Show { Show { kernel: Kernel.new(rig.plan) } }
-
-// Runs up to, but not including, the tick `end`.
-fn Show.run_to(edit self, end: Tick, step: fn(Char, edit Machine) -> Progress fails Fault) {
-  while @kernel.now() < end {
-    var stepped: Char? = none
-    turn = @kernel.tick(
-      (task, edit machine) => {
-        stepped = task
-        @steps.push(Step { task, at: machine.now, reason: machine.start_reason })
-        step(task, edit machine)
-      },
-      incident => @incidents.push(incident),
-    )
-
-    expect turn.task == stepped
-  }
-}
-
-fn Show.ticks_of(self, task: Char) -> List<Tick> {
-  @steps.filter(step => step.task == task).map(step => step.at)
-}
-
-fn Show.chart(self) -> Text { @steps.map(step => "{step.task}{step.at}").join(" ") }
-
-fn Show.reasons(self) -> List<StartReason> { @steps.map(step => step.reason) }
-
-fn Show.faults(self) -> List<Text> {
-  @incidents.map(it => "{it.task}{it.at} {it.fault.name} {it.action.name}")
-}
+import ./run { Run }
 
 // The window is 0 to 3, and the partition has 'S' and 'M'.
 fn mixer_rig(ladder: [Action] = three_strikes, limit: StepLimit = 10) -> Rig {
@@ -70,33 +35,34 @@ fn set_rate(steps: Int, edit machine: Machine) -> Progress fails Fault {
 test "a start-up that outlasts its window makes nothing late, and moves no window" {
   var rig = mixer_rig()
   neighbor = add_neighbor(edit rig)
-  var show = Show.new(rig)
+  var run = Run.new(rig.plan)
   for now in 0..31 {
-    expect show.kernel.state(rig.id) == if now <= 11 { PartitionState.starting } else { :running }
-    expect show.kernel.state(neighbor) == :running and not show.kernel.is_stopped(rig.id)
-    show.run_to(now + 1, (task, edit machine) => {
+    expect run.kernel.state(rig.id) == if now <= 11 { PartitionState.starting } else { :running }
+    expect run.kernel.state(neighbor) == :running and not run.kernel.is_stopped(rig.id)
+    run.until(now + 1, (task, edit machine) => {
       if task == 'S' { return set_rate(6, edit machine) }
       if task == 'M' { expect machine.load_int(:partition, 0) == 48_000 }
       :done
     })
   }
 
-  expect show.chart() == "S0 S1 S2 S3 X4 S10 S11 X14 M20 X24 M30"
-  expect show.reasons().all(reason => reason == :power_on) and show.incidents.is_empty()
+  expect run.chart() == "S0 S1 S2 S3 X4 S10 S11 X14 M20 X24 M30"
+  expect run.reasons().all(reason => reason == :power_on) and run.incidents.is_empty()
 }
 
 test "restarting the partition sets it up again, and restarting a periodic task doesn't" {
-  var show = Show.new(mixer_rig())
-  show.run_to(60, (task, edit machine) => {
+  var run = Run.new(mixer_rig().plan)
+  run.until(60, (task, edit machine) => {
     if task == 'S' { return set_rate(2, edit machine) }
     expect machine.load_int(:partition, 0) == 48_000
     if machine.now is 20 | 30 { fail :task_failed }
     :done
   })
 
-  expect show.chart() == "S0 S1 M10 M20 M30 S31 S32 M40 M50"
-  expect show.faults() == ["M20 task_failed restart_task", "M30 task_failed restart_partition"]
-  expect show.reasons()
+  expect run.chart() == "S0 S1 M10 M20 M30 S31 S32 M40 M50"
+  expect run.faults()
+    == [(20, 'M', :task_failed, :restart_task), (30, 'M', :task_failed, :restart_partition)]
+  expect run.reasons()
     == List.filled(4, StartReason.power_on)
       + [:task_restart]
       + List.filled(4, StartReason.partition_restart)
@@ -107,23 +73,24 @@ test "after a missed deadline it starts in the same tick, and passes over a wait
   rig.plan.add_startup_task(rig.id, 'S', limit: 10)
   rig.plan.add_task(rig.id, 'M', period: 10, offset: 6)
   rig.plan.add_task(rig.id, 'N', period: 10, offset: 7, priority: 1)
-  var show = Show.new(rig)
-  show.run_to(40, (task, edit machine) => {
+  var run = Run.new(rig.plan)
+  run.until(40, (task, edit machine) => {
     if task == 'M' and machine.now < 26 { :busy } else { :done }
   })
 
-  expect show.chart() == "S6 N7 M16 N17 M18 M19 S26 N27 M36 N37"
-  expect show.faults() == ["M26 deadline_missed restart_partition"]
+  expect run.chart() == "S6 N7 M16 N17 M18 M19 S26 N27 M36 N37"
+  expect run.faults() == [(26, 'M', :deadline_missed, :restart_partition)]
 }
 
 test "a start-up task that fails begins again alone, and then from the first one" {
   var rig = mixer_rig()
   rig.plan.add_startup_task(rig.id, 'T', limit: 10)
-  var show = Show.new(rig)
-  show.run_to(21, (_, edit machine) => if machine.now is 1 | 2 { fail :task_failed } else { :done })
-  expect show.chart() == "S0 T1 T2 S3 T10 M20"
-  expect show.faults() == ["T1 task_failed restart_task", "T2 task_failed restart_partition"]
-  expect show.reasons()
+  var run = Run.new(rig.plan)
+  run.until(21, (_, edit machine) => if machine.now is 1 | 2 { fail :task_failed } else { :done })
+  expect run.chart() == "S0 T1 T2 S3 T10 M20"
+  expect run.faults()
+    == [(1, 'T', :task_failed, :restart_task), (2, 'T', :task_failed, :restart_partition)]
+  expect run.reasons()
     == [StartReason.power_on, :power_on, :task_restart]
       + List.filled(3, StartReason.partition_restart)
 }
@@ -133,10 +100,11 @@ test "finishing a start-up earns a periodic task no forgiveness" {
     Rig.new(first: 0, last: 3, ladder: [:restart_partition, :stop_partition], forget_after: 5)
   rig.plan.add_startup_task(rig.id, 'S', limit: 10)
   rig.plan.add_task(rig.id, 'M', period: 10)
-  var show = Show.new(rig)
-  show.run_to(40, (task, edit _) => if task == 'M' { fail :task_failed } else { :done })
-  expect show.chart() == "S0 M10 S11 M20"
-  expect show.faults() == ["M10 task_failed restart_partition", "M20 task_failed stop_partition"]
+  var run = Run.new(rig.plan)
+  run.until(40, (task, edit _) => if task == 'M' { fail :task_failed } else { :done })
+  expect run.chart() == "S0 M10 S11 M20"
+  expect run.faults()
+    == [(10, 'M', :task_failed, :restart_partition), (20, 'M', :task_failed, :stop_partition)]
 }
 
 test "while a partition starts again, its value goes stale and its message waits" {
@@ -144,10 +112,10 @@ test "while a partition starts again, its value goes stale and its message waits
   neighbor = add_neighbor(edit rig)
   level = rig.plan.add_sampling_port(rig.id, [neighbor], max_size: 1, max_age: 10)
   cues = rig.plan.add_queuing_port(rig.id, neighbor, max_size: 1, capacity: 4)
-  var show = Show.new(rig), readings = List<Reading>(), received = List<(Tick, u8)>()
+  var run = Run.new(rig.plan), readings = List<Reading>(), received = List<(Tick, u8)>()
   for (end, setup_steps) in [(15, 1), (45, 6)] {
-    if show.kernel.now() == 15 { show.kernel.restart(rig.id) }
-    show.run_to(end, (task, edit machine) => {
+    if run.kernel.now() == 15 { run.kernel.restart(rig.id) }
+    run.until(end, (task, edit machine) => {
       if task == 'S' { return done_after(setup_steps, machine) }
       var buffer = [u8(machine.now)]
       if task == 'M' {
@@ -165,18 +133,18 @@ test "while a partition starts again, its value goes stale and its message waits
     })
   }
 
-  expect show.ticks_of('S') == [0, 20, 21, 22, 23, 30, 31] and show.ticks_of('M') == [10, 40]
+  expect run.ticks_of('S') == [0, 20, 21, 22, 23, 30, 31] and run.ticks_of('M') == [10, 40]
   expect readings == [:empty, :fresh(1), :stale(1), :stale(1), :fresh(1)]
-  expect received == [(24, 10), (44, 40)] and show.incidents.is_empty()
+  expect received == [(24, 10), (44, 40)] and run.incidents.is_empty()
 }
 
 test "a restart in the middle of starting zeroes what it restarts, and no more" {
   var rig = mixer_rig()
   rig.plan.add_startup_task(rig.id, 'T', limit: 10, memory: 8)
-  var show = Show.new(rig), found = List<(Int, Int, Int)>()
+  var run = Run.new(rig.plan), found = List<(Int, Int, Int)>()
   for end in [11, 20] {
-    if show.kernel.now() == 11 { show.kernel.restart(rig.id) }
-    show.run_to(end, (task, edit machine) => {
+    if run.kernel.now() == 11 { run.kernel.restart(rig.id) }
+    run.until(end, (task, edit machine) => {
       (own, common) = (machine.load_int(:task, 0), machine.load_int(:partition, 0))
       found.push((machine.steps_taken, own, common))
       machine.store_int(:task, 0, own + 1)
@@ -186,7 +154,7 @@ test "a restart in the middle of starting zeroes what it restarts, and no more" 
     })
   }
 
-  expect show.chart() == "S0 T1 T2 T3 T10 S11 T12 T13"
+  expect run.chart() == "S0 T1 T2 T3 T10 S11 T12 T13"
   expect found[..5] == [(0, 0, 0), (0, 0, 1), (1, 1, 2), (0, 0, 3), (1, 1, 4)]
   expect found[5..] == found[..3]
 }
@@ -194,45 +162,47 @@ test "a restart in the middle of starting zeroes what it restarts, and no more" 
 test "a partition without start-up tasks is never starting" {
   var rig = Rig.new(first: 0, last: 3)
   rig.plan.add_task(rig.id, 'M', period: 10)
-  var show = Show.new(rig)
+  var run = Run.new(rig.plan)
   for now in 0..21 {
-    expect show.kernel.state(rig.id) == :running
-    show.run_to(now + 1, (_, edit _) => fail :task_failed)
+    expect run.kernel.state(rig.id) == :running
+    run.until(now + 1, (_, edit _) => fail :task_failed)
   }
 
-  expect show.kernel.state(rig.id) == :stopped
-  show.kernel.restart(rig.id)
-  expect show.kernel.state(rig.id) == :running
+  expect run.kernel.state(rig.id) == :stopped
+  run.kernel.restart(rig.id)
+  expect run.kernel.state(rig.id) == :running
 }
 
 test "a start-up that's busy at its limit climbs the ladder, until the host restarts it" {
   rig = mixer_rig(limit: 3)
-  var show = Show.new(rig)
-  show.run_to(25, (_, edit _) => :busy)
-  expect show.chart() == "S0 S1 S2 S3 S10 S11 S12 S13 S20"
-  expect show.kernel.state(rig.id) == :stopped and show.kernel.is_stopped(rig.id)
+  var run = Run.new(rig.plan)
+  run.until(25, (_, edit _) => :busy)
+  expect run.chart() == "S0 S1 S2 S3 S10 S11 S12 S13 S20"
+  expect run.kernel.state(rig.id) == :stopped and run.kernel.is_stopped(rig.id)
 
-  show.kernel.restart(rig.id)
-  expect show.kernel.state(rig.id) == :starting and not show.kernel.is_stopped(rig.id)
-  show.run_to(41, (task, edit machine) => if task == 'S' { done_after(3, machine) } else { :done })
-  expect show.chart() == "S0 S1 S2 S3 S10 S11 S12 S13 S20 S30 S31 S32 M40"
-  expect show.reasons()[9..].all(reason => reason == :host_restart)
-  expect show.faults() == [
-    "S2 deadline_missed restart_task",
-    "S11 deadline_missed restart_partition",
-    "S20 deadline_missed stop_partition",
+  run.kernel.restart(rig.id)
+  expect run.kernel.state(rig.id) == :starting and not run.kernel.is_stopped(rig.id)
+  run.until(41, (task, edit machine) => if task == 'S' { done_after(3, machine) } else { :done })
+  expect run.chart() == "S0 S1 S2 S3 S10 S11 S12 S13 S20 S30 S31 S32 M40"
+  expect run.reasons()[9..].all(reason => reason == :host_restart)
+  expect run.faults() == [
+    (2, 'S', :deadline_missed, :restart_task),
+    (11, 'S', :deadline_missed, :restart_partition),
+    (20, 'S', :deadline_missed, :stop_partition),
   ]
 }
 
 test "a late job and the start-up that it sets off can both miss a deadline in one tick" {
-  var show = Show.new(mixer_rig(ladder: [:restart_partition], limit: 1))
-  show.run_to(31, (task, edit machine) => {
+  var run = Run.new(mixer_rig(ladder: [:restart_partition], limit: 1).plan)
+  run.until(31, (task, edit machine) => {
     if task == 'S' and machine.now != 20 { :done } else { :busy }
   })
 
-  expect show.chart() == "S0 M10 M11 M12 M13 S20 S21 M30"
-  expect show.faults()
-    == ["M20 deadline_missed restart_partition", "S20 deadline_missed restart_partition"]
+  expect run.chart() == "S0 M10 M11 M12 M13 S20 S21 M30"
+  expect run.faults() == [
+    (20, 'M', :deadline_missed, :restart_partition),
+    (20, 'S', :deadline_missed, :restart_partition),
+  ]
 }
 
 test "a start-up task is forgiven after a quiet spell, but only if it has finished a job" {
@@ -240,23 +210,23 @@ test "a start-up task is forgiven after a quiet spell, but only if it has finish
   rig.plan.set_recovery(rig.id, :task_failed, Recovery { ladder: [:restart_partition] })
   rig.plan.add_startup_task(rig.id, 'S', limit: 1)
   rig.plan.add_task(rig.id, 'M', period: 10)
-  var show = Show.new(rig)
-  show.run_to(60, (task, edit machine) => {
+  var run = Run.new(rig.plan)
+  run.until(60, (task, edit machine) => {
     if task == 'M' { fail :task_failed }
     if machine.now == 10 { :done } else { :busy }
   })
 
-  expect show.faults() == [
-    "S0 deadline_missed restart_task",
-    "M20 task_failed restart_partition",
-    "S30 deadline_missed restart_task",
-    "S40 deadline_missed stop_partition",
+  expect run.faults() == [
+    (0, 'S', :deadline_missed, :restart_task),
+    (20, 'M', :task_failed, :restart_partition),
+    (30, 'S', :deadline_missed, :restart_task),
+    (40, 'S', :deadline_missed, :stop_partition),
   ]
 }
 
 test "a limit can be as large as any Int" {
-  var show = Show.new(mixer_rig(limit: Int.max_value()))
-  show.run_to(1_000, (_, edit _) => :busy)
-  expect show.ticks_of('S').size == 400 and show.ticks_of('M').is_empty()
-  expect show.incidents.is_empty()
+  var run = Run.new(mixer_rig(limit: Int.max_value()).plan)
+  run.until(1_000, (_, edit _) => :busy)
+  expect run.ticks_of('S').size == 400 and run.ticks_of('M').is_empty()
+  expect run.incidents.is_empty()
 }
