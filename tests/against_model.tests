@@ -2,14 +2,15 @@
 
 import codec
 import playout {
-  Action, Area, Fault, Incident, Kernel, Machine, PartitionId, Plan, QueuingPort, Recovery,
-  SamplingPort, StartReason,
+  Action, Area, Fault, Incident, Machine, PartitionId, Plan, QueuingPort, Recovery, SamplingPort,
+  StartReason,
 }
 import random { Rng }
 import ./model {
   Call, Model, PartitionSpec, QueuingSpec, RowSpec, SamplingSpec, Script, StartupSpec, System,
   TaskSpec, can_serve,
 }
+import ./run { Run }
 
 const partition_count = 3
 const most_memory = 7
@@ -147,7 +148,7 @@ fn random_script(edit rng: Rng, system: System, now: Int) -> Script {
 data Ports { sampling: List<SamplingPort>, queuing: List<QueuingPort> }
 
 data Real {
-  kernel: Kernel<Size>,
+  run: Run<Size>,
   partitions: List<PartitionId>,
   ports: Ports,
   periodic_tasks: List<TaskSpec>,
@@ -189,7 +190,7 @@ fn Real.new(system: System, edit rng: Rng) -> Real {
     ),
   }
 
-  Real { kernel: Kernel.new(plan), partitions: ids, ports, periodic_tasks: system.tasks }
+  Real { run: Run.new(plan), partitions: ids, ports, periodic_tasks: system.tasks }
 }
 
 fn recovery_of(row: RowSpec) -> Recovery {
@@ -197,27 +198,25 @@ fn recovery_of(row: RowSpec) -> Recovery {
 }
 
 fn Real.tick(edit self, script: Script) -> List<Text> {
-  var steps = List<Text>(), incidents = List<Incident<Size>>(), stepped: Size? = none
-  turn = @kernel.tick(
-    (task, edit machine) => {
-      stepped = task
-      steps.push("task {task} at {machine.now} after {machine.steps_taken} steps")
-      steps.push("told {machine.start_reason.name}")
-      for call in script.calls {
-        answer = make_call(edit machine, @ports, call) catch fault {
-          if not script.catches { fail fault }
-          "caught {fault.name}"
-        }
-
-        steps.push(answer)
+  now = @run.kernel.now()
+  earlier = @run.incidents.size
+  var steps = List<Text>()
+  @run.until(now + 1, (task, edit machine) => {
+    steps.push("task {task} at {machine.now} after {machine.steps_taken} steps")
+    steps.push("told {machine.start_reason.name}")
+    for call in script.calls {
+      answer = make_call(edit machine, @ports, call) catch fault {
+        if not script.catches { fail fault }
+        "caught {fault.name}"
       }
 
-      script.ending else fail Fault.task_failed
-    },
-    incident => incidents.push(incident),
-  )
+      steps.push(answer)
+    }
 
-  expect turn.task == stepped and turn.at == @kernel.now() - 1
+    script.ending else fail Fault.task_failed
+  })
+
+  incidents = @run.incidents[earlier..]
 
   // The operator is never sent to a task that couldn't have taken the late one's tick.
   for incident in incidents {
@@ -231,12 +230,15 @@ fn Real.tick(edit self, script: Script) -> List<Text> {
   late =
     incidents.partition_point(it => it.fault == :deadline_missed and it.task < @periodic_tasks.size)
   var log = incidents[..late].map(describe) + steps + incidents[late..].map(describe)
-  if turn.partition is some(partition) { log.push("owner {partition.index}") }
+  if @run.turns[now].partition is some(partition) { log.push("owner {partition.index}") }
   for id in @partitions {
-    if @kernel.is_stopped(id) { log.push("{id.index} is stopped") }
+    if @run.kernel.is_stopped(id) { log.push("{id.index} is stopped") }
   }
 
-  for id in @partitions { log.push("{id.index}'s state is {@kernel.state(id).name}") }
+  for id in @partitions {
+    log.push("{id.index}'s state is {@run.kernel.state(id).name}")
+  }
+
   log
 }
 
@@ -290,7 +292,7 @@ fn compare(seed: u64, startups: Size) -> List<Text> {
   for now in 0..300 {
     if rng.below(40) == 0 {
       partition = rng.below(partition_count)
-      real.kernel.restart(real.partitions[partition])
+      real.run.kernel.restart(real.partitions[partition])
       model.host_restarts(partition)
     }
 

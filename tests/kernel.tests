@@ -1,22 +1,17 @@
 // These use the package as another program would.
 
 import playout {
-  Action, Area, Fault, Incident, Kernel, Machine, PartitionId, Plan, Progress, QueuingPort, Reading,
-  Recovery, SamplingPort,
+  Action, Area, Fault, Kernel, PartitionId, Plan, QueuingPort, Reading, Recovery, SamplingPort,
+  Turn,
 }
 import sim
 import tasks
+import ./run { Run }
 
 type Role = producer | consumer
 
 // In each frame of six ticks, the producer has ticks 0 and 1, and the consumer has tick 3.
-type Studio {
-  kernel: Kernel<Role>,
-  source: PartitionId,
-  level: SamplingPort,
-  cues: QueuingPort,
-  incidents: List<Incident<Role>> = [],
-}
+type Studio { run: Run<Role>, source: PartitionId, level: SamplingPort, cues: QueuingPort }
 
 fn Studio.new(ladder: [Action]) -> Studio {
   var plan = Plan<Role>.new(frame: 6)
@@ -28,60 +23,52 @@ fn Studio.new(ladder: [Action]) -> Studio {
   plan.add_task(sink, :consumer, period: 6, offset: 3)
   level = plan.add_sampling_port(source, [sink], max_size: 1, max_age: 9)
   cues = plan.add_queuing_port(source, sink, max_size: 1, capacity: 3)
-  Studio { kernel: Kernel.new(plan), source, level, cues }
+  Studio { run: Run.new(plan), source, level, cues }
 }
 
 // Returns a digit for each tick in which a partition's task ran, '-' if it was idle, or else a dot.
-fn Studio.run(
-  edit self,
-  frames: Int,
-  step: fn(Role, edit Machine) -> Progress fails Fault,
-) -> Text {
-  var chart = ""
-  for _ in 0..6 * frames {
-    turn = @kernel.tick(step, incident => @incidents.push(incident))
-    chart.add(match turn.partition {
-      none => "."
-      some(partition) => if turn.task is none { "-" } else { "{partition.index}" }
-    })
-  }
+fn owners_of(turns: [Turn<Role>]) -> Text {
+  marks = turns.map(turn => match turn.partition {
+    none => "."
+    some(partition) => if turn.task is none { "-" } else { "{partition.index}" }
+  })
 
-  chart
+  marks.join("")
 }
 
 test "a task that never finishes is stopped, and nobody gains or loses a tick" {
   var studio = Studio.new([:restart_task, :restart_partition, :stop_partition])
-  chart = studio.run(5, (role, edit _) => if role == :producer { :busy } else { :done })
-  expect chart == "00.1..00.1..00.1..--.1..--.1.."
-  expect studio.incidents.map(incident => (incident.at, incident.action))
+  studio.run.until(30, (role, edit _) => if role == :producer { :busy } else { :done })
+  expect owners_of(studio.run.turns) == "00.1..00.1..00.1..--.1..--.1.."
+  expect studio.run.actions()
     == [(6, :restart_task), (12, :restart_partition), (18, :stop_partition)]
-  expect studio.kernel.is_stopped(studio.source)
+  expect studio.run.kernel.is_stopped(studio.source)
 }
 
 test "a partition that the host restarts isn't blamed for the jobs that it missed" {
   var studio = Studio.new([:stop_partition])
-  _ = studio.run(9, (role, edit _) => if role == :producer { fail :task_failed } else { :done })
-  studio.kernel.restart(studio.source)
-  expect studio.run(2, (_, edit _) => :done) == "0-.1..0-.1.."
-  expect studio.incidents.size == 1 and studio.kernel.now() == 66
+  studio.run.until(54, (role, edit _) => if role == :producer { fail :task_failed } else { :done })
+  studio.run.kernel.restart(studio.source)
+  studio.run.until(66, (_, edit _) => :done)
+  expect owners_of(studio.run.turns[54..]) == "0-.1..0-.1.."
+  expect studio.run.incidents.size == 1 and studio.run.kernel.now() == 66
 }
 
 test "messages outlive restarts at both ends, even one sent by the step that failed" {
   action = each(Action.restart_task, Action.restart_partition)
   var studio = Studio.new([action]), received = List<u8>()
-  cues = studio.cues
-  _ = studio.run(4, (role, edit machine) => {
+  studio.run.until(24, (role, edit machine) => {
     if role == :producer {
-      expect (machine.send(cues, [u8(machine.now)]) == :sent) == (machine.now < 18)
+      expect (machine.send(studio.cues, [u8(machine.now)]) == :sent) == (machine.now < 18)
     }
 
     fail :task_failed
   })
 
-  studio.kernel.restart(studio.source)
-  _ = studio.run(1, (role, edit machine) => {
+  studio.run.kernel.restart(studio.source)
+  studio.run.until(30, (role, edit machine) => {
     var buffer = [u8(0)]
-    while role == :consumer and machine.receive(cues, edit buffer) is not none {
+    while role == :consumer and machine.receive(studio.cues, edit buffer) is not none {
       received.push(buffer[0])
     }
 
@@ -93,15 +80,14 @@ test "messages outlive restarts at both ends, even one sent by the step that fai
 
 test "a stopped writer's last value goes stale" {
   var studio = Studio.new([:stop_partition]), readings = List<Reading>()
-  level = studio.level
-  _ = studio.run(3, (role, edit machine) => {
+  studio.run.until(18, (role, edit machine) => {
     var buffer = [u8(0)]
     if role == :producer {
-      machine.write(level, [7])
+      machine.write(studio.level, [7])
       fail :task_failed
     }
 
-    readings.push(machine.read(level, edit buffer))
+    readings.push(machine.read(studio.level, edit buffer))
     :done
   })
 
@@ -111,19 +97,19 @@ test "a stopped writer's last value goes stale" {
 test "a panic inside tasks.isolated is one task's fault" {
   sim.allow_panics(1)
   var studio = Studio.new([:stop_partition])
-  chart = studio.run(2, (role, edit machine) => {
+  studio.run.until(12, (role, edit machine) => {
     divisor = if role == :producer { 0 } else { machine.now }
     _ = tasks.isolated(() => 100 / divisor) catch _ { fail Fault.task_failed }
     :done
   })
 
-  expect chart == "0-.1..--.1.."
+  expect owners_of(studio.run.turns) == "0-.1..--.1.."
 }
 
 test "an endless loop inside tasks.isolated with a CPU limit is one task's fault" {
   sim.allow_panics(2)
   var studio = Studio.new([:restart_task, :stop_partition]), reasons = List<tasks.StopReason>()
-  chart = studio.run(3, (role, edit _) => {
+  studio.run.until(18, (role, edit _) => {
     tasks.isolated(limits: tasks.Limits { cpu: :total(50ms) }, () => {
       while role == :producer {}
     }) catch tasks.StopReport(report) {
@@ -134,9 +120,9 @@ test "an endless loop inside tasks.isolated with a CPU limit is one task's fault
     :done
   })
 
-  expect chart == "0-.1..0-.1..--.1.." and reasons == [:cpu, :cpu]
-  expect studio.incidents.map(incident => (incident.at, incident.fault, incident.action))
-    == [(0, :task_failed, :restart_task), (6, :task_failed, :stop_partition)]
+  expect owners_of(studio.run.turns) == "0-.1..0-.1..--.1.." and reasons == [:cpu, :cpu]
+  expect studio.run.faults()
+    == [(0, :producer, :task_failed, :restart_task), (6, :producer, :task_failed, :stop_partition)]
 }
 
 test "each of a port's readers gets its value, and nobody else does" {
@@ -148,25 +134,21 @@ test "each of a port's readers gets its value, and nobody else does" {
   }
 
   level = plan.add_sampling_port(ids[0], [ids[3], ids[1]], max_size: 1, max_age: 2)
-  var kernel = Kernel.new(plan), readings = List<(u8, Reading)>(), faults = List<(u8, Fault)>()
-  for _ in ids {
-    kernel.tick(
-      (task, edit machine) => {
-        var buffer = [u8(0)]
-        if task == 0 {
-          machine.write(level, [7])
-        } else {
-          readings.push((task, machine.read(level, edit buffer)))
-          expect buffer == [7]
-        }
+  var run = Run.new(plan), readings = List<(u8, Reading)>()
+  run.until(4, (task, edit machine) => {
+    var buffer = [u8(0)]
+    if task == 0 {
+      machine.write(level, [7])
+    } else {
+      readings.push((task, machine.read(level, edit buffer)))
+      expect buffer == [7]
+    }
 
-        :done
-      },
-      incident => faults.push((incident.task, incident.fault)),
-    )
-  }
+    :done
+  })
 
-  expect readings == [(1, :fresh(1)), (3, :stale(1))] and faults == [(2, :bad_port)]
+  expect readings == [(1, :fresh(1)), (3, :stale(1))]
+  expect run.faults() == [(2, 2, :bad_port, :stop_partition)]
 }
 
 test "a kernel is refused if a partition has tasks but no window" {
@@ -192,21 +174,18 @@ test "each area ends just where the plan says" {
   id = plan.add_partition(Recovery { ladder: [:restart_task] }, memory: shared)
   plan.add_window(id, start: 0, length: 1)
   plan.add_task(id, 0, period: 1, memory: own)
-  var kernel = Kernel.new(plan), faults = List<Fault>()
+  var run = Run.new(plan)
 
   // Each fault restarts the task, which has to leave the sizes alone too.
   for (area, size) in [(Area.task, own), (Area.partition, shared), (Area.task, own)] {
-    kernel.tick(
-      (_, edit machine) => {
-        expect machine.store(area, 0, List.filled(size, u8(1))) succeeds
-        machine.store(area, size, [1])
-        :done
-      },
-      incident => faults.push(incident.fault),
-    )
+    run.until(run.kernel.now() + 1, (_, edit machine) => {
+      expect machine.store(area, 0, List.filled(size, u8(1))) succeeds
+      machine.store(area, size, [1])
+      :done
+    })
   }
 
-  expect faults == [:bad_address, :bad_address, :bad_address]
+  expect run.incidents.map(it => it.fault) == [:bad_address, :bad_address, :bad_address]
 }
 
 test "a task that fails every job is stopped, if it takes a clean period to be forgiven" {
@@ -219,10 +198,8 @@ test "a task that fails every job is stopped, if it takes a clean period to be f
 
   plan.add_window(id, start: 0, length: 1)
   plan.add_task(id, 0, period)
-  var kernel = Kernel.new(plan), actions = List<Action>()
-  for _ in 0..5 * period {
-    kernel.tick((_, edit _) => fail :task_failed, incident => actions.push(incident.action))
-  }
-
-  expect actions == [:restart_task, :restart_partition, :stop_partition]
+  var run = Run.new(plan)
+  run.until(5 * period, (_, edit _) => fail :task_failed)
+  expect run.actions()
+    == [(0, :restart_task), (period, :restart_partition), (2 * period, :stop_partition)]
 }

@@ -1,16 +1,16 @@
 // How a receiver tells old messages from new ones, and loses none to a fault.
 
 import playout {
-  Action, Delivery, Fault, Kernel, Machine, Message, PartitionId, Plan, Progress, QueuingPort,
-  Recovery, Tick,
+  Action, Delivery, Fault, Machine, Message, PartitionId, Plan, QueuingPort, Recovery, Tick,
 }
 import ./rig { Rig }
+import ./run { Run }
 
 type End = sender | receiver
 
 // The sender has the even ticks, and sends the number of each. The receiver has the odd ones.
 type Link {
-  kernel: Kernel<End>,
+  run: Run<End>,
   sender: PartitionId,
   receiver: PartitionId,
   port: QueuingPort,
@@ -27,24 +27,19 @@ fn Link.new(ladder: [Action] = [:restart_task]) -> Link {
   plan.add_task(sender, :sender, period: 2)
   plan.add_task(receiver, :receiver, period: 2, offset: 1)
   port = plan.add_queuing_port(sender, receiver, max_size: 8, capacity: 4)
-  Link { kernel: Kernel.new(plan), sender, receiver, port }
+  Link { run: Run.new(plan), sender, receiver, port }
 }
 
-// Runs the ticks before `end`, with `step` as the receiver's.
-fn Link.run_to(edit self, end: Tick, step: fn(edit Machine, QueuingPort) fails Fault) {
-  while @kernel.now() < end {
-    @kernel.tick(
-      (task, edit machine) => {
-        match task {
-          :sender => @sends.push((machine.now, machine.send(@port, u64(machine.now).le_bytes())))
-          :receiver => step(edit machine, @port)
-        }
+// Adds the sender's step to the receiver's, which is `step`.
+fn Link.run_until(edit self, end: Tick, step: fn(edit Machine, QueuingPort) fails Fault) {
+  @run.until(end, (task, edit machine) => {
+    match task {
+      :sender => @sends.push((machine.now, machine.send(@port, u64(machine.now).le_bytes())))
+      :receiver => step(edit machine, @port)
+    }
 
-        :done
-      },
-      _ => {},
-    )
-  }
+    :done
+  })
 }
 
 fn number_in(message: [u8]) -> Int { message.le_i64(0) else panic("a message is one Int") }
@@ -68,9 +63,9 @@ fn receive(edit machine: Machine, port: QueuingPort) -> Int? fails Fault {
 
 test "messages age while their receiver is stopped, and none is dropped" {
   var link = Link.new([:stop_partition]), seen = List<Sighting>()
-  link.run_to(10_000, (edit _, _) => fail :task_failed)
-  link.kernel.restart(link.receiver)
-  link.run_to(10_004, (edit machine, port) => {
+  link.run_until(10_000, (edit _, _) => fail :task_failed)
+  link.run.kernel.restart(link.receiver)
+  link.run_until(10_004, (edit machine, port) => {
     while look(machine, port, edit seen) { _ = receive(edit machine, port) }
   })
 
@@ -89,13 +84,13 @@ test "messages age while their receiver is stopped, and none is dropped" {
 test "a message that was only looked at outlasts a fault, and its sender's restart" {
   var link = Link.new(), seen = List<Sighting>(), received = List<Int?>()
   for end in [2, 6] {
-    link.run_to(end, (edit machine, port) => {
+    link.run_until(end, (edit machine, port) => {
       expect look(machine, port, edit seen)
       if machine.now == 1 { fail :task_failed }
       received.push(receive(edit machine, port))
     })
 
-    link.kernel.restart(link.sender)
+    link.run.kernel.restart(link.sender)
   }
 
   expect seen == [(1, 0, 1), (3, 0, 3), (5, 2, 3)] and received == [0, 2]
@@ -104,13 +99,13 @@ test "a message that was only looked at outlasts a fault, and its sender's resta
 test "a message that always makes its receiver fail stays queued, and goes on aging" {
   var link = Link.new([:restart_task, :restart_partition, :stop_partition]), seen = List<Sighting>()
   for end in [8, 10] {
-    link.run_to(end, (edit machine, port) => {
+    link.run_until(end, (edit machine, port) => {
       expect look(machine, port, edit seen)
       fail :task_failed
     })
 
-    expect link.kernel.is_stopped(link.receiver) == (end == 8)
-    link.kernel.restart(link.receiver)
+    expect link.run.kernel.is_stopped(link.receiver) == (end == 8)
+    link.run.kernel.restart(link.receiver)
   }
 
   expect seen == [(1, 0, 1), (3, 0, 3), (5, 0, 5), (9, 0, 9)]
@@ -119,46 +114,36 @@ test "a message that always makes its receiver fail stays queued, and goes on ag
 test "a look is refused as a receive is, and one that finds no bytes leaves the buffer alone" {
   var link = Link.new(), buffer = [u8(9); 8], answers = List<Message?>()
   port = link.port
-  for _ in 0..4 {
-    link.kernel.tick(
-      (task, edit machine) => {
-        match task {
-          :sender => {
-            expect machine.look(port, edit buffer) fails :bad_port
-            expect machine.look(port, edit buffer[..7]) fails :bad_port
-            if machine.now == 2 { expect machine.send(port, "") == :sent }
-          }
-          :receiver => {
-            expect machine.look(port, edit buffer[..7]) fails :bad_size
-            for _ in 0..2 { answers.push(machine.look(port, edit buffer)) }
-          }
-        }
+  link.run.until(4, (task, edit machine) => {
+    match task {
+      :sender => {
+        expect machine.look(port, edit buffer) fails :bad_port
+        expect machine.look(port, edit buffer[..7]) fails :bad_port
+        if machine.now == 2 { expect machine.send(port, "") == :sent }
+      }
+      :receiver => {
+        expect machine.look(port, edit buffer[..7]) fails :bad_size
+        for _ in 0..2 { answers.push(machine.look(port, edit buffer)) }
+      }
+    }
 
-        :done
-      },
-      _ => panic("no step should fail"),
-    )
-  }
+    :done
+  })
 
   blank = Message { size: 0, age: 1 }
   expect answers == [none, none, blank, blank] and buffer == [9; 8]
+  expect link.run.incidents.is_empty()
 }
 
 test "a message that's looked at in the step that sent it has age 0" {
   var rig = Rig.new(first: 3, last: 3), buffer = [u8(0); 8], answer: Message? = none
   rig.plan.add_task(rig.id, 'a', period: 10)
   port = rig.plan.add_queuing_port(rig.id, rig.id, max_size: 8, capacity: 4)
-  var kernel = Kernel.new(rig.plan)
-  for _ in 0..4 {
-    kernel.tick(
-      (_, edit machine) => {
-        expect machine.send(port, "Moi") == :sent
-        answer = machine.look(port, edit buffer)
-        :done
-      },
-      _ => {},
-    )
-  }
+  _ = rig.run_until(4, (_, edit machine) => {
+    expect machine.send(port, "Moi") == :sent
+    answer = machine.look(port, edit buffer)
+    :done
+  })
 
   expect answer == Message { size: 3, age: 0 } and buffer[..3] == "Moi".bytes
 }
@@ -176,9 +161,9 @@ fn show_lines(edit machine: Machine, port: QueuingPort, show: fn([u8]) fails Fau
 
 test "a receiver that was stopped for a long time puts no old line on air" {
   var link = Link.new([:stop_partition]), shown = List<Int>()
-  link.run_to(10_000, (edit _, _) => fail :task_failed)
-  link.kernel.restart(link.receiver)
-  link.run_to(10_004, (edit machine, port) => {
+  link.run_until(10_000, (edit _, _) => fail :task_failed)
+  link.run.kernel.restart(link.receiver)
+  link.run_until(10_004, (edit machine, port) => {
     show_lines(edit machine, port, line => shown.push(number_in(line)))
   })
 
@@ -187,7 +172,7 @@ test "a receiver that was stopped for a long time puts no old line on air" {
 
 test "a receiver that fails while it works on a line still shows it" {
   var link = Link.new(), shown = List<Int>()
-  link.run_to(6, (edit machine, port) => {
+  link.run_until(6, (edit machine, port) => {
     now = machine.now
     show_lines(edit machine, port, line => {
       if now == 1 { fail :task_failed }
@@ -210,13 +195,13 @@ test "whatever fails or is restarted, just the lines that are young enough go on
   var link = Link.new([first] + later), shown = List<Int>()
   for frame in frames + [Frame { restarted: :receiver, fails_after: none }] {
     if frame.restarted is some(end) {
-      link.kernel.restart(if end == :sender { link.sender } else { link.receiver })
+      link.run.kernel.restart(if end == :sender { link.sender } else { link.receiver })
     }
 
-    now = link.kernel.now() + 1
+    now = link.run.kernel.now() + 1
     earlier = shown.size
     var has_finished = false
-    link.run_to(now + 1, (edit machine, port) => {
+    link.run_until(now + 1, (edit machine, port) => {
       show_lines(edit machine, port, line => {
         if frame.fails_after == shown.size - earlier { fail :task_failed }
         shown.push(number_in(line))

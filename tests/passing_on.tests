@@ -1,7 +1,8 @@
 // How a step passes a value on from one sampling port to another.
 
 import codec
-import playout { Fault, Kernel, Machine, Plan, Recovery, SamplingPort, Tick }
+import playout { Fault, Machine, Plan, Recovery, SamplingPort, Tick }
+import ./run { Run }
 
 table Role    | start: Size | length: Size {
   studio      | 0           | 3
@@ -21,7 +22,7 @@ data Wiring {
 }
 
 // Each role is a partition with one task, whose step comes at the start of its window.
-type Station { kernel: Kernel<Role>, ports: List<SamplingPort>, incidents: List<Text> = [] }
+type Station { run: Run<Role>, ports: List<SamplingPort> }
 
 fn Station.new(wiring: Wiring = Wiring {}) -> Station {
   var plan = Plan<Role>.new(frame: 10)
@@ -42,7 +43,7 @@ fn Station.new(wiring: Wiring = Wiring {}) -> Station {
     plan.add_sampling_port(ids[Int(writer)], readers.map(it => ids[Int(it)]), max_size, max_age)
   })
 
-  Station { kernel: Kernel.new(plan), ports }
+  Station { run: Run.new(plan), ports }
 }
 
 // A refused `pass_on` is a fault, and a refused `try_passing_on` is caught.
@@ -56,19 +57,13 @@ type Call =
 // Has the step at `tick` make these calls, and returns their answers. Earlier steps do nothing.
 fn Station.at(edit self, tick: Tick, calls: [Call]) -> ignorable List<Text> {
   var answers = List<Text>()
-  while @kernel.now() <= tick {
-    turn = @kernel.tick(
-      (_, edit machine) => {
-        if machine.now < tick { return :done }
-        for call in calls { answers.push(make_call(edit machine, @ports, call)) }
-        :done
-      },
-      it => @incidents.push("{it.task.name} at {it.at}: {it.action.name} for {it.fault.name}"),
-    )
+  @run.until(tick, (_, edit _) => :done)
+  @run.until(tick + 1, (_, edit machine) => {
+    for call in calls { answers.push(make_call(edit machine, @ports, call)) }
+    :done
+  })
 
-    expect turn.at < tick or turn.task is not none
-  }
-
+  expect @run.steps.last()?.at == tick
   answers
 }
 
@@ -111,7 +106,7 @@ test "the target gets a copy, which later writes to the source don't reach" {
   expect station.at(16, [:read(:out)]) == ["fresh [010203]"]
   expect station.at(23, [:pass_on(:main, :out)]) == ["1"]
   expect station.at(26, [:read(:out)]) == ["fresh [09]"]
-  expect station.incidents.is_empty()
+  expect station.run.incidents.is_empty()
 }
 
 test "a changeover gives the main sound, and then the reserve" {
@@ -121,7 +116,7 @@ test "a changeover gives the main sound, and then the reserve" {
   expect station.at(6, [:read(:out)]) == ["fresh [01]"]
   station.at(13, [:pass_on(:reserve, :out)])
   expect station.at(16, [:read(:out)]) == ["fresh [0202]"]
-  expect station.incidents.is_empty()
+  expect station.run.incidents.is_empty()
 }
 
 test "a source with no value leaves the target alone, and one with no bytes doesn't" {
@@ -134,7 +129,7 @@ test "a source with no value leaves the target alone, and one with no bytes does
   station.at(20, [:write(:main, [])])
   expect station.at(23, [:pass_on(:main, :out)]) == ["0"]
   expect station.at(26, [:read(:out)]) == ["fresh []"]
-  expect station.incidents.is_empty()
+  expect station.run.incidents.is_empty()
 }
 
 test "a partition has to be a reader of the source and the writer of the target" {
@@ -146,7 +141,7 @@ test "a partition has to be a reader of the source and the writer of the target"
   // Writing a port gives no right to read it.
   expect station.at(10, [:try_passing_on(:main, :reserve), :try_passing_on(:main, :main)])
     == ["bad_port", "bad_port"]
-  expect station.incidents.is_empty()
+  expect station.run.incidents.is_empty()
 }
 
 test "the target has to fit the source's longest value, whatever the present one is" {
@@ -155,7 +150,7 @@ test "the target has to fit the source's longest value, whatever the present one
   station.at(10, [:write(:main, [1])])
   station.at(13, [:pass_on(:main, :out)])
   expect station.at(16, [:read(:out), :try_passing_on(:main, :out)]) == ["empty", "bad_port"]
-  expect station.incidents == ["changeover at 13: restart_partition for bad_size"]
+  expect station.run.faults() == [(13, :changeover, :bad_size, :restart_partition)]
 }
 
 test "what was passed on stays if the step then fails" {
@@ -163,7 +158,7 @@ test "what was passed on stays if the step then fails" {
   station.at(0, [:write(:main, [5, 6])])
   station.at(3, [:pass_on(:main, :out), :give_up])
   expect station.at(6, [:read(:out)]) == ["fresh [0506]"]
-  expect station.incidents == ["changeover at 3: restart_partition for task_failed"]
+  expect station.run.faults() == [(3, :changeover, :task_failed, :restart_partition)]
 }
 
 test "a value can be passed on again" {
@@ -172,7 +167,7 @@ test "a value can be passed on again" {
   expect station.at(3, [:pass_on(:main, :out)]) == ["4"]
   expect station.at(6, [:pass_on(:out, :air)]) == ["4"]
   expect station.at(10, [:read(:air)]) == ["fresh [01020304]"]
-  expect station.incidents.is_empty()
+  expect station.run.incidents.is_empty()
 }
 
 test "a silent studio's last value goes stale, however often it's passed on" {
@@ -215,5 +210,5 @@ test "passing a port on to itself changes nothing, not even the age" {
   station.at(13, [:write(:out, [7, 8])])
   expect station.at(23, [:pass_on(:out, :out), :read(:out)]) == ["2", "fresh [0708]"]
   expect station.at(26, [:read(:out)]) == ["stale [0708]"]
-  expect station.incidents.is_empty()
+  expect station.run.incidents.is_empty()
 }
