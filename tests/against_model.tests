@@ -1,16 +1,13 @@
 // Runs random systems, full of random faults, on both the kernel and the model.
 
-import codec
-import playout {
-  Action, Area, Fault, Incident, Machine, PartitionId, Plan, QueuingPort, Recovery, SamplingPort,
-  StartReason,
-}
+import playout { Action, Area, Fault, Incident, PartitionId, Plan, Recovery, StartReason }
 import random { Rng }
 import ./model {
-  Call, Model, PartitionSpec, QueuingSpec, RowSpec, SamplingSpec, Script, StartupSpec, System,
-  TaskSpec, can_serve,
+  Model, PartitionSpec, QueuingSpec, RowSpec, SamplingSpec, StartupSpec, System, TaskSpec,
+  can_serve,
 }
 import ./run { Run }
+import ./script { Call, PortNames, Script }
 
 const partition_count = 3
 const most_memory = 7
@@ -145,12 +142,10 @@ fn random_script(edit rng: Rng, system: System, now: Int) -> Script {
   }
 }
 
-data Ports { sampling: List<SamplingPort>, queuing: List<QueuingPort> }
-
 data Real {
   run: Run<Size>,
   partitions: List<PartitionId>,
-  ports: Ports,
+  ports: PortNames,
   periodic_tasks: List<TaskSpec>,
 }
 
@@ -181,7 +176,7 @@ fn Real.new(system: System, edit rng: Rng) -> Real {
     plan.add_startup_task(ids[partition], system.tasks.size + i, limit, memory)
   }
 
-  ports = Ports {
+  ports = PortNames {
     sampling: system.sampling.map(
       p => plan.add_sampling_port(ids[p.writer], p.readers.map(i => ids[i]), p.max_size, p.max_age)
     ),
@@ -204,16 +199,7 @@ fn Real.tick(edit self, script: Script) -> List<Text> {
   @run.until(now + 1, (task, edit machine) => {
     steps.push("task {task} at {machine.now} after {machine.steps_taken} steps")
     steps.push("told {machine.start_reason.name}")
-    for call in script.calls {
-      answer = make_call(edit machine, @ports, call) catch fault {
-        if not script.catches { fail fault }
-        "caught {fault.name}"
-      }
-
-      steps.push(answer)
-    }
-
-    script.ending else fail Fault.task_failed
+    script.play(edit machine, @ports, edit steps)
   })
 
   incidents = @run.incidents[earlier..]
@@ -246,42 +232,6 @@ fn describe(incident: Incident<Size>) -> Text {
   Incident { at, partition, task, fault, action, held_up_by } = incident
   hint = if held_up_by is some(holder) { ", held up by {holder}" } else { "" }
   "{fault.name} in {partition.index}/{task} at {at}{hint}: {action.name}"
-}
-
-fn make_call(edit machine: Machine, ports: Ports, call: Call) -> Text fails Fault {
-  var buffer = [u8(0); 4]
-  match call {
-    :write(port, bytes) => {
-      machine.write(ports.sampling[port], bytes)
-      "written"
-    }
-    :read(port, room) => match machine.read(ports.sampling[port], edit buffer[..room]) {
-      :empty => "empty"
-      :fresh(size) => "fresh {codec.hex(buffer[..size])}"
-      :stale(size) => "stale {codec.hex(buffer[..size])}"
-    }
-    :pass_on(source, target) => {
-      answer = machine.pass_on(ports.sampling[source], ports.sampling[target])
-      if answer is some(size) { "passed {size} bytes on" } else { "passed nothing on" }
-    }
-    :send(port, bytes) => machine.send(ports.queuing[port], bytes).name
-    :look(port, room) => {
-      message = machine.look(ports.queuing[port], edit buffer[..room]) else return "saw nothing"
-      "saw an age of {message.age} for {codec.hex(buffer[..message.size])}"
-    }
-    :receive(port, room) => {
-      size = machine.receive(ports.queuing[port], edit buffer[..room]) else return "nothing"
-      "received {codec.hex(buffer[..size])}"
-    }
-    :store(area, at, bytes) => {
-      machine.store(area, at, bytes)
-      "stored"
-    }
-    :load(area, at, size) => {
-      machine.load(area, at, edit buffer[..size])
-      "loaded {codec.hex(buffer[..size])}"
-    }
-  }
 }
 
 // Returns the log that the two agreed on.

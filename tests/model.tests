@@ -2,7 +2,8 @@
 // real one, and keeps no cursor, cache or ring.
 
 import codec
-import playout { Action, Area, Fault, Progress, StartReason }
+import playout { Action, Area, Fault, StartReason }
+import ./script { Call, Script }
 
 // A deadline of none is the whole period.
 pub data TaskSpec {
@@ -47,21 +48,6 @@ pub fn can_serve(owners: [Size?], task: TaskSpec) -> Bool {
 
   true
 }
-
-// A call that a task makes. The last Size of a `read`, `look`, `receive` or `load` is its buffer's.
-pub type Call =
-  | write(Size, List<u8>)
-  | read(Size, Size)
-  | pass_on(Size, Size)
-  | send(Size, List<u8>)
-  | look(Size, Size)
-  | receive(Size, Size)
-  | store(Area, Int, List<u8>)
-  | load(Area, Int, Size)
-
-// What to do in a tick, whichever task gets it. An ending of none is a fault. So is a refused call,
-// unless the task catches it.
-pub data Script { calls: List<Call>, catches: Bool, ending: Progress? }
 
 // A fault, and how many jobs its task had finished by then.
 data PastFault { kind: Fault, at: Int, jobs_done: Int }
