@@ -1,8 +1,7 @@
-// These use the package as another program would.
+// How partitions are kept apart, in time, in their ports and in their memory.
 
 import playout {
-  Action, Area, Fault, Kernel, PartitionId, Plan, QueuingPort, Reading, Recovery, SamplingPort,
-  Turn,
+  Action, Area, Fault, PartitionId, Plan, QueuingPort, Reading, Recovery, SamplingPort, Turn,
 }
 import sim
 import tasks
@@ -151,22 +150,6 @@ test "each of a port's readers gets its value, and nobody else does" {
   expect run.faults() == [(2, 2, :bad_port, :stop_partition)]
 }
 
-test "a kernel is refused if a partition has tasks but no window" {
-  var plan = Plan<u8>.new(frame: 4)
-  ids = List.filled_by(3, _ => plan.add_partition(Recovery { ladder: [:stop_partition] }))
-  forgotten = ids[each(0..3)]
-  for i, id in ids {
-    if id != forgotten { plan.add_window(id, start: i, length: 1) }
-  }
-
-  // Without tasks it has no need of one.
-  expect Kernel.new(plan) succeeds
-  plan.add_task(forgotten, 0, period: 4)
-  expect Kernel.new(plan) fails :no_window(named) and named == forgotten
-  plan.add_window(forgotten, start: 3, length: 1)
-  expect Kernel.new(plan) succeeds
-}
-
 test "each area ends just where the plan says" {
   own = each(0, 3, 9)
   shared = each(0, 3, 9)
@@ -186,20 +169,4 @@ test "each area ends just where the plan says" {
   }
 
   expect run.incidents.map(it => it.fault) == [:bad_address, :bad_address, :bad_address]
-}
-
-test "a task that fails every job is stopped, if it takes a clean period to be forgiven" {
-  period = each(1, 10)
-  var plan = Plan<u8>.new(frame: period)
-  id = plan.add_partition(Recovery {
-    ladder: [:restart_task, :restart_partition, :stop_partition],
-    forget_after: period,
-  })
-
-  plan.add_window(id, start: 0, length: 1)
-  plan.add_task(id, 0, period)
-  var run = Run.new(plan)
-  run.until(5 * period, (_, edit _) => fail :task_failed)
-  expect run.actions()
-    == [(0, :restart_task), (period, :restart_partition), (2 * period, :stop_partition)]
 }

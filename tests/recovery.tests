@@ -1,6 +1,7 @@
 // When a task is forgiven, with which job it resumes, and what it's told.
 
-import ./rig { Rig }
+import playout { Plan, Recovery }
+import ./rig { Rig, three_strikes }
 import ./run { Run }
 
 test "a task that hangs in every job is stopped" {
@@ -15,6 +16,18 @@ test "a task that fails every job is stopped, even if its period is longer than 
   rig.plan.add_task(rig.id, 'a', period: 100)
   expect rig.run_until(600, (_, edit _) => fail :task_failed).actions()
     == [(0, :restart_task), (100, :restart_partition), (200, :stop_partition)]
+}
+
+test "a task that fails every job is stopped, if it takes a clean period to be forgiven" {
+  period = each(1, 10)
+  var plan = Plan<u8>.new(frame: period)
+  id = plan.add_partition(Recovery { ladder: three_strikes, forget_after: period })
+  plan.add_window(id, start: 0, length: 1)
+  plan.add_task(id, 0, period)
+  var run = Run.new(plan)
+  run.until(5 * period, (_, edit _) => fail :task_failed)
+  expect run.actions()
+    == [(0, :restart_task), (period, :restart_partition), (2 * period, :stop_partition)]
 }
 
 test "a finished job only earns forgiveness for the faults before it" {

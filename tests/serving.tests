@@ -17,6 +17,22 @@ fn refusal(task: Int, partition: Int) -> Text {
   "task {task} of partition {partition} has a job that no window can serve"
 }
 
+test "a kernel is refused if a partition has tasks but no window" {
+  var plan = Plan<u8>.new(frame: 4)
+  ids = List.filled_by(3, _ => plan.add_partition(carry_on))
+  forgotten = ids[each(0..3)]
+  for i, id in ids {
+    if id != forgotten { plan.add_window(id, start: i, length: 1) }
+  }
+
+  // Without tasks it has no need of one.
+  expect Kernel.new(plan) succeeds
+  plan.add_task(forgotten, 0, period: 4)
+  expect Kernel.new(plan) fails :no_window(named) and named == forgotten
+  plan.add_window(forgotten, start: 3, length: 1)
+  expect Kernel.new(plan) succeeds
+}
+
 test "a job has to have a tick before the one at which it's late" {
   var hopeless = Rig.new(first: 6, last: 9), tight = Rig.new(first: 6, last: 9)
   hopeless.plan.add_task(hopeless.id, 'a', period: 10, deadline: 6)
