@@ -61,3 +61,19 @@ test "a task can be held up by another of the same name, even if that name is no
   run.until(2, (_, edit _) => :busy)
   expect run.incidents.map(it => it.held_up_by is not none) == [false, true]
 }
+
+test "every late job names the task that had the last tick, however little that one took" {
+  var rig = Rig.new(first: 0, last: 3, ladder: [:restart_task, :restart_partition])
+  rig.plan.add_task(rig.id, 'a', period: 10, offset: 3, priority: 3)
+  rig.plan.add_task(rig.id, 'b', period: 10, priority: 2)
+  rig.plan.add_task(rig.id, 'c', period: 10, priority: 1)
+  run = rig.run_until(21, (task, edit _) => if task == 'b' { :busy } else { :done })
+  expect run.faults() == [
+    (10, 'b', :deadline_missed, :restart_task),
+    (10, 'c', :deadline_missed, :restart_task),
+    (20, 'b', :deadline_missed, :restart_partition),
+  ]
+
+  expect run.blame() == [(10, 'b', 'a'), (10, 'c', 'a'), (20, 'b', 'a')]
+  expect run.chart() == "b0 b1 b2 a3 b10 b11 b12 a13 b20"
+}

@@ -1,10 +1,11 @@
-// How partitions are kept apart, in time, in their ports and in their memory.
+// Who gets each tick, and how partitions are kept apart in their ports and their memory.
 
 import playout {
   Action, Area, Fault, PartitionId, Plan, QueuingPort, Reading, Recovery, SamplingPort, Turn,
 }
 import sim
 import tasks
+import ./rig { Rig }
 import ./run { Run }
 
 type Role = producer | consumer
@@ -169,4 +170,15 @@ test "each area ends just where the plan says" {
   }
 
   expect run.incidents.map(it => it.fault) == [:bad_address, :bad_address, :bad_address]
+}
+
+test "of two tasks with the same priority, the one that was added first cuts in" {
+  var rig = Rig.new(first: 0, last: 3)
+  rig.plan.add_task(rig.id, 'a', period: 10, offset: 1)
+  rig.plan.add_task(rig.id, 'b', period: 10)
+  run = rig.run_until(20, (task, edit machine) => {
+    if task == 'b' and machine.steps_taken < 2 { :busy } else { :done }
+  })
+
+  expect run.chart() == "b0 a1 b2 b3 b10 a11 b12 b13" and run.incidents.is_empty()
 }

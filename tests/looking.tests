@@ -1,7 +1,8 @@
 // How a receiver tells old messages from new ones, and loses none to a fault.
 
 import playout {
-  Action, Delivery, Fault, Machine, Message, PartitionId, Plan, QueuingPort, Recovery, Tick,
+  Action, Capacity, Delivery, Fault, Machine, Message, PartitionId, Plan, QueuingPort, Recovery,
+  Span, Tick,
 }
 import ./rig { Rig }
 import ./run { Run }
@@ -17,17 +18,34 @@ type Link {
   sends: List<(Int, Delivery)> = [],
 }
 
-// The ladder is the receiver's.
-fn Link.new(ladder: [Action] = [:restart_task]) -> Link {
+// A link with no tasks yet.
+data LinkPlan { plan: Plan<End>, sender: PartitionId, receiver: PartitionId, port: QueuingPort }
+
+fn LinkPlan.new(
+  sender_ladder: [Action],
+  receiver_ladder: [Action],
+  capacity: Capacity,
+) -> LinkPlan {
   var plan = Plan<End>.new(frame: 2)
-  sender = plan.add_partition(Recovery { ladder: [:restart_task] })
-  receiver = plan.add_partition(Recovery { ladder: copy ladder })
+  sender = plan.add_partition(Recovery { ladder: copy sender_ladder })
+  receiver = plan.add_partition(Recovery { ladder: copy receiver_ladder })
   plan.add_window(sender, start: 0, length: 1)
   plan.add_window(receiver, start: 1, length: 1)
-  plan.add_task(sender, :sender, period: 2)
-  plan.add_task(receiver, :receiver, period: 2, offset: 1)
-  port = plan.add_queuing_port(sender, receiver, max_size: 8, capacity: 4)
-  Link { run: Run.new(plan), sender, receiver, port }
+  port = plan.add_queuing_port(sender, receiver, max_size: 8, capacity: capacity)
+  LinkPlan { plan, sender, receiver, port }
+}
+
+// The ladder, the period and the offset are the receiver's.
+fn Link.new(
+  ladder: [Action] = [:restart_task],
+  period: Span = 2,
+  offset: Size = 1,
+  capacity: Capacity = 4,
+) -> Link {
+  var it = LinkPlan.new([:restart_task], ladder, capacity)
+  it.plan.add_task(it.sender, :sender, period: 2)
+  it.plan.add_task(it.receiver, :receiver, period, offset)
+  Link { run: Run.new(it.plan), sender: it.sender, receiver: it.receiver, port: it.port }
 }
 
 // Adds the sender's step to the receiver's, which is `step`.
@@ -40,6 +58,11 @@ fn Link.run_until(edit self, end: Tick, step: fn(edit Machine, QueuingPort) fail
 
     :done
   })
+}
+
+// The ticks whose message found room.
+fn Link.sent_at(self) -> List<Int> {
+  @sends.filter(((_, delivery)) => delivery == :sent).map(((at, _)) => at)
 }
 
 fn number_in(message: [u8]) -> Int { message.le_i64(0) else panic("a message is one Int") }
@@ -69,8 +92,7 @@ test "messages age while their receiver is stopped, and none is dropped" {
     while look(machine, port, edit seen) { _ = receive(edit machine, port) }
   })
 
-  expect link.sends.filter(((_, delivery)) => delivery == :sent).map(((at, _)) => at)
-    == [0, 2, 4, 6, 10_002]
+  expect link.sent_at() == [0, 2, 4, 6, 10_002]
   expect link.sends.size == 5_002
   expect seen == [
     (10_001, 0, 10_001),
@@ -78,6 +100,39 @@ test "messages age while their receiver is stopped, and none is dropped" {
     (10_001, 4, 9_997),
     (10_001, 6, 9_995),
     (10_003, 10_002, 1),
+  ]
+}
+
+test "a slow receiver's messages age in a full queue" {
+  var link = Link.new(period: 6, offset: 5, capacity: 2), seen = List<Sighting>()
+  link.run_until(24, (edit machine, port) => {
+    expect look(machine, port, edit seen)
+    _ = receive(edit machine, port)
+  })
+
+  expect link.sent_at() == [0, 2, 6, 12, 18] and link.sends.size == 12
+  expect seen == [(5, 0, 5), (11, 2, 9), (17, 6, 11), (23, 12, 11)]
+}
+
+test "what a start-up task sent at its limit outlasts its restart and its partition's stop" {
+  var it = LinkPlan.new([:restart_task, :stop_partition], [:restart_task], capacity: 4)
+  it.plan.add_startup_task(it.sender, :sender, limit: 1)
+  it.plan.add_task(it.receiver, :receiver, period: 10, offset: 5)
+  var run = Run.new(it.plan), seen = List<Sighting>()
+  run.until(6, (task, edit machine) => {
+    if task == :sender {
+      expect machine.send(it.port, u64(machine.now).le_bytes()) == :sent
+      return :busy
+    }
+
+    while look(machine, it.port, edit seen) { _ = receive(edit machine, it.port) }
+    :done
+  })
+
+  expect seen == [(5, 0, 5), (5, 2, 3)]
+  expect run.faults() == [
+    (0, :sender, :deadline_missed, :restart_task),
+    (2, :sender, :deadline_missed, :stop_partition),
   ]
 }
 

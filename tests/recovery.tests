@@ -43,6 +43,17 @@ test "a finished job only earns forgiveness for the faults before it" {
     == [(0, :restart_task), (200, :restart_task), (300, :restart_partition), (400, :stop_partition)]
 }
 
+test "a job that's finished in a missed deadline's own tick counts as coming after it" {
+  var rig = Rig.new(first: 0, last: 3, ladder: [:restart_task, :stop_partition], forget_after: 5)
+  rig.plan.add_task(rig.id, 'a', period: 10)
+  run = rig.run_until(60, (_, edit machine) => if machine.now == 10 { :done } else { :busy })
+  expect run.faults() == [
+    (10, 'a', :deadline_missed, :restart_task),
+    (30, 'a', :deadline_missed, :restart_task),
+    (40, 'a', :deadline_missed, :stop_partition),
+  ]
+}
+
 test "a task isn't forgiven for another's finished jobs, or for steps that finish nothing" {
   var rig = Rig.new(first: 0, last: 3, forget_after: 50)
   rig.plan.add_task(rig.id, 'a', period: 100)
@@ -105,6 +116,23 @@ test "a restart after a failed step still abandons the jobs that were waiting" {
   })
 
   expect run.chart() == "a6 a16 b17"
+}
+
+test "a step that says it missed its deadline climbs that ladder, but restarts as a failed one" {
+  var rig = Rig.new(first: 6, last: 9, ladder: [:restart_partition, :stop_partition])
+  rig.plan.add_task(rig.id, 'a', period: 10, priority: 1)
+  rig.plan.add_task(rig.id, 'b', period: 10)
+  run = rig.run_until(40, (task, edit machine) => {
+    if machine.now == 6 { fail :deadline_missed }
+    if task == 'a' { :busy } else { :done }
+  })
+
+  expect run.chart() == "a6 a16 a17 a18 a19"
+  expect run.blame() == [(6, 'a', none), (26, 'a', none)]
+  expect run.faults() == [
+    (6, 'a', :deadline_missed, :restart_partition),
+    (26, 'a', :deadline_missed, :stop_partition),
+  ]
 }
 
 test "a task is told why it last started, until it's restarted again" {

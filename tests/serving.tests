@@ -33,6 +33,21 @@ test "a kernel is refused if a partition has tasks but no window" {
   expect Kernel.new(plan) succeeds
 }
 
+test "a refused window or task leaves nothing behind in the plan" {
+  var rig = Rig.new(first: 0, last: 3)
+  expect rig.plan.add_window(rig.id, start: 3, length: 2) fails overlap
+    and "{overlap}" == "the window overlaps another"
+  expect rig.plan.add_window(rig.id, start: 8, length: 3) fails overhang
+    and "{overhang}" == "the window doesn't end within the frame"
+  expect rig.plan.add_task(rig.id, 'x', period: 10, deadline: 11) fails too_long
+    and "{too_long}" == "the task's deadline is longer than its period"
+
+  rig.plan.add_window(rig.id, start: 4, length: 6)
+  rig.plan.add_task(rig.id, 'a', period: 10)
+  run = rig.run_until(11, (_, edit machine) => if machine.steps_taken < 9 { :busy } else { :done })
+  expect run.chart() == "a0 a1 a2 a3 a4 a5 a6 a7 a8 a9 a10" and run.incidents.is_empty()
+}
+
 test "a job has to have a tick before the one at which it's late" {
   var hopeless = Rig.new(first: 6, last: 9), tight = Rig.new(first: 6, last: 9)
   hopeless.plan.add_task(hopeless.id, 'a', period: 10, deadline: 6)

@@ -192,6 +192,25 @@ test "a start-up that's busy at its limit climbs the ladder, until the host rest
   ]
 }
 
+test "the host's restart begins from the first start-up task, before tick 0 or after a stop" {
+  var rig = mixer_rig(ladder: [:stop_partition], limit: 5)
+  rig.plan.add_startup_task(rig.id, 'T', limit: 5)
+  var run = Run.new(rig.plan)
+  run.kernel.restart(rig.id)
+  run.until(12, (task, edit _) => if task == 'T' { fail :task_failed } else { :done })
+  expect run.kernel.state(rig.id) == :stopped
+
+  run.kernel.restart(rig.id)
+  expect run.kernel.state(rig.id) == :starting
+  run.until(14, (_, edit _) => :done)
+  expect run.kernel.state(rig.id) == :running
+
+  run.until(21, (_, edit _) => :done)
+  expect run.chart() == "S0 T1 S12 T13 M20"
+  expect run.faults() == [(1, 'T', :task_failed, :stop_partition)]
+  expect run.reasons().all(reason => reason == :host_restart)
+}
+
 test "a late job and the start-up that it sets off can both miss a deadline in one tick" {
   var run = Run.new(mixer_rig(ladder: [:restart_partition], limit: 1).plan)
   run.until(31, (task, edit machine) => {
