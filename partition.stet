@@ -69,10 +69,10 @@ internal type Partition<Task: Plain> {
   pub readonly startup: Startup,
   pub readonly is_stopped: Bool = false,
   pub readonly away_since: Tick = 0,  // The tick after the last one that it had while not stopped.
-  stepped: Size? = none,              // The member that took a step in that last one, if any did.
+  stepped_member: Size? = none,       // The member that took a step in that last one, if any did.
 }
   claim @members.size == @dispatcher.jobs.size + @startup.limits.size
-  claim if @stepped is some(i) { i < @members.size }
+  claim if @stepped_member is some(i) { i < @members.size }
 
 internal fn Partition.new(id: PartitionId, plan: PartitionPlan<Task>) -> Partition<Task> {
   claim result.id == id and result.is_new_from(plan)
@@ -120,7 +120,7 @@ internal fn Partition.run(
   report: fn(Incident<Task>),
 ) -> Task? {
   require now < last_tick
-  proved require @is_stopped or @can_resume(@away_since, now)
+  proved require @is_stopped or @has_no_late_job_from(@away_since, now)
 
   claim @id == old @id and @has_layout_of(old self)
   claim old @is_stopped or @away_since == now + 1
@@ -132,12 +132,16 @@ internal fn Partition.run(
     any member in old @members { identical(member.task, task) }
   }
 
-  claim @keeps_tasks_apart(old self, result, had_fault: true)
-  claim Partition<Task>.recover called or @keeps_tasks_apart(old self, result, had_fault: false)
+  claim @keeps_other_tasks_memory(old self, result, had_fault: true)
+  claim Partition<Task>.recover called
+    or @keeps_other_tasks_memory(old self, result, had_fault: false)
 
   // If no job is late, the next start-up task runs, or else the most urgent job. If any is late,
   // that's a fault in this very tick.
-  claim if not old @is_stopped and (old self).is_on_time(now) { (old self).is_next(result, now) }
+  claim if not old @is_stopped and (old self).is_on_time(now) {
+    (old self).is_next_to_step(result, now)
+  }
+
   claim old @is_stopped
     or (old self).is_on_time(now)
     or Partition<Task>.recover(fault: :deadline_missed) called
@@ -148,9 +152,9 @@ internal fn Partition.run(
   // A job that was released while the partition was away has lost nothing, so it's no part of a
   // missed deadline. Nor can it be late already, in a plan that was accepted.
   away_since = replace(edit @away_since, now + 1)
-  stepped = @stepped.take()
+  stepped_member = @stepped_member.take()
   if not @startup.is_under_way() and @dispatcher.has_late_job(now) {
-    @recover_late_jobs(now, resume_at: away_since, stepped, report)
+    @recover_late_jobs(now, resume_at: away_since, stepped_member, report)
     if @is_stopped { return none }
   }
 
@@ -162,7 +166,7 @@ internal fn Partition.run(
     try @dispatcher.pick(now)
   }
 
-  @stepped = i
+  @stepped_member = i
   var machine = Machine.lend(
     @id.index,
     now,

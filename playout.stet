@@ -53,7 +53,7 @@ pub unique type Kernel<Task: Plain> {
   claim every window in @schedule.timetable.windows { window.partition < @partitions.size }
   claim every i, each in @partitions { each.id.index == i }
   claim every each in @partitions { each.is_served_by(@schedule.timetable) }
-  claim every each in @partitions { each.has_had_its_ticks(@schedule.timetable, @schedule.now) }
+  claim every each in @partitions { each.has_missed_no_tick(@schedule.timetable, @schedule.now) }
 
 // Allocates all the memory that the kernel will ever use.
 pub fn Kernel.new(take plan: Plan<Task>) -> Kernel<Task> fails PlanError {
@@ -107,7 +107,7 @@ pub fn Kernel.tick(
   // In its own windows, a partition that isn't stopped is never passed over.
   claim every i, before in old @partitions {
     if timetable.gives(old @now(), i) and not before.is_stopped and before.is_on_time(old @now()) {
-      before.is_next(result.task, old @now())
+      before.is_next_to_step(result.task, old @now())
     }
   }
 

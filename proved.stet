@@ -2,7 +2,7 @@
 // import it.
 
 import ./machine { Area, Machine, QueuingPort, SamplingPort }
-import ./partition { Partition }
+import ./partition { Partition, recovery_took }
 import ./playout { Fault, Kernel, Incident, PartitionId, Progress, Turn }
 import ./schedule { clock_ran_out }
 
@@ -74,13 +74,17 @@ pub fn any_tick(
   // its own task's reason for starting.
   claim before any_step(task, machine, _, _, _) {
     machine.partition < old kernel.partitions.size
-      and (old kernel).partitions[machine.partition].has_lent(task, machine, had_fault())
+      and (old kernel).partitions[machine.partition].has_lent_own_state_to(
+        task,
+        machine,
+        had_fault(),
+      )
   }
 
   // No area grows or shrinks, and a task can't write to another's, even in its own partition.
   claim every i, was in old kernel.partitions { kernel.partitions[i].has_layout_of(was) }
   claim every i, was in old kernel.partitions {
-    kernel.partitions[i].keeps_tasks_apart(was, result.task, had_fault())
+    kernel.partitions[i].keeps_other_tasks_memory(was, result.task, had_fault())
   }
 
   // What a step wrote, sent or passed on stays, even if it then fails and its partition is
@@ -96,14 +100,18 @@ pub fn any_tick(
   // Without a fault, a tick that has no step changes nothing, and a periodic task's step only
   // moves its own job on.
   claim every i, was in old kernel.partitions {
-    had_fault() or result.task is not none or kernel.partitions[i].is_as(was)
+    had_fault() or result.task is not none or kernel.partitions[i].has_same_memory_and_tasks_as(was)
   }
 
   claim had_fault() or every any_step(task, machine, _, _, _) returned progress {
     i = machine.partition
     i < kernel.partitions.size
       and (not (old kernel).partitions[i].has_started_up()
-        or kernel.partitions[i].has_moved_on_from(old kernel.partitions[i], task, progress))
+        or kernel.partitions[i].has_advanced_one_job_since(
+          old kernel.partitions[i],
+          task,
+          progress,
+        ))
   }
 
   // A tick has one step at most, and its turn says whether it had one.
@@ -134,7 +142,7 @@ pub fn any_tick_for_faults(
   // it's busy and then misses its deadline. The next laws show that only a start-up task can.
   claim after any_step(task, machine, _, _, _) returned progress {
     (machine.partition < kernel.partitions.size
-        and kernel.partitions[machine.partition].has_kept(task, machine, progress))
+        and kernel.partitions[machine.partition].holds_results_of_step(task, machine, progress))
       or (progress == :busy
         and any Partition<Int>.recover returned incident {
           incident.task == task and incident.fault == :deadline_missed
@@ -165,7 +173,7 @@ pub fn any_tick_for_faults(
 
   // Only its health table stops a partition.
   claim every i, was in old kernel.partitions {
-    was.is_stopped or not kernel.partitions[i].is_stopped or was_told_to_stop()
+    was.is_stopped or not kernel.partitions[i].is_stopped or recovery_took<Int>(:stop_partition)
   }
 
   // A task's count of one kind of fault only changes when it has that fault. No success forgives
@@ -185,7 +193,7 @@ pub fn any_tick_for_faults(
   // A task has finished a job, and so may be forgiven, just when its own step has said so.
   claim every i, was in old kernel.partitions {
     if timetable.gives(now, i) and any_step returned :done {
-      result.task is some(task) and kernel.partitions[i].has_only_credited(was, task, now)
+      result.task is some(task) and kernel.partitions[i].has_one_job_finished_since(was, task, now)
     } else {
       kernel.partitions[i].has_finished_nothing_since(was)
     }
@@ -213,7 +221,7 @@ pub fn any_tick_for_starting(
   // The start-up tasks step in order, and no periodic task steps until they've all finished.
   claim before any_step(task, machine, _, _, _) {
     machine.partition < old kernel.partitions.size
-      and (old kernel).partitions[machine.partition].lets_step(task, machine.steps_taken)
+      and (old kernel).partitions[machine.partition].startup_lets_step(task, machine.steps_taken)
   }
 
   // A start-up task has finished just when its own step has said so, and only a restart of the
@@ -238,7 +246,7 @@ pub fn any_tick_for_starting(
 
   // A task's reason for starting changes just when it's restarted, alone or with its partition.
   claim every i, was in old kernel.partitions {
-    if timetable.gives(now, i) { was.explains_reasons_in(kernel.partitions[i]) }
+    if timetable.gives(now, i) { was.allows_start_reasons_in(kernel.partitions[i]) }
   }
 
   kernel.tick(
@@ -260,7 +268,7 @@ pub fn any_tick_for_holding_up(
   // A partition remembers which task stepped in its own tick, however that step ended.
   claim every i, was in old kernel.partitions {
     if timetable.gives(now, i) and not was.is_stopped {
-      kernel.partitions[i].last_stepped(result.task)
+      kernel.partitions[i].remembers_step_of(result.task)
     }
   }
 
@@ -282,10 +290,6 @@ pub fn any_tick_for_holding_up(
 }
 
 spec fn had_fault() -> Bool { Partition<Int>.recover called }
-
-spec fn was_told_to_stop() -> Bool {
-  any Partition<Int>.recover returned incident { incident.action == :stop_partition }
-}
 
 fn any_step(
   _task: Int,

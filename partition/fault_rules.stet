@@ -21,7 +21,7 @@ internal spec fn Partition.has_finished_nothing_since(self, before: Partition<Ta
 
 // Whether this task is on record as finishing a job at `now`, and the others' records are as they
 // were in `before`.
-internal spec fn Partition.has_only_credited(
+internal spec fn Partition.has_one_job_finished_since(
   self,
   before: Partition<Task>,
   task: Task,
@@ -52,22 +52,17 @@ spec fn Partition.is_task_reset(self, i: Int, resume_at: Int, reason: StartReaso
 }
 
 // Whether this is the task that it has on record for its latest tick, or there's none of either.
-internal spec fn Partition.last_stepped(self, task: Task?) -> Bool {
-  i = @stepped else return task is none
+internal spec fn Partition.remembers_step_of(self, task: Task?) -> Bool {
+  i = @stepped_member else return task is none
   i < @members.size and identical(task, some(@members[i].task))
 }
 
 // Whether this is the task that stepped in its latest tick, or is none if that was member `late`.
 internal spec fn Partition.was_held_up_by(self, late: Size, holder: Task?) -> Bool {
-  if @stepped == some(late) { holder is none } else { @last_stepped(holder) }
+  if @stepped_member == some(late) { holder is none } else { @remembers_step_of(holder) }
 }
 
-// The rest are asked of a partition as it was before a call, and look at that call's faults so far.
-
-spec fn Partition.was_restarted(self) -> Bool {
-  any Partition<Task>.recover returned incident { incident.action == :restart_partition }
-}
-
-spec fn Partition.was_stopped(self) -> Bool {
-  any Partition<Task>.recover returned incident { incident.action == :stop_partition }
+// Whether any recovery has taken this action, so far in the call that a claim is about.
+internal spec fn recovery_took<Task: Plain>(action: Action) -> Bool {
+  any Partition<Task>.recover returned incident { incident.action == action }
 }

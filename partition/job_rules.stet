@@ -4,7 +4,7 @@ part of partition
 
 // Whether this is the first start-up task that hasn't finished. If they all have, whether it's the
 // task with the highest priority of those that have a job to do, or is none because none has one.
-internal spec fn Partition.is_next(self, task: Task?, now: Int) -> Bool {
+internal spec fn Partition.is_next_to_step(self, task: Task?, now: Int) -> Bool {
   jobs = @dispatcher.jobs
   if not @has_started_up() {
     identical(task, some(@members[jobs.size + @startup.finished].task))
@@ -27,7 +27,7 @@ spec fn Partition.steps_of(self, i: Int) -> Int {
 
 // Whether the jobs are as they were in `before`, except that this task has taken a step. If that
 // ended its job, the next is released just one period after that one was.
-internal spec fn Partition.has_moved_on_from(
+internal spec fn Partition.has_advanced_one_job_since(
   self,
   before: Partition<Task>,
   task: Task,
@@ -59,7 +59,7 @@ internal spec fn Partition.is_served_by(self, timetable: Timetable) -> Bool {
 
 // Whether `away_since` follows one of its ticks, and no later one has gone by while it had a job.
 // Some may have while it was stopped, but the host's restart drops the jobs from that time.
-internal spec fn Partition.has_had_its_ticks(self, timetable: Timetable, now: Int) -> Bool {
+internal spec fn Partition.has_missed_no_tick(self, timetable: Timetable, now: Int) -> Bool {
   @away_since <= now
     and (@away_since == 0 or timetable.gives(@away_since - 1, @id.index))
     and (@is_stopped or every job in @dispatcher.jobs {
@@ -68,7 +68,7 @@ internal spec fn Partition.has_had_its_ticks(self, timetable: Timetable, now: In
 }
 
 // Whether no job that's released at or after `resume_at` is late yet.
-internal spec fn Partition.can_resume(self, resume_at: Int, now: Int) -> Bool {
+internal spec fn Partition.has_no_late_job_from(self, resume_at: Int, now: Int) -> Bool {
   every job in @dispatcher.jobs {
     every release: Instant {
       release.tick < resume_at

@@ -6,7 +6,7 @@ part of partition
 internal spec fn Partition.is_new_from(self, plan: PartitionPlan<Task>) -> Bool {
   not @is_stopped
     and @away_since == 0
-    and @stepped is none
+    and @stepped_member is none
     and identical(@health, plan.health)
     and @memory.size == plan.memory
     and (every byte in @memory { byte == 0 })

@@ -3,17 +3,23 @@
 part of partition
 
 // Whether the machine holds what's this task's, or after a fault, what a restart makes of that.
-internal spec fn Partition.has_lent(self, task: Task, machine: Machine, had_fault: Bool) -> Bool {
-  is_kept(machine.partition_memory, @memory, or_zeroed: had_fault) and any i, member in @members {
-    identical(member.task, task)
-      and is_kept(machine.task_memory, member.memory, or_zeroed: had_fault)
-      and (machine.steps_taken == @steps_of(i) or (had_fault and machine.steps_taken == 0))
-      and @explains(i, machine.start_reason)
-  }
+internal spec fn Partition.has_lent_own_state_to(
+  self,
+  task: Task,
+  machine: Machine,
+  had_fault: Bool,
+) -> Bool {
+  has_same_bytes(machine.partition_memory, @memory, or_zeroed: had_fault)
+    and any i, member in @members {
+      identical(member.task, task)
+        and has_same_bytes(machine.task_memory, member.memory, or_zeroed: had_fault)
+        and (machine.steps_taken == @steps_of(i) or (had_fault and machine.steps_taken == 0))
+        and @allows_start_reason(i, machine.start_reason)
+    }
 }
 
 // Whether the partition holds what this task's step left in the machine, and has counted the step.
-internal spec fn Partition.has_kept(
+internal spec fn Partition.holds_results_of_step(
   self,
   task: Task,
   machine: Machine,
@@ -27,37 +33,37 @@ internal spec fn Partition.has_kept(
 }
 
 // Whether its memory, its tasks' counts of faults and its jobs are all as they were in `before`.
-internal spec fn Partition.is_as(self, before: Partition<Task>) -> Bool {
+internal spec fn Partition.has_same_memory_and_tasks_as(self, before: Partition<Task>) -> Bool {
   @memory == before.memory
     and identical(@members, before.members)
     and @dispatcher.jobs == before.dispatcher.jobs
     and identical(@startup, before.startup)
 }
 
-// Whether each task but `stepped` has the memory that it had in `before`, or after a fault, zeros.
-internal spec fn Partition.keeps_tasks_apart(
+// Whether each other task has the memory that it had in `before`, or after a fault, zeros.
+internal spec fn Partition.keeps_other_tasks_memory(
   self,
   before: Partition<Task>,
-  stepped: Task?,
+  stepping_task: Task?,
   had_fault: Bool,
 ) -> Bool {
   @members.size == before.members.size and every i, was in before.members {
-    identical(some(was.task), stepped)
-      or is_kept(@members[i].memory, was.memory, or_zeroed: had_fault)
+    identical(some(was.task), stepping_task)
+      or has_same_bytes(@members[i].memory, was.memory, or_zeroed: had_fault)
   }
 }
 
 // Whether each area and each job's count of steps is as it was in `before`, or has been zeroed.
-spec fn Partition.has_only_restarted_since(self, before: Partition<Task>) -> Bool {
-  is_kept(@memory, before.memory, or_zeroed: true)
+spec fn Partition.has_only_zeroed_since(self, before: Partition<Task>) -> Bool {
+  has_same_bytes(@memory, before.memory, or_zeroed: true)
     and @members.size == before.members.size
     and every i, was in before.members {
-      is_kept(@members[i].memory, was.memory, or_zeroed: true)
+      has_same_bytes(@members[i].memory, was.memory, or_zeroed: true)
         and (@steps_of(i) == before.steps_of(i) or @steps_of(i) == 0)
     }
 }
 
-spec fn is_kept(memory: [u8], before: [u8], or_zeroed: Bool) -> Bool {
+spec fn has_same_bytes(memory: [u8], before: [u8], or_zeroed: Bool) -> Bool {
   memory.size == before.size
     and (memory == before or (or_zeroed and every byte in memory { byte == 0 }))
 }

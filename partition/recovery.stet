@@ -3,41 +3,39 @@
 part of partition
 
 // Treats each late job as a fault, unless an earlier one has restarted or stopped the partition.
-// `stepped` is the member that took a step in the partition's previous tick.
+// `stepped_member` took a step in the partition's previous tick.
 fn Partition.recover_late_jobs(
   edit self,
   now: Tick,
   resume_at: Tick,
-  stepped: Size?,
+  stepped_member: Size?,
   report: fn(Incident<Task>),
 ) {
-  proved require @can_resume(resume_at, now) and @has_started_up()
-  proved require if stepped is some(i) { i < @members.size }
+  proved require @has_no_late_job_from(resume_at, now) and @has_started_up()
+  proved require if stepped_member is some(i) { i < @members.size }
 
   claim @keeps_jobs_from(old self, resume_at) and @away_since == old @away_since
-  claim @id == old @id and @has_layout_of(old self) and @has_only_restarted_since(old self)
+  claim @id == old @id and @has_layout_of(old self) and @has_only_zeroed_since(old self)
   claim @is_stopped or @is_on_time(now)
   claim (old self).is_on_time(now) or Partition<Task>.recover(fault: :deadline_missed) called
   claim @has_only_counted_faults_since(old self) and @has_finished_nothing_since(old self)
-  claim (old self).explains_reasons_in(self)
+  claim (old self).allows_start_reasons_in(self)
   claim @startup.finished == (old self).finished_unless_restarted()
   claim @has_started_up() or @startup.steps_taken == 0
-  claim old @is_stopped
-    or not @is_stopped
-    or any Partition<Task>.recover returned incident { incident.action == :stop_partition }
+  claim old @is_stopped or not @is_stopped or recovery_took<Task>(:stop_partition)
 
   for i in 0..@dispatcher.jobs.size {
     invariant @has_only_counted_faults_since(old self) and @has_finished_nothing_since(old self)
-    invariant (old self).explains_reasons_in(self) and not @was_stopped()
+    invariant (old self).allows_start_reasons_in(self) and not recovery_took<Task>(:stop_partition)
     invariant @has_started_up() and @startup.finished == (old self).finished_unless_restarted()
     invariant every j in 0..i { not @is_late(j, now) }
-    invariant @keeps_jobs_from(old self, resume_at) and @can_resume(resume_at, now)
-    invariant @has_layout_of(old self) and @has_only_restarted_since(old self)
+    invariant @keeps_jobs_from(old self, resume_at) and @has_no_late_job_from(resume_at, now)
+    invariant @has_layout_of(old self) and @has_only_zeroed_since(old self)
     invariant @dispatcher.jobs == old @dispatcher.jobs
       or Partition<Task>.recover(fault: :deadline_missed) called
 
     if not @dispatcher.is_late(i, now) { continue }
-    held_up_by = if stepped is some(other) and other != i {
+    held_up_by = if stepped_member is some(other) and other != i {
       some(@members[other].task)
     } else {
       none
@@ -133,7 +131,7 @@ fn Partition.restart(edit self, resume_at: Tick, reason: StartReason) {
 // Restarts the partition at the host's request, even if it's stopped, and forgets its faults.
 internal fn Partition.start_afresh(edit self, now: Tick) {
   claim @is_reset(now, :host_restart) and not @is_stopped and @id == old @id
-  claim @has_layout_of(old self) and @stepped == old @stepped
+  claim @has_layout_of(old self) and @stepped_member == old @stepped_member
   claim every member in @members { member.history == History {} }
 
   @restart(resume_at: now, reason: :host_restart)

@@ -26,7 +26,7 @@ internal spec fn Partition.has_only_jobs_after(self, now: Int) -> Bool {
 
 // How many of the start-up tasks that it had finished still count.
 internal spec fn Partition.finished_unless_restarted(self) -> Int {
-  if @was_restarted() { 0 } else { @startup.finished }
+  if recovery_took<Task>(:restart_partition) { 0 } else { @startup.finished }
 }
 
 // Whether it has had start-up work to do, from the first or because of a restart.
@@ -36,7 +36,7 @@ internal spec fn Partition.had_to_start_up(self) -> Bool {
 
 // Whether this task may take a step. The first start-up task that hasn't finished may, within its
 // limit, and a periodic task only if there's none.
-internal spec fn Partition.lets_step(self, task: Task, steps_taken: Int) -> Bool {
+internal spec fn Partition.startup_lets_step(self, task: Task, steps_taken: Int) -> Bool {
   next = @finished_unless_restarted()
   if next == @startup.limits.size {
     any i in 0..@dispatcher.jobs.size { identical(@members[i].task, task) }
@@ -47,17 +47,18 @@ internal spec fn Partition.lets_step(self, task: Task, steps_taken: Int) -> Bool
 }
 
 // Whether this is the reason of a restart that the task has had since, or else the one that it had.
-spec fn Partition.explains(self, i: Int, reason: StartReason) -> Bool {
+spec fn Partition.allows_start_reason(self, i: Int, reason: StartReason) -> Bool {
   had_fault = Partition<Task>.recover(i: i) called
   (reason == :task_restart and had_fault)
-    or if @was_restarted() {
+    or if recovery_took<Task>(:restart_partition) {
       reason == :partition_restart
     } else {
-      reason == @members[i].start_reason and (not had_fault or @was_stopped())
+      reason == @members[i].start_reason and (not had_fault or recovery_took<Task>(:stop_partition))
     }
 }
 
-internal spec fn Partition.explains_reasons_in(self, later: Partition<Task>) -> Bool {
+// Whether that holds of each task's reason in `later`.
+internal spec fn Partition.allows_start_reasons_in(self, later: Partition<Task>) -> Bool {
   later.members.size == @members.size
-    and every i, member in later.members { @explains(i, member.start_reason) }
+    and every i, member in later.members { @allows_start_reason(i, member.start_reason) }
 }
