@@ -19,11 +19,12 @@ pub type QueuingPort { internal index: Size }
 // What `send` did. A full queue isn't a fault, or a dead receiver could get its sender restarted.
 pub type Delivery = sent | full
 
-internal data SamplingChannel { writer: Size, readers: List<Size>, latest: Latest }
-internal data QueuingChannel { sender: Size, receiver: Size, queue: Queue }
+// What the kernel keeps for a port: who has its ends, and what it holds.
+internal data SamplingPortState { writer: Size, readers: List<Size>, latest: Latest }
+internal data QueuingPortState { sender: Size, receiver: Size, queue: Queue }
 
 // Messages are kept here and not in a partition, which puts them out of a restart's reach.
-internal data Channels { sampling: List<SamplingChannel> = [], queuing: List<QueuingChannel> = [] }
+internal data Ports { sampling: List<SamplingPortState> = [], queuing: List<QueuingPortState> = [] }
 
 // A machine is only the kernel's loan to one step. A closure that's given a `check` can't edit
 // another that it has captured, so a step can't trade its machine for a second kernel's.
@@ -38,7 +39,7 @@ pub unique type Machine {
   pub readonly start_reason: StartReason,
   internal readonly partition: Size,
   // These are lent for one step, so no other task's memory is ever in the machine.
-  internal readonly channels: Channels,
+  internal readonly ports: Ports,
   internal readonly task_memory: List<u8>,
   internal readonly partition_memory: List<u8>,
   _loan: Loan,
@@ -49,7 +50,7 @@ pub unique type Machine {
       and @steps_taken == old @steps_taken
       and @start_reason == old @start_reason
       and @partition == old @partition
-      and @channels.respect_others(old @channels, @partition, @now)
+      and @ports.respect_others(old @ports, @partition, @now)
   }
   // No call resizes an area, and only a store changes one.
   claim every pub method {
@@ -61,13 +62,9 @@ pub unique type Machine {
   }
   // Only a write makes a new value, only that or passing one on changes a port's value or its age,
   // and only a send or a receive changes a queue.
-  claim every pub method except [write] { @channels.have_no_new_value(old @channels, @partition) }
-  claim every pub method except [write, pass_on] {
-    identical(@channels.sampling, old @channels.sampling)
-  }
-  claim every pub method except [send, receive] {
-    identical(@channels.queuing, old @channels.queuing)
-  }
+  claim every pub method except [write] { @ports.have_no_new_value(old @ports, @partition) }
+  claim every pub method except [write, pass_on] { identical(@ports.sampling, old @ports.sampling) }
+  claim every pub method except [send, receive] { identical(@ports.queuing, old @ports.queuing) }
 
 // Moves the ports and a task's memory into a machine for one step, without copying them. The kernel
 // doesn't keep a machine between steps, or it would hold a `check` too, and its host couldn't store
@@ -77,7 +74,7 @@ internal fn Machine.lend(
   now: Tick,
   steps_taken: Tick,
   start_reason: StartReason,
-  edit channels: Channels,
+  edit ports: Ports,
   edit task_memory: List<u8>,
   edit partition_memory: List<u8>,
 ) -> Machine {
@@ -86,7 +83,7 @@ internal fn Machine.lend(
     steps_taken,
     start_reason,
     partition,
-    channels: replace(edit channels, Channels {}),
+    ports: replace(edit ports, Ports {}),
     task_memory: replace(edit task_memory, []),
     partition_memory: replace(edit partition_memory, []),
     _loan: Loan {},
@@ -96,77 +93,75 @@ internal fn Machine.lend(
 // Ends the step. All that this drops is the empty lists that `lend` left behind.
 internal fn Machine.give_back(
   take self,
-  edit channels: Channels,
+  edit ports: Ports,
   edit task_memory: List<u8>,
   edit partition_memory: List<u8>,
 ) {
-  proved require channels.sampling.is_empty() and channels.queuing.is_empty()
+  proved require ports.sampling.is_empty() and ports.queuing.is_empty()
   proved require task_memory.is_empty() and partition_memory.is_empty()
 
-  channels = take @channels
+  ports = take @ports
   task_memory = take @task_memory
   partition_memory = take @partition_memory
 }
 
 // Replaces a sampling port's value, and stamps it with the present tick.
 pub fn Machine.write(edit self, port: SamplingPort, value: [u8]) fails Fault {
-  spec before = old @channels.sampling
+  spec before = old @ports.sampling
 
   claim succeeds
     == (port.index < before.size
       and before[port.index].writer == @partition
       and value.size <= before[port.index].latest.max_size())
   claim if succeeds {
-    latest = @channels.sampling[port.index].latest
+    latest = @ports.sampling[port.index].latest
     latest.value() == value and latest.written_at == some(@now)
   } else {
-    identical(@channels, old @channels)
+    identical(@ports, old @ports)
   }
 
-  claim every i in 0..before.size {
-    i == port.index or identical(@channels.sampling[i], before[i])
-  }
+  claim every i in 0..before.size { i == port.index or identical(@ports.sampling[i], before[i]) }
 
   claim never panics
 
-  edit channel = @channels.sampling.get(port.index) else fail :bad_port
-  if channel.writer != @partition { fail :bad_port }
-  if value.size > channel.latest.max_size() { fail :bad_size }
-  channel.latest.write(value, @now)
+  edit state = @ports.sampling.get(port.index) else fail :bad_port
+  if state.writer != @partition { fail :bad_port }
+  if value.size > state.latest.max_size() { fail :bad_size }
+  state.latest.write(value, @now)
 }
 
 // Copies a sampling port's value to the start of `buffer`. The buffer has to fit the port's longest
 // value, so that a writer can't cause a fault in a reader by what it writes.
 pub fn Machine.read(self, port: SamplingPort, edit buffer: [u8]) -> Reading fails Fault {
-  spec ports = @channels.sampling
+  spec sampling = @ports.sampling
 
   claim succeeds
-    == (port.index < ports.size
-      and ports[port.index].readers.has(@partition)
-      and buffer.size >= ports[port.index].latest.max_size())
+    == (port.index < sampling.size
+      and sampling[port.index].readers.has(@partition)
+      and buffer.size >= sampling[port.index].latest.max_size())
   claim if succeeds {
-    ports[port.index].latest.is_reported_by(result, buffer, @now)
+    sampling[port.index].latest.is_reported_by(result, buffer, @now)
   }
 
   // The task learns nothing but the value, and nothing at all if it's refused.
   claim every i, byte in old buffer {
     buffer[i] == byte
-      or (succeeds and result != :empty and i < ports[port.index].latest.value().size)
+      or (succeeds and result != :empty and i < sampling[port.index].latest.value().size)
   }
 
   claim never panics
 
-  channel = @channels.sampling.get(port.index) else fail :bad_port
-  if not channel.readers.has(@partition) { fail :bad_port }
-  if buffer.size < channel.latest.max_size() { fail :bad_size }
-  channel.latest.read(edit buffer, @now)
+  state = @ports.sampling.get(port.index) else fail :bad_port
+  if not state.readers.has(@partition) { fail :bad_port }
+  if buffer.size < state.latest.max_size() { fail :bad_size }
+  state.latest.read(edit buffer, @now)
 }
 
 // Copies one sampling port's value to another, and returns its size. If `source` has never had a
 // value, this returns none and leaves `target` alone. The value keeps its age. As with `read`, the
 // target has to fit the source's longest value.
 pub fn Machine.pass_on(edit self, source: SamplingPort, target: SamplingPort) -> Size? fails Fault {
-  spec before = old @channels.sampling
+  spec before = old @ports.sampling
   spec has_both_ends = source.index < before.size
     and target.index < before.size
     and before[source.index].readers.has(old @partition)
@@ -186,39 +181,39 @@ pub fn Machine.pass_on(edit self, source: SamplingPort, target: SamplingPort) ->
 
   claim if succeeds and result is some(size) {
     given = before[source.index].latest
-    latest = @channels.sampling[target.index].latest
+    latest = @ports.sampling[target.index].latest
     latest.value() == given.value()
       and latest.written_at == given.written_at
       and size == given.value().size
   } else {
-    identical(@channels, old @channels)
+    identical(@ports, old @ports)
   }
 
   claim every i in 0..before.size {
-    i == target.index or identical(@channels.sampling[i], before[i])
+    i == target.index or identical(@ports.sampling[i], before[i])
   }
 
   claim never panics
 
-  from = @channels.sampling.get(source.index) else fail :bad_port
-  to = @channels.sampling.get(target.index) else fail :bad_port
+  from = @ports.sampling.get(source.index) else fail :bad_port
+  to = @ports.sampling.get(target.index) else fail :bad_port
   if not from.readers.has(@partition) or to.writer != @partition { fail :bad_port }
   if to.latest.max_size() < from.latest.max_size() { fail :bad_size }
 
   // A port that's passed on to itself already has the value.
   if source.index != target.index {
-    @channels.sampling.edit_two(source.index, target.index, (edit giver, edit taker) => {
+    @ports.sampling.edit_two(source.index, target.index, (edit giver, edit taker) => {
       taker.latest.copy_from(giver.latest)
     })
   }
 
-  @channels.sampling[source.index].latest.value_size()
+  @ports.sampling[source.index].latest.value_size()
 }
 
 // Adds a message to a queuing port, and stamps it with the present tick. Once it's `:sent`, only
 // the receiver can remove it.
 pub fn Machine.send(edit self, port: QueuingPort, message: [u8]) -> Delivery fails Fault {
-  spec before = old @channels.queuing
+  spec before = old @ports.queuing
 
   claim succeeds
     == (port.index < before.size
@@ -229,41 +224,41 @@ pub fn Machine.send(edit self, port: QueuingPort, message: [u8]) -> Delivery fai
   }
 
   claim if succeeds and result == :sent {
-    queue = @channels.queuing[port.index].queue
+    queue = @ports.queuing[port.index].queue
     queue.count == before[port.index].queue.count + 1
       and queue.message(queue.count - 1) == message
       and queue.sent_at(queue.count - 1) == @now
   } else {
-    identical(@channels, old @channels)
+    identical(@ports, old @ports)
   }
 
-  claim every i in 0..before.size { @channels.queuing[i].queue.extends(before[i].queue) }
-  claim every i in 0..before.size {
-    i == port.index or identical(@channels.queuing[i], before[i])
-  }
+  claim every i in 0..before.size { @ports.queuing[i].queue.extends(before[i].queue) }
+  claim every i in 0..before.size { i == port.index or identical(@ports.queuing[i], before[i]) }
 
   claim never panics
 
-  edit channel = @channels.queuing.get(port.index) else fail :bad_port
-  if channel.sender != @partition { fail :bad_port }
-  if message.size > channel.queue.max_size { fail :bad_size }
-  if channel.queue.push(message, @now) { :sent } else { :full }
+  edit state = @ports.queuing.get(port.index) else fail :bad_port
+  if state.sender != @partition { fail :bad_port }
+  if message.size > state.queue.max_size { fail :bad_size }
+  if state.queue.push(message, @now) { :sent } else { :full }
 }
 
 // Copies a queuing port's oldest message to the start of `buffer`, and leaves it queued. Returns
 // its size and its age, or none if the queue is empty. It's refused just as `receive` would be.
 pub fn Machine.look(self, port: QueuingPort, edit buffer: [u8]) -> Message? fails Fault {
-  spec ports = @channels.queuing
+  spec queuing = @ports.queuing
 
   claim if not @is_receiver_of(port) {
     fails :bad_port
-  } else if buffer.size < ports[port.index].queue.max_size {
+  } else if buffer.size < queuing[port.index].queue.max_size {
     fails :bad_size
   } else {
     succeeds
   }
 
-  claim if succeeds { ports[port.index].queue.is_reported_by(result, buffer, @now) }
+  claim if succeeds {
+    queuing[port.index].queue.is_reported_by(result, buffer, @now)
+  }
 
   // The task learns nothing but the message, and nothing at all if it's refused.
   claim every i, byte in old buffer {
@@ -273,13 +268,13 @@ pub fn Machine.look(self, port: QueuingPort, edit buffer: [u8]) -> Message? fail
   claim never panics
 
   @check_receiving(port, buffer.size)
-  @channels.queuing[port.index].queue.look(edit buffer, @now)
+  @ports.queuing[port.index].queue.look(edit buffer, @now)
 }
 
 // Moves a queuing port's oldest message to the start of `buffer`, and returns its size, or none if
 // the queue is empty. As with `read`, the buffer has to fit the port's longest message.
 pub fn Machine.receive(edit self, port: QueuingPort, edit buffer: [u8]) -> Size? fails Fault {
-  spec before = old @channels.queuing
+  spec before = old @ports.queuing
 
   claim if not (old self).is_receiver_of(port) {
     fails :bad_port
@@ -292,18 +287,16 @@ pub fn Machine.receive(edit self, port: QueuingPort, edit buffer: [u8]) -> Size?
   claim if succeeds { (result is none) == (before[port.index].queue.count == 0) }
   claim if succeeds and result is some(size) {
     was = before[port.index].queue
-    queue = @channels.queuing[port.index].queue
+    queue = @ports.queuing[port.index].queue
     size <= buffer.size
       and buffer[..size] == was.message(0)
       and queue.count == was.count - 1
       and every i in 0..queue.count { queue.has_same(i, was, i + 1) }
   } else {
-    identical(@channels, old @channels)
+    identical(@ports, old @ports)
   }
 
-  claim every i in 0..before.size {
-    i == port.index or identical(@channels.queuing[i], before[i])
-  }
+  claim every i in 0..before.size { i == port.index or identical(@ports.queuing[i], before[i]) }
 
   // The task learns nothing but the message, and nothing at all if it's refused.
   claim every i, byte in old buffer {
@@ -313,13 +306,13 @@ pub fn Machine.receive(edit self, port: QueuingPort, edit buffer: [u8]) -> Size?
   claim never panics
 
   @check_receiving(port, buffer.size)
-  @channels.queuing[port.index].queue.pop(edit buffer)
+  @ports.queuing[port.index].queue.pop(edit buffer)
 }
 
 fn Machine.check_receiving(self, port: QueuingPort, buffer_size: Size) fails Fault {
-  channel = @channels.queuing.get(port.index) else fail :bad_port
-  if channel.receiver != @partition { fail :bad_port }
-  if buffer_size < channel.queue.max_size { fail :bad_size }
+  state = @ports.queuing.get(port.index) else fail :bad_port
+  if state.receiver != @partition { fail :bad_port }
+  if buffer_size < state.queue.max_size { fail :bad_size }
 }
 
 // Fills `buffer` with the bytes that start at `address`.
@@ -378,7 +371,7 @@ fn check_range(memory: [u8], address: Int, size: Size) fails Fault {
 }
 
 spec fn Machine.is_receiver_of(self, port: QueuingPort) -> Bool {
-  port.index < @channels.queuing.size and @channels.queuing[port.index].receiver == @partition
+  port.index < @ports.queuing.size and @ports.queuing[port.index].receiver == @partition
 }
 
 spec fn Machine.bytes_of(self, area: Area) -> [u8] {
@@ -393,7 +386,7 @@ spec fn Machine.differs_only_in(
   address: Int,
   size: Int,
 ) -> Bool {
-  identical(@channels, before.channels) and every each: Area {
+  identical(@ports, before.ports) and every each: Area {
     @bytes_of(each).size == before.bytes_of(each).size and every i, byte in before.bytes_of(each) {
       (each == area and address <= i < address + size) or @bytes_of(each)[i] == byte
     }
@@ -403,7 +396,7 @@ spec fn Machine.differs_only_in(
 // Whether the ports could have come from `before` by the work of this partition alone, at the tick
 // `now`. It can't rewire a port or change its limits, write in another's name or at another time,
 // pass on what it may not read, or remove, alter or redate a message that waits for another.
-internal spec fn Channels.respect_others(self, before: Channels, partition: Int, now: Int) -> Bool {
+internal spec fn Ports.respect_others(self, before: Ports, partition: Int, now: Int) -> Bool {
   @have_layout_of(before)
     and (every i in 0..@sampling.size {
       @sampling[i].is_kept_or_passed_on(before, i, partition)
@@ -413,7 +406,7 @@ internal spec fn Channels.respect_others(self, before: Channels, partition: Int,
 }
 
 // Whether these are the same ports as in `before`, with the same ends and the same limits.
-internal spec fn Channels.have_layout_of(self, before: Channels) -> Bool {
+internal spec fn Ports.have_layout_of(self, before: Ports) -> Bool {
   @sampling.size == before.sampling.size
     and @queuing.size == before.queuing.size
     and (every i, was in before.sampling {
@@ -431,14 +424,14 @@ internal spec fn Channels.have_layout_of(self, before: Channels) -> Bool {
 }
 
 // Whether each value, and its age, is as it was in `before` or was passed on by this partition.
-internal spec fn Channels.have_no_new_value(self, before: Channels, partition: Int) -> Bool {
+internal spec fn Ports.have_no_new_value(self, before: Ports, partition: Int) -> Bool {
   @sampling.size == before.sampling.size
     and every i in 0..@sampling.size { @sampling[i].is_kept_or_passed_on(before, i, partition) }
 }
 
-spec fn SamplingChannel.is_kept_or_passed_on(
+spec fn SamplingPortState.is_kept_or_passed_on(
   self,
-  before: Channels,
+  before: Ports,
   i: Int,
   partition: Int,
 ) -> Bool {
@@ -446,18 +439,18 @@ spec fn SamplingChannel.is_kept_or_passed_on(
     or (@writer == partition and before.have_source_of(@latest, partition))
 }
 
-spec fn SamplingChannel.is_written_by(self, partition: Int, now: Int) -> Bool {
+spec fn SamplingPortState.is_written_by(self, partition: Int, now: Int) -> Bool {
   @writer == partition and @latest.written_at is some(at) and at == now
 }
 
 // Whether some port that this partition may read has the same value as `latest`, of the same age.
-internal spec fn Channels.have_source_of(self, latest: Latest, partition: Int) -> Bool {
+internal spec fn Ports.have_source_of(self, latest: Latest, partition: Int) -> Bool {
   any source in @sampling {
     (any reader in source.readers { reader == partition }) and latest.is_copy_of(source.latest)
   }
 }
 
-spec fn QueuingChannel.respects_others(self, before: QueuingChannel, partition: Int) -> Bool {
+spec fn QueuingPortState.respects_others(self, before: QueuingPortState, partition: Int) -> Bool {
   (@receiver == partition or @queue.extends(before.queue))
     and (@sender == partition or @queue.is_rest_of(before.queue))
     and (@receiver == partition or @sender == partition or identical(@queue, before.queue))

@@ -1,10 +1,10 @@
-fn new_machine(take channels: Channels, task: Size, partition: Size) -> Machine {
+fn new_machine(take ports: Ports, task: Size, partition: Size) -> Machine {
   var task_memory = List.filled(task, u8(0)), partition_memory = List.filled(partition, u8(0))
-  Machine.lend(0, 0, 0, :power_on, edit channels, edit task_memory, edit partition_memory)
+  Machine.lend(0, 0, 0, :power_on, edit ports, edit task_memory, edit partition_memory)
 }
 
 fn machine_with_memory(task: Size, partition: Size) -> Machine {
-  new_machine(Channels {}, task, partition)
+  new_machine(Ports {}, task, partition)
 }
 
 test "the two areas hold separate bytes" (value: Int) {
@@ -29,12 +29,12 @@ const cues = QueuingPort { index: 0 }
 
 // Partition 0 writes to both ports, 1 reads both, and 2 may only read the level.
 fn machine_with_ports() -> Machine {
-  channels = Channels {
-    sampling: [SamplingChannel { writer: 0, readers: [1, 2], latest: Latest.new(4, max_age: 3) }],
-    queuing: [QueuingChannel { sender: 0, receiver: 1, queue: Queue.new(1, max_size: 4) }],
+  ports = Ports {
+    sampling: [SamplingPortState { writer: 0, readers: [1, 2], latest: Latest.new(4, max_age: 3) }],
+    queuing: [QueuingPortState { sender: 0, receiver: 1, queue: Queue.new(1, max_size: 4) }],
   }
 
-  new_machine(channels, task: 0, partition: 0)
+  new_machine(ports, task: 0, partition: 0)
 }
 
 // Goes on to another partition's step.

@@ -9,7 +9,7 @@ part partition/fault_rules, partition/startup_rules
 
 import ./dispatch { Dispatcher, Job }
 import ./health { Action, Fault, HealthTable, History }
-import ./machine { Channels, Machine, StartReason }
+import ./machine { Ports, Machine, StartReason }
 import ./schedule { Timetable }
 import ./serving { has_tick, serves }
 import ./startup { Startup }
@@ -114,7 +114,7 @@ internal fn Partition.state(self) -> PartitionState {
 // Spends one of the partition's own ticks, and returns the task that took a step in it.
 internal fn Partition.run(
   edit self,
-  edit channels: Channels,
+  edit ports: Ports,
   now: Tick,
   step: fn(Task, edit Machine) -> Progress fails Fault,
   report: fn(Incident<Task>),
@@ -125,7 +125,7 @@ internal fn Partition.run(
   claim @id == old @id and @has_layout_of(old self)
   claim old @is_stopped or @away_since == now + 1
   claim if old @is_stopped {
-    result is none and identical(self, old self) and identical(channels, old channels)
+    result is none and identical(self, old self) and identical(ports, old ports)
   }
 
   claim if result is some(task) {
@@ -172,18 +172,18 @@ internal fn Partition.run(
     now,
     if is_starting { @startup.steps_taken } else { @dispatcher.jobs[i].steps_taken },
     @members[i].start_reason,
-    edit channels,
+    edit ports,
     edit @members[i].memory,
     edit @memory,
   )
 
   progress = step(@members[i].task, edit machine) catch fault {
-    machine.give_back(edit channels, edit @members[i].memory, edit @memory)
+    machine.give_back(edit ports, edit @members[i].memory, edit @memory)
     report(@recover(i, fault, now, resume_at: now + 1))
     return @members[i].task
   }
 
-  machine.give_back(edit channels, edit @members[i].memory, edit @memory)
+  machine.give_back(edit ports, edit @members[i].memory, edit @memory)
   match progress {
     :busy if is_starting and @startup.is_on_last_step() =>
       report(@recover(i, :deadline_missed, now, resume_at: now + 1))

@@ -1,14 +1,9 @@
 import ./health { Recovery }
-import ./machine { Area, Channels }
+import ./machine { Area, Ports }
 
 // A partition with no kernel around it, so that a test can look inside. Its tasks, 'a' and 'b', are
 // each released every four ticks, and 'a' has the higher priority.
-type TaskPair {
-  partition: Partition<Char>,
-  channels: Channels,
-  now: Tick = 0,
-  log: List<Text> = [],
-}
+type TaskPair { partition: Partition<Char>, ports: Ports, now: Tick = 0, log: List<Text> = [] }
 
 fn TaskPair.new(ladder: [Action]) -> TaskPair {
   first_job = Job { period: 4, deadline: 4, release: 0 }
@@ -21,7 +16,7 @@ fn TaskPair.new(ladder: [Action]) -> TaskPair {
     ],
   }
 
-  TaskPair { partition: Partition.new(PartitionId.new(0), plan), channels: Channels {} }
+  TaskPair { partition: Partition.new(PartitionId.new(0), plan), ports: Ports {} }
 }
 
 // Each step counts itself in both areas, and then does what the script says for its tick: 'x' is a
@@ -30,7 +25,7 @@ fn TaskPair.play(edit self, script: Str) -> Text {
   var ran = "", log = List<Text>()
   for order in script.chars {
     task = @partition.run(
-      edit @channels,
+      edit @ports,
       @now,
       (_, edit machine) => {
         for area in Area.all { machine.store_int(area, 0, machine.load_int(area, 0) + 1) }

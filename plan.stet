@@ -4,7 +4,7 @@ import ./bookings { Bookings }
 import ./dispatch { Job }
 import ./health { Fault, HealthTable, Recovery }
 import ./latest { Latest }
-import ./machine { Channels, QueuingChannel, QueuingPort, SamplingChannel, SamplingPort }
+import ./machine { Ports, QueuingPortState, QueuingPort, SamplingPortState, SamplingPort }
 import ./partition { PartitionId, PartitionPlan, StartupPlan, TaskPlan }
 import ./queue { Queue }
 import ./schedule { Window }
@@ -41,7 +41,7 @@ pub type Capacity = Size where it >= 1
 pub type Plan<Task: Plain> {
   internal readonly bookings: Bookings,
   internal readonly partitions: List<PartitionPlan<Task>> = [],
-  internal readonly channels: Channels = Channels {},
+  internal readonly ports: Ports = Ports {},
 }
   claim every window in @bookings.windows() { window.partition < @partitions.size }
 
@@ -49,7 +49,7 @@ pub type Plan<Task: Plain> {
 pub fn Plan.new(frame: Span) -> Plan<Task> {
   claim result.bookings.frame == frame and result.bookings.windows().is_empty()
   claim result.partitions.is_empty()
-  claim result.channels.sampling.is_empty() and result.channels.queuing.is_empty()
+  claim result.ports.sampling.is_empty() and result.ports.queuing.is_empty()
 
   Plan { bookings: Bookings.new(frame) }
 }
@@ -62,7 +62,7 @@ pub fn Plan.add_partition(edit self, recovery: Recovery, memory: Size = 0) -> Pa
   claim @partitions[result.index].memory == memory and @partitions[result.index].tasks.is_empty()
   claim @partitions[result.index].startup_tasks.is_empty()
   claim every fault: Fault { @partitions[result.index].health.row(fault) == recovery }
-  claim identical(@bookings, old @bookings) and identical(@channels, old @channels)
+  claim identical(@bookings, old @bookings) and identical(@ports, old @ports)
 
   @partitions.push(PartitionPlan { health: HealthTable.new(recovery), memory })
   PartitionId.new(@partitions.size - 1)
@@ -97,7 +97,7 @@ pub fn Plan.add_window(edit self, partition: PartitionId, start: Size, length: S
       })
 
   claim @bookings.frame == old @bookings.frame
-  claim identical(@partitions, old @partitions) and identical(@channels, old @channels)
+  claim identical(@partitions, old @partitions) and identical(@ports, old @ports)
   claim if succeeds {
     is_permutation(
       @bookings.windows(),
@@ -180,22 +180,22 @@ pub fn Plan.add_sampling_port(
   max_size: Size,
   max_age: Size,
 ) -> SamplingPort fails PlanError {
-  spec before = old @channels.sampling
+  spec before = old @ports.sampling
 
   claim succeeds
     == (writer.index < @partitions.size
       and every reader in readers { reader.index < @partitions.size })
   claim if succeeds {
     result.index == before.size
-      and @channels.sampling.size == before.size + 1
-      and identical(@channels.sampling[..before.size], before[..])
+      and @ports.sampling.size == before.size + 1
+      and identical(@ports.sampling[..before.size], before[..])
   } else {
     identical(self, old self)
   }
 
   // The port starts empty, and has just the ends and the limits that were asked for.
   claim if succeeds {
-    added = @channels.sampling[result.index]
+    added = @ports.sampling[result.index]
     added.writer == writer.index
       and added.readers == readers.map(reader => reader.index)
       and added.latest.max_size() == max_size
@@ -203,16 +203,16 @@ pub fn Plan.add_sampling_port(
       and added.latest.written_at is none
   }
 
-  claim identical(@channels.queuing, old @channels.queuing)
+  claim identical(@ports.queuing, old @ports.queuing)
   claim identical(@bookings, old @bookings) and identical(@partitions, old @partitions)
 
-  @channels.sampling.push(SamplingChannel {
+  @ports.sampling.push(SamplingPortState {
     writer: @index_of(writer),
     readers: readers.map(reader => @index_of(reader)),
     latest: Latest.new(max_size, max_age),
   })
 
-  SamplingPort { index: @channels.sampling.size - 1 }
+  SamplingPort { index: @ports.sampling.size - 1 }
 }
 
 // Adds a port that queues up to `capacity` messages, each of up to `max_size` bytes.
@@ -223,19 +223,19 @@ pub fn Plan.add_queuing_port(
   max_size: Size,
   capacity: Capacity,
 ) -> QueuingPort fails PlanError {
-  spec before = old @channels.queuing
+  spec before = old @ports.queuing
 
   claim succeeds == (sender.index < @partitions.size and receiver.index < @partitions.size)
   claim if succeeds {
     result.index == before.size
-      and @channels.queuing.size == before.size + 1
-      and identical(@channels.queuing[..before.size], before[..])
+      and @ports.queuing.size == before.size + 1
+      and identical(@ports.queuing[..before.size], before[..])
   } else {
     identical(self, old self)
   }
 
   claim if succeeds {
-    added = @channels.queuing[result.index]
+    added = @ports.queuing[result.index]
     added.sender == sender.index
       and added.receiver == receiver.index
       and added.queue.max_size == max_size
@@ -243,16 +243,16 @@ pub fn Plan.add_queuing_port(
       and added.queue.count == 0
   }
 
-  claim identical(@channels.sampling, old @channels.sampling)
+  claim identical(@ports.sampling, old @ports.sampling)
   claim identical(@bookings, old @bookings) and identical(@partitions, old @partitions)
 
-  @channels.queuing.push(QueuingChannel {
+  @ports.queuing.push(QueuingPortState {
     sender: @index_of(sender),
     receiver: @index_of(receiver),
     queue: Queue.new(capacity, max_size),
   })
 
-  QueuingPort { index: @channels.queuing.size - 1 }
+  QueuingPort { index: @ports.queuing.size - 1 }
 }
 
 // Deadlines are checked in a partition's own windows, so one without any would never run and never
@@ -283,7 +283,7 @@ fn Plan.index_of(self, partition: PartitionId) -> Size fails PlanError {
 // Whether the windows, the ports and every other partition are as they were in `before`.
 spec fn Plan.differs_only_in(self, before: Plan<Task>, partition: PartitionId) -> Bool {
   identical(@bookings, before.bookings)
-    and identical(@channels, before.channels)
+    and identical(@ports, before.ports)
     and @partitions.size == before.partitions.size
     and every i in 0..@partitions.size {
       i == partition.index or identical(@partitions[i], before.partitions[i])

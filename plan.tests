@@ -38,7 +38,7 @@ test "a partition that isn't in the plan is refused everywhere" {
     expect plan.add_queuing_port(a, b, max_size: 1, capacity: 1) fails :unknown_partition
   }
 
-  expect plan.channels.sampling.is_empty() and plan.channels.queuing.is_empty()
+  expect plan.ports.sampling.is_empty() and plan.ports.queuing.is_empty()
 }
 
 test "a task starts at once, at priority 0, and nobody has memory unless the plan gives some" {

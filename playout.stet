@@ -7,7 +7,7 @@ pub module
 
 import ./health
 import ./latest
-import ./machine { Channels }
+import ./machine { Ports }
 import ./partition { Partition }
 import ./plan
 import ./queue
@@ -48,7 +48,7 @@ pub data Turn<Task: Plain> { at: Tick, partition: PartitionId?, task: Task? }
 pub unique type Kernel<Task: Plain> {
   internal readonly schedule: Schedule,
   internal readonly partitions: List<Partition<Task>>,
-  internal readonly channels: Channels,
+  internal readonly ports: Ports,
 }
   claim every window in @schedule.timetable.windows { window.partition < @partitions.size }
   claim every i, each in @partitions { each.id.index == i }
@@ -65,7 +65,7 @@ pub fn Kernel.new(take plan: Plan<Task>) -> Kernel<Task> fails PlanError {
   }
 
   claim if succeeds {
-    identical(result.channels, old plan.channels)
+    identical(result.ports, old plan.ports)
       and result.partitions.size == old plan.partitions.size
       and every i, planned in old plan.partitions { result.partitions[i].is_new_from(planned) }
   }
@@ -73,7 +73,7 @@ pub fn Kernel.new(take plan: Plan<Task>) -> Kernel<Task> fails PlanError {
   plan.check_windows()
   partitions =
     List.filled_by(plan.partitions.size, i => Partition.new(PartitionId.new(i), plan.partitions[i]))
-  Kernel { schedule: Schedule.new(plan.bookings.timetable()), partitions, channels: plan.channels }
+  Kernel { schedule: Schedule.new(plan.bookings.timetable()), partitions, ports: plan.ports }
 }
 
 // The tick that the next call of `tick` will run.
@@ -116,7 +116,7 @@ pub fn Kernel.tick(
   @schedule.advance()
 
   index = owner else return Turn { at: now, partition: none, task: none }
-  task = @partitions[index].run(edit @channels, now, step, report)
+  task = @partitions[index].run(edit @ports, now, step, report)
   Turn { at: now, partition: PartitionId.new(index), task }
 }
 
@@ -138,7 +138,7 @@ pub fn Kernel.is_stopped(self, partition: PartitionId) -> Bool {
 // Restarts a partition, even a stopped one, and forgets its faults. This is for an operator who has
 // mended what was wrong.
 pub fn Kernel.restart(edit self, partition: PartitionId) {
-  claim identical(@schedule, old @schedule) and identical(@channels, old @channels)
+  claim identical(@schedule, old @schedule) and identical(@ports, old @ports)
   claim every i, before in old @partitions {
     i == partition.index or identical(@partitions[i], before)
   }

@@ -30,40 +30,39 @@ pub fn any_tick(
   edit buffer: [u8],
   ending: Ending,
 ) -> Turn<Int> {
-  spec before = old kernel.channels
+  spec before = old kernel.ports
   spec timetable = old kernel.schedule.timetable
   spec now = old kernel.now()
   spec receives = calls.any(call => call is :receive(_))
   spec writes = calls.any(call => call is :write(_, _))
 
   // A message that has been delivered stays, unless the receiver asks for it in its own tick.
-  claim every i, channel in before.queuing {
-    (receives and timetable.gives(now, channel.receiver))
-      or kernel.channels.queuing[i].queue.extends(channel.queue)
+  claim every i, port in before.queuing {
+    (receives and timetable.gives(now, port.receiver))
+      or kernel.ports.queuing[i].queue.extends(port.queue)
   }
 
   // Nobody can add a message, or bring one back, outside the sender's own tick.
-  claim every i, channel in before.queuing {
-    timetable.gives(now, channel.sender)
-      or kernel.channels.queuing[i].queue.is_rest_of(channel.queue)
+  claim every i, port in before.queuing {
+    timetable.gives(now, port.sender) or kernel.ports.queuing[i].queue.is_rest_of(port.queue)
   }
 
   // A value and its time stamp stay, unless the writer replaces them in its own tick. Even the
   // writer can't date a value later than that, to keep it fresh, and only a `write` can date one
   // anew. Otherwise both come from a port that the writer may read.
-  claim every i, channel in before.sampling {
-    latest = kernel.channels.sampling[i].latest
-    identical(latest, channel.latest)
-      or (timetable.gives(now, channel.writer)
+  claim every i, port in before.sampling {
+    latest = kernel.ports.sampling[i].latest
+    identical(latest, port.latest)
+      or (timetable.gives(now, port.writer)
         and ((writes and latest.written_at == some(now))
-          or before.have_source_of(latest, channel.writer)))
+          or before.have_source_of(latest, port.writer)))
   }
 
   // The ends and the limits decide which port calls are refused, and nobody can change them.
-  claim kernel.channels.have_layout_of(before)
+  claim kernel.ports.have_layout_of(before)
 
   // The kernel itself never touches a port, whatever it restarts.
-  claim if calls.is_empty() { identical(kernel.channels, before) }
+  claim if calls.is_empty() { identical(kernel.ports, before) }
 
   // Tasks stamp and age values by the kernel's own clock, and act as the owner of the tick.
   claim before make_call(machine, _, _) {
@@ -89,13 +88,9 @@ pub fn any_tick(
 
   // What a step wrote, sent or passed on stays, even if it then fails and its partition is
   // restarted.
-  claim every any_step(_, machine, _, _, _) returned _ {
-    identical(kernel.channels, machine.channels)
-  }
+  claim every any_step(_, machine, _, _, _) returned _ { identical(kernel.ports, machine.ports) }
 
-  claim every any_step(_, machine, _, _, _) failed _ {
-    identical(kernel.channels, machine.channels)
-  }
+  claim every any_step(_, machine, _, _, _) failed _ { identical(kernel.ports, machine.ports) }
 
   // Without a fault, a tick that has no step changes nothing, and a periodic task's step only
   // moves its own job on.
@@ -300,9 +295,9 @@ fn any_step(
 ) -> Progress fails Fault {
   spec entered = machine
   for call in calls {
-    invariant machine.channels.respect_others(entered.channels, entered.partition, entered.now)
+    invariant machine.ports.respect_others(entered.ports, entered.partition, entered.now)
     invariant calls.any(each => each is :write(_, _))
-      or machine.channels.have_no_new_value(entered.channels, entered.partition)
+      or machine.ports.have_no_new_value(entered.ports, entered.partition)
 
     make_call(edit machine, call, edit buffer)
   }

@@ -82,7 +82,7 @@ refuses 'private' '_ = machine.send(QueuingPort { index: 0 }, "b")'
 refuses 'readonly' 'machine.now = 0'
 refuses 'readonly' 'machine.start_reason = :power_on'
 refuses 'internal' 'machine.partition = 1'
-refuses 'internal' 'machine.channels.queuing.clear()'
+refuses 'internal' 'machine.ports.queuing.clear()'
 refuses 'internal' 'machine.task_memory.push(0)'
 
 # A host can't copy a kernel, and so receive its messages twice.
