@@ -63,7 +63,7 @@ internal type Partition<Task: Plain> {
   health: HealthTable,
   memory: List<u8>,
   // The periodic tasks come first, in the same order as the dispatcher's jobs. The start-up tasks
-  // follow, in the order that they run.
+  // follow, in the order that they run. The dispatcher and the start-up both pick from this list.
   members: List<Member<Task>>,
   dispatcher: Dispatcher,
   pub readonly startup: Startup,
@@ -72,6 +72,7 @@ internal type Partition<Task: Plain> {
   stepped_member: Size? = none,       // The member that took a step in that last one, if any did.
 }
   claim @members.size == @dispatcher.jobs.size + @startup.limits.size
+  claim @startup.first_member == @dispatcher.jobs.size
   claim if @stepped_member is some(i) { i < @members.size }
 
 internal fn Partition.new(id: PartitionId, plan: PartitionPlan<Task>) -> Partition<Task> {
@@ -85,7 +86,10 @@ internal fn Partition.new(id: PartitionId, plan: PartitionPlan<Task>) -> Partiti
     members: tasks.map(each => Member.new(each.task, each.memory))
       + plan.startup_tasks.map(each => Member.new(each.task, each.memory)),
     dispatcher: Dispatcher.new(tasks.map(each => each.first_job)),
-    startup: Startup.new(plan.startup_tasks.map(each => each.limit)),
+    startup: Startup.new(
+      first_member: tasks.size,
+      limits: plan.startup_tasks.map(each => each.limit),
+    ),
   }
 }
 
@@ -111,7 +115,8 @@ internal fn Partition.state(self) -> PartitionState {
   if @is_stopped { :stopped } else if @startup.is_under_way() { :starting } else { :running }
 }
 
-// Spends one of the partition's own ticks, and returns the task that took a step in it.
+// Spends one of the partition's own ticks, and returns the task that took a step in it. Its stages
+// are `inline`, since a tick takes up to a tenth more instructions if they aren't.
 internal fn Partition.run(
   edit self,
   edit ports: Ports,
@@ -149,52 +154,101 @@ internal fn Partition.run(
 
   if @is_stopped { return none }
 
+  @begin_tick(now, report)
+  match @state() {
+    :stopped => none
+    :starting => @run_startup_task(edit ports, now, step, report)
+    :running => @run_periodic_task(edit ports, now, step, report)
+  }
+}
+
+// Deals with the jobs that have become late, which may restart or stop the partition. Then puts
+// this tick on record, as one with no step yet.
+inline fn Partition.begin_tick(edit self, now: Tick, report: fn(Incident<Task>)) {
   // A job that was released while the partition was away has lost nothing, so it's no part of a
   // missed deadline. Nor can it be late already, in a plan that was accepted.
-  away_since = replace(edit @away_since, now + 1)
-  stepped_member = @stepped_member.take()
   if not @startup.is_under_way() and @dispatcher.has_late_job(now) {
-    @recover_late_jobs(now, resume_at: away_since, stepped_member, report)
-    if @is_stopped { return none }
+    @recover_late_jobs(now, resume_at: @away_since, @stepped_member, report)
   }
 
-  // A late job may just have restarted the partition, so this asks again.
-  is_starting = @startup.is_under_way()
-  i = if is_starting {
-    @dispatcher.jobs.size + @startup.finished
-  } else {
-    try @dispatcher.pick(now)
-  }
+  @away_since = now + 1
+  @stepped_member = none
+}
 
-  @stepped_member = i
-  var machine = Machine.lend(
-    @id.index,
-    now,
-    if is_starting { @startup.steps_taken } else { @dispatcher.jobs[i].steps_taken },
-    @members[i].start_reason,
-    edit ports,
-    edit @members[i].memory,
-    edit @memory,
-  )
-
-  progress = step(@members[i].task, edit machine) catch fault {
-    machine.give_back(edit ports, edit @members[i].memory, edit @memory)
-    report(@recover(i, fault, now, resume_at: now + 1))
-    return @members[i].task
-  }
-
-  machine.give_back(edit ports, edit @members[i].memory, edit @memory)
-  match progress {
-    :busy if is_starting and @startup.is_on_last_step() =>
-      report(@recover(i, :deadline_missed, now, resume_at: now + 1))
-    :busy => if is_starting { @startup.count_step() } else { @dispatcher.count_step(i) }
-    :done => {
-      if is_starting { @finish_startup_job(now) } else { @dispatcher.finish_job(i) }
-      @members[i].history.finished_at = now
-    }
+// Gives the tick to the waiting job with the highest priority, if any is waiting.
+inline fn Partition.run_periodic_task(
+  edit self,
+  edit ports: Ports,
+  now: Tick,
+  step: fn(Task, edit Machine) -> Progress fails Fault,
+  report: fn(Incident<Task>),
+) -> Task? {
+  i = try @dispatcher.pick(now)
+  match @take_step(i, @dispatcher.jobs[i].steps_taken, edit ports, now, step) {
+    :failed(fault) => report(@recover(i, fault, now, resume_at: now + 1))
+    :busy => @dispatcher.count_step(i)
+    :done => @dispatcher.finish_job(i)
   }
 
   @members[i].task
+}
+
+// Gives the tick to the first start-up task that hasn't finished.
+inline fn Partition.run_startup_task(
+  edit self,
+  edit ports: Ports,
+  now: Tick,
+  step: fn(Task, edit Machine) -> Progress fails Fault,
+  report: fn(Incident<Task>),
+) -> Task {
+  i = @startup.pick()
+  match @take_step(i, @startup.steps_taken, edit ports, now, step) {
+    :failed(fault) => report(@recover(i, fault, now, resume_at: now + 1))
+    :busy if @startup.is_on_last_step() =>
+      report(@recover(i, :deadline_missed, now, resume_at: now + 1))
+    :busy => @startup.count_step()
+    :done => @finish_startup_job(now)
+  }
+
+  @members[i].task
+}
+
+// How a step ended.
+type Outcome = busy | done | failed(Fault)
+
+// Lends member `i` the machine for one step, and notes that it has stepped, and if it has finished.
+// A failure is left for the caller to recover from, after `give_back`. Until then the memory is in
+// the machine, where a restart wouldn't zero it.
+inline fn Partition.take_step(
+  edit self,
+  i: Size,
+  steps_taken: Tick,
+  edit ports: Ports,
+  now: Tick,
+  step: fn(Task, edit Machine) -> Progress fails Fault,
+) -> Outcome {
+  @stepped_member = i
+  edit member = @members[i]
+  var machine = Machine.lend(
+    @id.index,
+    now,
+    steps_taken,
+    member.start_reason,
+    edit ports,
+    edit member.memory,
+    edit @memory,
+  )
+
+  outcome: Outcome = match step(member.task, edit machine) {
+    :busy => :busy
+    :done => :done
+  } catch fault {
+    :failed(fault)
+  }
+
+  machine.give_back(edit ports, edit member.memory, edit @memory)
+  if outcome == :done { member.history.finished_at = now }
+  outcome
 }
 
 // After the last start-up job, each periodic task resumes with a job that has lost no tick to it.
