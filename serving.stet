@@ -177,3 +177,60 @@ pub spec fn serves(timetable: Timetable, partition: Int, job: Job) -> Bool {
 pub spec fn has_tick(timetable: Timetable, partition: Int, start: Int, length: Int) -> Bool {
   any tick in start..start + length { timetable.gives(tick, partition) }
 }
+
+// Whether the windows end within the frame, and each ends by the start of the next.
+spec fn is_in_order(windows: [Window], frame: Int) -> Bool {
+  (every window in windows { window.end <= frame }) and every j in 0..windows.size {
+    every i in 0..j { windows[i].end <= windows[j].start }
+  }
+}
+
+// Whether these are just the partition's windows, in order, and it has some.
+spec fn is_share(own: [Window], timetable: Timetable, partition: Int) -> Bool {
+  own.size > 0
+    and is_in_order(own, timetable.frame)
+    and (every window in own {
+      window.partition == partition and timetable.windows.has(window)
+    })
+    and every window in timetable.windows { window.partition != partition or own.has(window) }
+}
+
+// Whether each gap runs from its window to the next, and the last into the next frame.
+spec fn lie_between(gaps: [Gap], windows: [Window], frame: Int) -> Bool {
+  gaps.size == windows.size and every i, gap in gaps {
+    gap.start == windows[i].end
+      and gap.start + gap.length
+        == if i + 1 < windows.size { windows[i + 1].start } else { windows[0].start + frame }
+  }
+}
+
+spec fn is_longest_first(gaps: [Gap]) -> Bool {
+  every j in 0..gaps.size {
+    every i in 0..j { gaps[i].length >= gaps[j].length }
+  }
+}
+
+// With a copy of the gap in every cycle, the end of the last one that begins by `place`.
+spec fn Gap.end_for(self, place: Int, cycle: Span) -> Int {
+  start = @start % cycle
+  start + @length - if place < start { cycle } else { 0 }
+}
+
+spec fn Demand.is_for(self, job: Job, frame: Span) -> Bool {
+  @beat == frame.gcd(job.period) and @phase == job.release % @beat and @deadline == job.deadline
+}
+
+// Whether a copy of some gap holds one of the task's jobs, from its release until it's late.
+spec fn Demand.falls_in(self, gaps: [Gap]) -> Bool {
+  any gap in gaps { @phase + @deadline <= gap.end_for(@phase, @beat) }
+}
+
+// Whether this is the lowest number of a task with a job in a gap, or is none because none has one.
+spec fn is_first_in_gap(first: Size?, demands: [Demand], gaps: [Gap]) -> Bool {
+  if first is some(number) {
+    (any demand in demands { demand.number == number and demand.falls_in(gaps) })
+      and every demand in demands { number <= demand.number or not demand.falls_in(gaps) }
+  } else {
+    every demand in demands { not demand.falls_in(gaps) }
+  }
+}

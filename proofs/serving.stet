@@ -2,42 +2,6 @@
 
 part of serving
 
-spec fn is_in_order(windows: [Window], frame: Int) -> Bool {
-  (every window in windows { window.end <= frame }) and every j in 0..windows.size {
-    every i in 0..j { windows[i].end <= windows[j].start }
-  }
-}
-
-// Whether these are just the partition's windows, in order, and it has some.
-spec fn is_share(own: [Window], timetable: Timetable, partition: Int) -> Bool {
-  own.size > 0
-    and is_in_order(own, timetable.frame)
-    and (every window in own {
-      window.partition == partition and timetable.windows.has(window)
-    })
-    and every window in timetable.windows { window.partition != partition or own.has(window) }
-}
-
-spec fn lie_between(gaps: [Gap], windows: [Window], frame: Int) -> Bool {
-  gaps.size == windows.size and every i, gap in gaps {
-    gap.start == windows[i].end
-      and gap.start + gap.length
-        == if i + 1 < windows.size { windows[i + 1].start } else { windows[0].start + frame }
-  }
-}
-
-spec fn is_longest_first(gaps: [Gap]) -> Bool {
-  every j in 0..gaps.size {
-    every i in 0..j { gaps[i].length >= gaps[j].length }
-  }
-}
-
-// With a copy of the gap in every cycle, the end of the last one that begins by `place`.
-spec fn Gap.end_for(self, place: Int, cycle: Span) -> Int {
-  start = @start % cycle
-  start + @length - if place < start { cycle } else { 0 }
-}
-
 // Whether a copy of the gap holds all the `length` ticks that begin at `tick`.
 spec fn Gap.holds(self, tick: Int, length: Int, cycle: Span) -> Bool {
   tick % cycle + length <= @end_for(tick % cycle, cycle)
@@ -46,23 +10,6 @@ spec fn Gap.holds(self, tick: Int, length: Int, cycle: Span) -> Bool {
 // Whether `end` claims no more than some gap gives, for a job at this phase.
 spec fn is_reached(end: Int, gaps: [Gap], beat: Span, phase: Int) -> Bool {
   end <= 0 or any gap in gaps { end <= gap.end_for(phase, beat) }
-}
-
-spec fn Demand.is_for(self, job: Job, frame: Span) -> Bool {
-  @beat == frame.gcd(job.period) and @phase == job.release % @beat and @deadline == job.deadline
-}
-
-spec fn Demand.falls_in(self, gaps: [Gap]) -> Bool {
-  any gap in gaps { @phase + @deadline <= gap.end_for(@phase, @beat) }
-}
-
-spec fn is_first_in_gap(first: Size?, demands: [Demand], gaps: [Gap]) -> Bool {
-  if first is some(number) {
-    (any demand in demands { demand.number == number and demand.falls_in(gaps) })
-      and every demand in demands { number <= demand.number or not demand.falls_in(gaps) }
-  } else {
-    every demand in demands { not demand.falls_in(gaps) }
-  }
 }
 
 // Whether the stretches of time in which the partition has no tick are just those that a gap holds.
