@@ -127,7 +127,9 @@ internal fn Partition.run(
   require now < last_tick
   proved require @is_stopped or @has_no_late_job_from(@away_since, now)
 
-  claim @id == old @id and @has_layout_of(old self)
+  // That the lent memory keeps its size is a law in proved.stet. Here it would have to hold for an
+  // unknown `step`, and if it isn't proved for that, an importer can assume none of our claims.
+  claim @id == old @id and @has_tasks_of(old self)
   claim old @is_stopped or @away_since == now + 1
   claim if old @is_stopped {
     result is none and identical(self, old self) and identical(ports, old ports)

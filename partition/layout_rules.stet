@@ -31,17 +31,21 @@ spec fn Member.is_new(self, task: Task, memory: Int) -> Bool {
     and @history == History {}
 }
 
-// Whether it has the same tasks, periods, deadlines, limits, sizes of memory and health table as
-// `before`, and each task's jobs keep to the same ticks.
+// Whether it has the same tasks and the same sizes of memory as `before`.
 internal spec fn Partition.has_layout_of(self, before: Partition<Task>) -> Bool {
-  identical(@health, before.health)
+  @has_tasks_of(before)
     and @memory.size == before.memory.size
+    and every i, was in before.members { @members[i].memory.size == was.memory.size }
+}
+
+// Whether it has the same tasks, periods, deadlines, limits and health table as `before`, and each
+// task's jobs keep to the same ticks.
+spec fn Partition.has_tasks_of(self, before: Partition<Task>) -> Bool {
+  identical(@health, before.health)
     and @members.size == before.members.size
     and @dispatcher.jobs.size == before.dispatcher.jobs.size
     and @startup.limits == before.startup.limits
-    and (every i, was in before.members {
-      identical(@members[i].task, was.task) and @members[i].memory.size == was.memory.size
-    })
+    and (every i, was in before.members { identical(@members[i].task, was.task) })
     and every i, was in before.dispatcher.jobs { @dispatcher.jobs[i].follows(was) }
 }
 
