@@ -1,5 +1,8 @@
-// Laws about whole ticks. This file is only here for its proofs, and the package's users can't
-// import it.
+// Laws about whole ticks, and about the host's restart. This file is only here for its proofs, and
+// the package's users can't import it.
+//
+// The laws about a tick are all about `any_tick`. Each subject has a function of its own, since a
+// law slows the proofs of those beside it, and with them all on one function the prover gives up.
 
 import ./machine { Area, Machine, QueuingPort, SamplingPort }
 import ./partition { Partition, recovery_took }
@@ -22,14 +25,8 @@ pub type Call =
 
 pub type Ending = returns(Progress) | gives_up(Fault)
 
-// A tick in which the task makes any calls at all, and then ends in any way. Each fault may restart
-// or stop its partition, as any health table says.
-pub fn any_tick(
-  edit kernel: Kernel<Int>,
-  calls: [Call],
-  edit buffer: [u8],
-  ending: Ending,
-) -> Turn<Int> {
+// Who can change a port, and how.
+pub fn port_laws(edit kernel: Kernel<Int>, calls: [Call], edit buffer: [u8], ending: Ending) {
   spec before = old kernel.ports
   spec timetable = old kernel.schedule.timetable
   spec now = old kernel.now()
@@ -69,6 +66,21 @@ pub fn any_tick(
     machine.now == now and timetable.gives(machine.now, machine.partition)
   }
 
+  // What a step wrote, sent or passed on stays, even if it then fails and its partition is
+  // restarted.
+  claim every any_step(_, machine, _, _, _) returned _ { identical(kernel.ports, machine.ports) }
+  claim every any_step(_, machine, _, _, _) failed _ { identical(kernel.ports, machine.ports) }
+
+  _ = any_tick(edit kernel, calls, edit buffer, ending)
+}
+
+// What a step is lent, and what becomes of each task's and partition's memory.
+pub fn memory_laws(
+  edit kernel: Kernel<Int>,
+  calls: [Call],
+  edit buffer: [u8],
+  ending: Ending,
+) -> Turn<Int> {
   // A step is lent its own task's memory and its own partition's, and told its own job's count and
   // its own task's reason for starting.
   claim before any_step(task, machine, _, _, _) {
@@ -86,18 +98,39 @@ pub fn any_tick(
     kernel.partitions[i].keeps_other_tasks_memory(was, result.task, had_fault())
   }
 
-  // What a step wrote, sent or passed on stays, even if it then fails and its partition is
-  // restarted.
-  claim every any_step(_, machine, _, _, _) returned _ { identical(kernel.ports, machine.ports) }
+  // A step that doesn't fail keeps what it stored, and its job goes on or ends as it said, unless
+  // it's busy and then misses its deadline. `fault_laws` shows that only a start-up task can.
+  claim after any_step(task, machine, _, _, _) returned progress {
+    (machine.partition < kernel.partitions.size
+        and kernel.partitions[machine.partition].holds_results_of_step(task, machine, progress))
+      or (progress == :busy
+        and any Partition<Int>.recover returned incident {
+          incident.task == task and incident.fault == :deadline_missed
+        })
+  }
 
-  claim every any_step(_, machine, _, _, _) failed _ { identical(kernel.ports, machine.ports) }
-
-  // Without a fault, a tick that has no step changes nothing, and a periodic task's step only
-  // moves its own job on.
+  // Without a fault, a tick that has no step changes nothing.
   claim every i, was in old kernel.partitions {
     had_fault() or result.task is not none or kernel.partitions[i].has_same_memory_and_tasks_as(was)
   }
 
+  any_tick(edit kernel, calls, edit buffer, ending)
+}
+
+// How a tick moves jobs on, and which it may drop.
+pub fn job_laws(
+  edit kernel: Kernel<Int>,
+  calls: [Call],
+  edit buffer: [u8],
+  ending: Ending,
+) -> Turn<Int> {
+  spec timetable = old kernel.schedule.timetable
+  spec now = old kernel.now()
+
+  // A tick's turn says whether it had a step. That it has one at most is in `resource_laws`.
+  claim (result.task is none) == any_step never called
+
+  // Without a fault, a periodic task's step only moves its own job on.
   claim had_fault() or every any_step(task, machine, _, _, _) returned progress {
     i = machine.partition
     i < kernel.partitions.size
@@ -109,22 +142,22 @@ pub fn any_tick(
         ))
   }
 
-  // A tick has one step at most, and its turn says whether it had one.
-  claim (result.task is none) == any_step never called
-  claim any_step.calls.size <= 1
+  // No tick costs a task a job that's still to be released.
+  claim every i, was in old kernel.partitions { kernel.partitions[i].keeps_jobs_from(was, now + 1) }
 
-  claim never allocates
-  claim never panics except [clock_ran_out]
-  claim terminates
+  // Only a failed step or a start-up can cost a task a job for which its partition hasn't had a
+  // tick before.
+  claim every i, was in old kernel.partitions {
+    any_step failed _
+      or (timetable.gives(now, i) and was.had_to_start_up())
+      or kernel.partitions[i].has_kept_new_jobs(was, timetable, now)
+  }
 
-  kernel.tick(
-    (task, edit machine) => any_step(task, edit machine, calls, edit buffer, ending),
-    any_report,
-  )
+  any_tick(edit kernel, calls, edit buffer, ending)
 }
 
-// The same tick, for the laws about faults. With them all on one function, the prover gives up.
-pub fn any_tick_for_faults(
+// What causes a fault, who is charged with it, and what counts toward forgiveness.
+pub fn fault_laws(
   edit kernel: Kernel<Int>,
   calls: [Call],
   edit buffer: [u8],
@@ -132,17 +165,6 @@ pub fn any_tick_for_faults(
 ) -> Turn<Int> {
   spec timetable = old kernel.schedule.timetable
   spec now = old kernel.now()
-
-  // A step that doesn't fail keeps what it stored, and its job goes on or ends as it said, unless
-  // it's busy and then misses its deadline. The next laws show that only a start-up task can.
-  claim after any_step(task, machine, _, _, _) returned progress {
-    (machine.partition < kernel.partitions.size
-        and kernel.partitions[machine.partition].holds_results_of_step(task, machine, progress))
-      or (progress == :busy
-        and any Partition<Int>.recover returned incident {
-          incident.task == task and incident.fault == :deadline_missed
-        })
-  }
 
   // A step's fault is charged to its own task, and the host is told of every fault.
   claim after any_step(task, _, _, _, _) failed fault {
@@ -177,14 +199,6 @@ pub fn any_tick_for_faults(
     kernel.partitions[i].has_only_counted_faults_since(was)
   }
 
-  // Only a failed step or a start-up can cost a task a job for which its partition hasn't had a
-  // tick before.
-  claim every i, was in old kernel.partitions {
-    any_step failed _
-      or (timetable.gives(now, i) and was.had_to_start_up())
-      or kernel.partitions[i].has_kept_new_jobs(was, timetable, now)
-  }
-
   // A task has finished a job, and so may be forgiven, just when its own step has said so.
   claim every i, was in old kernel.partitions {
     if timetable.gives(now, i) and any_step returned :done {
@@ -194,24 +208,44 @@ pub fn any_tick_for_faults(
     }
   }
 
-  kernel.tick(
-    (task, edit machine) => any_step(task, edit machine, calls, edit buffer, ending),
-    any_report,
-  )
+  any_tick(edit kernel, calls, edit buffer, ending)
 }
 
-// The same tick, for the laws about starting.
-pub fn any_tick_for_starting(
+// Which task an incident names as having held a job up.
+pub fn holding_up_laws(
   edit kernel: Kernel<Int>,
   calls: [Call],
   edit buffer: [u8],
   ending: Ending,
-) {
+) -> Turn<Int> {
   spec timetable = old kernel.schedule.timetable
   spec now = old kernel.now()
 
-  // No tick costs a task a job that's still to be released.
-  claim every i, was in old kernel.partitions { kernel.partitions[i].keeps_jobs_from(was, now + 1) }
+  // A partition remembers which task stepped in its own tick, however that step ended.
+  claim every i, was in old kernel.partitions {
+    if timetable.gives(now, i) and not was.is_stopped {
+      kernel.partitions[i].remembers_step_of(result.task)
+    }
+  }
+
+  // A job that's found late, which is before the step, was held up by the task that was remembered,
+  // unless that's its own. No other fault was held up by any.
+  claim before Partition<Int>.recover(owner, i, _, _, _, holder) {
+    if any_step called {
+      holder is none
+    } else {
+      owner.id.index < old kernel.partitions.size
+        and (old kernel).partitions[owner.id.index].was_held_up_by(i, holder)
+    }
+  }
+
+  any_tick(edit kernel, calls, edit buffer, ending)
+}
+
+// How a partition starts up, and which reason for starting its tasks are told.
+pub fn startup_laws(edit kernel: Kernel<Int>, calls: [Call], edit buffer: [u8], ending: Ending) {
+  spec timetable = old kernel.schedule.timetable
+  spec now = old kernel.now()
 
   // The start-up tasks step in order, and no periodic task steps until they've all finished.
   claim before any_step(task, machine, _, _, _) {
@@ -244,40 +278,42 @@ pub fn any_tick_for_starting(
     if timetable.gives(now, i) { was.allows_start_reasons_in(kernel.partitions[i]) }
   }
 
-  kernel.tick(
-    (task, edit machine) => any_step(task, edit machine, calls, edit buffer, ending),
-    any_report,
-  )
+  _ = any_tick(edit kernel, calls, edit buffer, ending)
 }
 
-// The same tick, for the laws about which task held a job up.
-pub fn any_tick_for_holding_up(
+// What a tick may cost its host.
+pub fn resource_laws(edit kernel: Kernel<Int>, calls: [Call], edit buffer: [u8], ending: Ending) {
+  claim never allocates
+  claim never panics except [clock_ran_out]
+  claim terminates
+
+  // A tick has one step at most. This belongs in `job_laws`, but the prover can only count calls
+  // beside the two claims above.
+  claim any_step.calls.size <= 1
+
+  _ = any_tick(edit kernel, calls, edit buffer, ending)
+}
+
+// What the host's restart keeps, and what it may cost.
+pub fn restart_laws(edit kernel: Kernel<Int>, partition: PartitionId) {
+  require partition.index < kernel.partitions.size
+
+  claim kernel.partitions[partition.index].has_layout_of(old kernel.partitions[partition.index])
+  claim never allocates
+  claim never frees
+  claim never panics
+
+  kernel.restart(partition)
+}
+
+// A tick in which the task makes any calls at all, and then ends in any way. Each fault may restart
+// or stop its partition, as any health table says.
+fn any_tick(
   edit kernel: Kernel<Int>,
   calls: [Call],
   edit buffer: [u8],
   ending: Ending,
 ) -> Turn<Int> {
-  spec timetable = old kernel.schedule.timetable
-  spec now = old kernel.now()
-
-  // A partition remembers which task stepped in its own tick, however that step ended.
-  claim every i, was in old kernel.partitions {
-    if timetable.gives(now, i) and not was.is_stopped {
-      kernel.partitions[i].remembers_step_of(result.task)
-    }
-  }
-
-  // A job that's found late, which is before the step, was held up by the task that was remembered,
-  // unless that's its own. No other fault was held up by any.
-  claim before Partition<Int>.recover(owner, i, _, _, _, holder) {
-    if any_step called {
-      holder is none
-    } else {
-      owner.id.index < old kernel.partitions.size
-        and (old kernel).partitions[owner.id.index].was_held_up_by(i, holder)
-    }
-  }
-
   kernel.tick(
     (task, edit machine) => any_step(task, edit machine, calls, edit buffer, ending),
     any_report,
@@ -325,15 +361,4 @@ fn make_call(edit machine: Machine, call: Call, edit buffer: [u8]) fails Fault {
     :store_int(area, address, value) => machine.store_int(area, address, value)
     :load_int(area, address) => _ = machine.load_int(area, address)
   }
-}
-
-pub fn any_restart(edit kernel: Kernel<Int>, partition: PartitionId) {
-  require partition.index < kernel.partitions.size
-
-  claim kernel.partitions[partition.index].has_layout_of(old kernel.partitions[partition.index])
-  claim never allocates
-  claim never frees
-  claim never panics
-
-  kernel.restart(partition)
 }

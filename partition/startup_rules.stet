@@ -1,4 +1,4 @@
-// How far a start-up has got, who may step during one, and why a task is told that it started.
+// How far a start-up has got, who may step during one, and which reason for starting a task has.
 
 part of partition
 
