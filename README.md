@@ -168,7 +168,7 @@ tick 30: 48000 Hz after partition_restart
 
 Such a partition is *starting* at tick 0, and again after every restart of the partition by its health table or the host, even one in the middle of starting. Its start-up tasks then do one job each, in the order that you added them, with one step in each of the partition's own ticks. They use memory and ports as any step does, and `tick`'s result names them. If a periodic task's missed deadline caused the restart, the first step is in that same tick. Restarting one periodic task runs no start-up task.
 
-Meanwhile the periodic tasks take no step and are never late. Once the last start-up job is done, the partition is *running*, and each periodic task resumes with its first job that's released after that tick, on its usual beat. That's why the mixer above has no step until tick 10. The jobs passed over aren't faults. This is the one exception to keeping new jobs after a missed deadline, since a job that has lost ticks to a start-up could be late again.
+Meanwhile the periodic tasks take no step and are never late. Once the last start-up job is done, the partition is *running*, and each periodic task resumes with its first job that's released after that tick. That's why the mixer above has no step until tick 10. The jobs passed over aren't faults. This is the one exception to keeping new jobs after a missed deadline, since a job that has lost ticks to a start-up could be late again.
 
 A start-up step that fails is a fault as usual. One that answers `:busy` on the last step of its limit has missed its deadline, in that same tick. Each start-up task has its own count of faults, and climbs and is forgiven by the usual rules. Finishing its job counts for that task alone. From the partition's next own tick:
 

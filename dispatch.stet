@@ -112,7 +112,7 @@ pub fn Dispatcher.finish_job(edit self, task: Size) {
 }
 
 // Abandons a task's job, and waits for its first release at or after `resume_at`. The releases stay
-// on the task's own beat.
+// a whole number of periods from the task's offset.
 pub fn Dispatcher.drop_job(edit self, task: Size, resume_at: Tick) {
   require task < @jobs.size
 

@@ -17,7 +17,7 @@ test "a job is late from the tick of its deadline" {
   expect dispatcher.has_late_job(6) and dispatcher.is_late(0, 6)
 }
 
-test "a task resumes on its own beat, however long it was away" {
+test "a task resumes at one of its usual releases, however long it was away" {
   (resume_at, release) = each((0, 2), (2, 2), (3, 12), (12, 12), (13, 22), (1_002, 1_002))
   var dispatcher = Dispatcher.new([Job { period: 10, deadline: 10, release: 2 }])
   dispatcher.count_step(0)

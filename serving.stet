@@ -1,9 +1,10 @@
 // Finds a task with a job that its partition's windows give no tick.
 //
 // Such a job lies wholly in a gap between two windows. There may be too many jobs to try, but they
-// follow a pattern. Call the greatest common divisor of a task's period and the frame its *beat*.
-// Over all frames, its jobs are released at every place in the frame that's a whole number of beats
-// from its offset, and nowhere else. So only the place of a job or a gap within a beat matters.
+// follow a pattern. Call the greatest common divisor of a task's period and the frame its *stride*.
+// Over all frames, its jobs are released at every place in the frame that's a whole number of
+// strides from its offset, and nowhere else. So only the place of a job or a gap within a stride
+// matters.
 
 part proofs/serving
 
@@ -19,8 +20,8 @@ pub type Shares { pub readonly timetable: Timetable, windows: Map<Size, List<Win
 // The ticks from the end of a partition's window to the start of its next, perhaps a frame later.
 data Gap { start: Size, length: Size }
 
-// A task's jobs come `phase` ticks into a beat.
-data Demand { number: Size, beat: Span, phase: Size, deadline: Span }
+// A task's jobs come `phase` ticks into a stride.
+data Demand { number: Size, stride: Span, phase: Size, deadline: Span }
 
 pub fn Shares.new(take timetable: Timetable) -> Shares {
   claim identical(result.timetable, old timetable)
@@ -36,7 +37,7 @@ pub fn Shares.has_window(self, partition: Size) -> Bool {
 }
 
 // Returns the position of the first task that has a job with no tick, given each one's first job.
-// This makes one pass over the gaps for each beat, and not for each task.
+// This makes one pass over the gaps for each stride, and not for each task.
 pub fn Shares.first_unserved(self, partition: Size, jobs: [Job]) -> Size? {
   require @has_window(partition)
 
@@ -52,10 +53,10 @@ pub fn Shares.first_unserved(self, partition: Size, jobs: [Job]) -> Size? {
   prove every i in 0..jobs.size {
     serves(@timetable, partition, jobs[i]) == not demands[i].falls_in(gaps)
   } by {
-    beat_decides(@timetable, partition, gaps, jobs[i], demands[i])
+    stride_decides(@timetable, partition, gaps, jobs[i], demands[i])
   }
 
-  first_of_any_beat(gaps, demands)
+  first_of_any_stride(gaps, demands)
 }
 
 fn gaps_between(frame: Span, windows: [Window]) -> List<Gap> {
@@ -72,46 +73,46 @@ fn gaps_between(frame: Span, windows: [Window]) -> List<Gap> {
 fn Demand.new(number: Size, job: Job, frame: Span) -> Demand {
   claim result.number == number and result.is_for(job, frame)
 
-  beat = frame.gcd(job.period)
-  Demand { number, beat, phase: job.release % beat, deadline: job.deadline }
+  stride = frame.gcd(job.period)
+  Demand { number, stride, phase: job.release % stride, deadline: job.deadline }
 }
 
-fn first_of_any_beat(gaps: [Gap], demands: [Demand]) -> Size? {
+fn first_of_any_stride(gaps: [Gap], demands: [Demand]) -> Size? {
   proved require is_longest_first(gaps)
-  proved require every demand in demands { demand.phase < demand.beat }
+  proved require every demand in demands { demand.phase < demand.stride }
 
   claim is_first_in_gap(result, demands, gaps)
 
-  groups = demands.group_by(demand => demand.beat)
+  groups = demands.group_by(demand => demand.stride)
   var first: Size? = none
-  for beat, group in groups {
+  for stride, group in groups {
     invariant if first is some(number) {
       any demand in demands { demand.number == number and demand.falls_in(gaps) }
     }
 
     invariant every demand in demands {
-      _rest.has(demand.beat)
+      _rest.has(demand.stride)
         or not demand.falls_in(gaps)
         or (first is some(number) and number <= demand.number)
     }
 
-    if first_in_gap(gaps, beat, group) is some(number) { first = min(first else number, number) }
+    if first_in_gap(gaps, stride, group) is some(number) { first = min(first else number, number) }
   }
 
   first
 }
 
 // Returns the lowest number of these tasks that has a job in a gap.
-fn first_in_gap(gaps: [Gap], beat: Span, take demands: List<Demand>) -> Size? {
+fn first_in_gap(gaps: [Gap], stride: Span, take demands: List<Demand>) -> Size? {
   proved require is_longest_first(gaps)
-  proved require every demand in demands { demand.beat == beat and demand.phase < beat }
+  proved require every demand in demands { demand.stride == stride and demand.phase < stride }
 
   claim is_first_in_gap(result, old demands, gaps)
 
   demands.sort_by_int(demand => demand.phase)
   shortest = try demands.map(demand => demand.deadline).min()
   long_gaps = gaps[..gaps.partition_point(gap => gap.length >= shortest)]
-  ends = latest_ends(long_gaps, beat, demands)
+  ends = latest_ends(long_gaps, stride, demands)
   var first: Size? = none
   for i, demand in demands {
     invariant is_first_in_gap(first, demands[..i], gaps)
@@ -124,10 +125,10 @@ fn first_in_gap(gaps: [Gap], beat: Span, take demands: List<Demand>) -> Size? {
   first
 }
 
-// Lays a copy of each gap in every beat. For each task, in order of phase, returns the latest end
-// of those that begin by its phase, counted from the start of the beat.
-fn latest_ends(gaps: [Gap], beat: Span, demands: [Demand]) -> List<Int> {
-  proved require every demand in demands { demand.beat == beat and demand.phase < beat }
+// Lays a copy of each gap in every stride. For each task, in order of phase, returns the latest end
+// of those that begin by its phase, counted from the start of the stride.
+fn latest_ends(gaps: [Gap], stride: Span, demands: [Demand]) -> List<Int> {
+  proved require every demand in demands { demand.stride == stride and demand.phase < stride }
   proved require every j in 0..demands.size {
     every i in 0..j { demands[i].phase <= demands[j].phase }
   }
@@ -140,22 +141,22 @@ fn latest_ends(gaps: [Gap], beat: Span, demands: [Demand]) -> List<Int> {
   var ends = List.filled(demands.size + 1, 0)
   for done, gap in gaps {
     // No end is later than some gap's, and each gap's is noted for this task or an earlier one.
-    invariant every i, demand in demands { is_reached(ends[i], gaps, beat, demand.phase) }
+    invariant every i, demand in demands { is_reached(ends[i], gaps, stride, demand.phase) }
     invariant every k in 0..done {
       every i, demand in demands {
-        any j in 0..=i { gaps[k].end_for(demand.phase, beat) <= ends[j] }
+        any j in 0..=i { gaps[k].end_for(demand.phase, stride) <= ends[j] }
       }
     }
 
-    start = gap.start % beat
+    start = gap.start % stride
     i = demands.partition_point(demand => demand.phase < start)
     ends[i] = max(ends[i], start + gap.length)
-    ends[0] = max(ends[0], start + gap.length - beat)  // The copy in the beat before.
+    ends[0] = max(ends[0], start + gap.length - stride)  // The copy in the stride before.
   }
 
   spec own = ends
   for i in 1..demands.size {
-    invariant every k, demand in demands { is_reached(ends[k], gaps, beat, demand.phase) }
+    invariant every k, demand in demands { is_reached(ends[k], gaps, stride, demand.phase) }
     invariant every k in 0..i {
       every j in 0..=k { own[j] <= ends[k] }
     }
@@ -217,12 +218,12 @@ spec fn Gap.end_for(self, place: Int, cycle: Span) -> Int {
 }
 
 spec fn Demand.is_for(self, job: Job, frame: Span) -> Bool {
-  @beat == frame.gcd(job.period) and @phase == job.release % @beat and @deadline == job.deadline
+  @stride == frame.gcd(job.period) and @phase == job.release % @stride and @deadline == job.deadline
 }
 
 // Whether a copy of some gap holds one of the task's jobs, from its release until it's late.
 spec fn Demand.falls_in(self, gaps: [Gap]) -> Bool {
-  any gap in gaps { @phase + @deadline <= gap.end_for(@phase, @beat) }
+  any gap in gaps { @phase + @deadline <= gap.end_for(@phase, @stride) }
 }
 
 // Whether this is the lowest number of a task with a job in a gap, or is none because none has one.

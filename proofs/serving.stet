@@ -1,4 +1,4 @@
-// Why it's enough to look for each task's jobs within one beat.
+// Why it's enough to look for each task's jobs within one stride.
 
 part of serving
 
@@ -8,8 +8,8 @@ spec fn Gap.holds(self, tick: Int, length: Int, cycle: Span) -> Bool {
 }
 
 // Whether `end` claims no more than some gap gives, for a job at this phase.
-spec fn is_reached(end: Int, gaps: [Gap], beat: Span, phase: Int) -> Bool {
-  end <= 0 or any gap in gaps { end <= gap.end_for(phase, beat) }
+spec fn is_reached(end: Int, gaps: [Gap], stride: Span, phase: Int) -> Bool {
+  end <= 0 or any gap in gaps { end <= gap.end_for(phase, stride) }
 }
 
 // Whether the stretches of time in which the partition has no tick are just those that a gap holds.
@@ -119,13 +119,13 @@ proof fn gcd_is_bezout(frame: Span, period: Span) {
 // A release of the task that's at the same place in its frame as `tick`.
 spec fn release_like(job: Job, frame: Span, tick: Int) -> Int {
   found = bezout(frame, job.period)
-  beats = tick / found.divisor - job.release / found.divisor
-  periods = beats * found.of_b
+  strides = tick / found.divisor - job.release / found.divisor
+  periods = strides * found.of_b
   job.release + (if periods >= 0 { periods } else { periods - periods * frame }) * job.period
 }
 
-// A task's jobs come at every place in the frame that's a whole number of beats from its offset.
-proof fn every_beat_is_reached(job: Job, frame: Span, tick: Int) {
+// A task's jobs come at every place in the frame that's a whole number of strides from its offset.
+proof fn every_stride_is_reached(job: Job, frame: Span, tick: Int) {
   require tick >= 0, tick % frame.gcd(job.period) == job.release % frame.gcd(job.period)
 
   claim job.comes_at(release_like(job, frame, tick))
@@ -133,14 +133,14 @@ proof fn every_beat_is_reached(job: Job, frame: Span, tick: Int) {
 
   gcd_is_bezout(frame, job.period)
   found = bezout(frame, job.period)
-  beats = tick / found.divisor - job.release / found.divisor
-  prove tick == job.release + beats * found.divisor
+  strides = tick / found.divisor - job.release / found.divisor
+  prove tick == job.release + strides * found.divisor
 }
 
-proof fn same_in_beat(a: Int, b: Int, cycle: Int, beat: Int) {
-  require a >= 0, b >= 0, cycle > 0, beat > 0, cycle % beat == 0, a % cycle == b % cycle
+proof fn same_in_stride(a: Int, b: Int, cycle: Int, stride: Int) {
+  require a >= 0, b >= 0, cycle > 0, stride > 0, cycle % stride == 0, a % cycle == b % cycle
 
-  claim a % beat == b % beat
+  claim a % stride == b % stride
 }
 
 // How far `tick` is past the start of the gap's last copy.
@@ -161,45 +161,51 @@ proof fn depth_is_least(gap: Gap, tick: Int, cycle: Span, ticks: Int) {
   claim gap.depth(tick, cycle) <= ticks
 }
 
-proof fn job_in_gap_shows_in_beat(gap: Gap, job: Job, frame: Span, demand: Demand, release: Int) {
+proof fn job_in_gap_shows_in_stride(gap: Gap, job: Job, frame: Span, demand: Demand, release: Int) {
   require demand.is_for(job, frame), job.comes_at(release), gap.holds(release, job.deadline, frame)
 
-  claim gap.holds(job.release, job.deadline, demand.beat)
+  claim gap.holds(job.release, job.deadline, demand.stride)
 
   depth = gap.depth(release, frame)
   depth_leads_there(gap, release, frame)
-  same_in_beat(gap.start + depth, release, frame, demand.beat)
-  same_in_beat(release, job.release, job.period, demand.beat)
+  same_in_stride(gap.start + depth, release, frame, demand.stride)
+  same_in_stride(release, job.release, job.period, demand.stride)
 }
 
-proof fn gap_in_beat_has_job(gap: Gap, job: Job, frame: Span, demand: Demand) {
-  require demand.is_for(job, frame), gap.holds(job.release, job.deadline, demand.beat)
+proof fn gap_in_stride_has_job(gap: Gap, job: Job, frame: Span, demand: Demand) {
+  require demand.is_for(job, frame), gap.holds(job.release, job.deadline, demand.stride)
 
-  spec release = release_like(job, frame, gap.start + gap.depth(job.release, demand.beat))
+  spec release = release_like(job, frame, gap.start + gap.depth(job.release, demand.stride))
 
   claim job.comes_at(release) and gap.holds(release, job.deadline, frame)
 
-  depth = gap.depth(job.release, demand.beat)
-  every_beat_is_reached(job, frame, gap.start + depth)
+  depth = gap.depth(job.release, demand.stride)
+  every_stride_is_reached(job, frame, gap.start + depth)
   depth_is_least(gap, release, frame, depth)
 }
 
-// A task has a job with no tick just when its place in the beat falls in a gap.
-proof fn beat_decides(timetable: Timetable, partition: Int, gaps: [Gap], job: Job, demand: Demand) {
+// A task has a job with no tick just when its place in the stride falls in a gap.
+proof fn stride_decides(
+  timetable: Timetable,
+  partition: Int,
+  gaps: [Gap],
+  job: Job,
+  demand: Demand,
+) {
   require are_gaps_of(gaps, timetable, partition), demand.is_for(job, timetable.frame)
 
   claim serves(timetable, partition, job) == not demand.falls_in(gaps)
 
   frame = timetable.frame
-  if gaps.first_where(gap => gap.holds(job.release, job.deadline, demand.beat)) is some(gap) {
-    gap_in_beat_has_job(gap, job, frame, demand)
+  if gaps.first_where(gap => gap.holds(job.release, job.deadline, demand.stride)) is some(gap) {
+    gap_in_stride_has_job(gap, job, frame, demand)
   } else {
     prove every release: Instant {
       every gap in gaps {
         if job.comes_at(release.tick) and gap.holds(release.tick, job.deadline, frame) { false }
       }
     } by {
-      job_in_gap_shows_in_beat(gap, job, frame, demand, release.tick)
+      job_in_gap_shows_in_stride(gap, job, frame, demand, release.tick)
     }
   }
 }
