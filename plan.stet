@@ -75,9 +75,9 @@ pub fn Plan.set_recovery(edit self, partition: PartitionId, fault: Fault, recove
   claim @differs_only_in(old self, partition)
   claim if succeeds {
     was = old @partitions[partition.index]
-    now = @partitions[partition.index]
-    identical(now, PartitionPlan { ..was, health: now.health }) and every kind: Fault {
-      now.health.row(kind) == if kind == fault { recovery } else { was.health.row(kind) }
+    changed = @partitions[partition.index]
+    identical(changed, PartitionPlan { ..was, health: changed.health }) and every kind: Fault {
+      changed.health.row(kind) == if kind == fault { recovery } else { was.health.row(kind) }
     }
   } else {
     identical(self, old self)
@@ -132,9 +132,12 @@ pub fn Plan.add_task(
   claim if succeeds {
     was = old @partitions[partition.index]
     job = Job { period, deadline: deadline else period, release: offset, steps_taken: 0 }
-    now = @partitions[partition.index]
-    identical(now, PartitionPlan { ..was, tasks: now.tasks })
-      and identical(now.tasks, was.tasks + [TaskPlan { task, priority, first_job: job, memory }])
+    changed = @partitions[partition.index]
+    identical(changed, PartitionPlan { ..was, tasks: changed.tasks })
+      and identical(
+        changed.tasks,
+        was.tasks + [TaskPlan { task, priority, first_job: job, memory }],
+      )
   } else {
     identical(self, old self)
   }
@@ -161,9 +164,12 @@ pub fn Plan.add_startup_task(
   claim @differs_only_in(old self, partition)
   claim if succeeds {
     was = old @partitions[partition.index]
-    now = @partitions[partition.index]
-    identical(now, PartitionPlan { ..was, startup_tasks: now.startup_tasks })
-      and identical(now.startup_tasks, was.startup_tasks + [StartupPlan { task, limit, memory }])
+    changed = @partitions[partition.index]
+    identical(changed, PartitionPlan { ..was, startup_tasks: changed.startup_tasks })
+      and identical(
+        changed.startup_tasks,
+        was.startup_tasks + [StartupPlan { task, limit, memory }],
+      )
   } else {
     identical(self, old self)
   }
@@ -255,9 +261,10 @@ pub fn Plan.add_queuing_port(
   QueuingPort { index: @ports.queuing.size - 1 }
 }
 
-// Deadlines are checked in a partition's own windows, so one without any would never run and never
-// report a fault either. A job with no tick in them would be a fault whatever its task did.
-internal fn Plan.check_windows(self) fails PlanError {
+// Refuses a partition that has tasks but no window, and then a job that no window serves. Deadlines
+// are checked in a partition's own windows, so the first would never run and never report a fault
+// either. The second would be a fault whatever its task did.
+internal fn Plan.check_tasks_can_run(self) fails PlanError {
   claim succeeds == (@has_windows_for_tasks() and @serves_every_job())
 
   shares = Shares.new(@bookings.timetable())

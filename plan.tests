@@ -16,13 +16,13 @@ test "a task needs a deadline within its period, and a window to run in" {
   _ = plan.add_partition(stop_at_once)
   sound = plan.add_partition(stop_at_once)
   expect plan.add_task(sound, 0, period: 10, deadline: 11) fails :deadline_after_period
-  plan.check_windows()
+  plan.check_tasks_can_run()
 
   plan.add_task(sound, 0, period: 10, deadline: 10)
-  expect plan.check_windows() fails :no_window(PartitionId { index: 1 })
+  expect plan.check_tasks_can_run() fails :no_window(PartitionId { index: 1 })
   expect "{PlanError.no_window(sound)}" == "partition 1 has tasks but no window"
   plan.add_window(sound, start: 0, length: 1)
-  plan.check_windows()
+  plan.check_tasks_can_run()
 }
 
 test "a partition that isn't in the plan is refused everywhere" {

@@ -70,7 +70,7 @@ pub fn Kernel.new(take plan: Plan<Task>) -> Kernel<Task> fails PlanError {
       and every i, planned in old plan.partitions { result.partitions[i].is_new_from(planned) }
   }
 
-  plan.check_windows()
+  plan.check_tasks_can_run()
   partitions =
     List.filled_by(plan.partitions.size, i => Partition.new(PartitionId.new(i), plan.partitions[i]))
   Kernel { schedule: Schedule.new(plan.bookings.timetable()), partitions, ports: plan.ports }

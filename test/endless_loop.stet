@@ -1,5 +1,6 @@
-// A test only simulates a CPU limit. This shows that in a built program too, `tasks.isolated` turns
-// an endless loop in a step into one task's fault, as README.md says.
+// A test only simulates a CPU limit. This shows that in a built program too, one turns an endless
+// loop in a step into one task's fault. Don't copy it for work that may wait, which also needs a
+// deadline. README.md has that whole remedy, and silent_feed.sh runs it.
 
 import playout { Fault, Kernel, Machine, Plan, Progress, QueuingPort, Recovery }
 import tasks
