@@ -62,9 +62,6 @@ pub fn History.escalate(edit self, table: HealthTable, fault: Fault, now: Tick) 
     other == fault or @streaks[Int(other)] == old @streaks[Int(other)]
   }
 
-  // However soon it forgives, no health table forgives a task that hasn't had one good tick.
-  claim if now <= old @streaks[Int(fault)].latest + 1 { @streaks[Int(fault)].count == next_count }
-
   // A task climbs unless enough ticks lie between its two faults. Neither's own tick is a quiet
   // one.
   claim @streaks[Int(fault)].count == next_count
