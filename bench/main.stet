@@ -12,20 +12,7 @@ fn time_switches(partitions: Int, windows: Int) {
   ids = List.filled_by(partitions, _ => plan.add_partition(carry_on))
   for i, id in ids { plan.add_task(id, 0, period: partitions, offset: i) }
   for i in 0..windows { plan.add_window(ids[i % partitions], start: i, length: 1) }
-  var kernel = Kernel.new(plan), steps = 0
-
-  start = Clock.monotonic()
-  for _ in 0..ticks {
-    kernel.tick(
-      (_, edit _) => {
-        steps += 1
-        :done
-      },
-      _ => panic("no job should be late"),
-    )
-  }
-
-  print_time("{partitions} partitions, {windows} windows", start, steps)
+  time_empty_jobs("{partitions} partitions, {windows} windows", plan)
 }
 
 // One partition has all the tasks, and each has one step to take in every frame.
@@ -34,6 +21,11 @@ fn time_tasks(count: Int) {
   id = plan.add_partition(carry_on)
   plan.add_window(id, start: 0, length: count)
   for i in 0..count { plan.add_task(id, 0, period: count, priority: i) }
+  time_empty_jobs("{count} tasks in one partition", plan)
+}
+
+// The plan has to give every tick a job, which is done in one step.
+fn time_empty_jobs(name: Str, take plan: Plan<u8>) {
   var kernel = Kernel.new(plan), steps = 0
 
   start = Clock.monotonic()
@@ -47,7 +39,7 @@ fn time_tasks(count: Int) {
     )
   }
 
-  print_time("{count} tasks in one partition", start, steps)
+  print_time(name, start, steps)
 }
 
 type End = sender | receiver
