@@ -23,7 +23,5 @@
 - A restart before the first start-up has ended is a restart like any other, so even the periodic tasks' first steps are told `:partition_restart` or `:host_restart`. That includes a host's restart before tick 0.
 - A stale value is passed on like any other, and replaces even a newer one.
 - A partition that both reads and writes a port may pass it on to itself. That answers as usual, and changes nothing, not even the value's age.
-- A task may catch a refused call and carry on. The call changed nothing, and there's no fault.
 - A step can run a kernel of its own, but that kernel's steps can't edit the outer machine. The compiler refuses it.
-- A plan is refused if a window overlaps another or crosses the end of the frame, if a deadline is longer than its period, or if a partition has tasks of either kind but no window.
 - If several tasks have a job that no window can serve, the error names the lowest such partition, and its lowest such task. "Has tasks but no window" comes first, for any partition. A job counts even if it's later than the clock's last tick.
